@@ -1,0 +1,114 @@
+// What the clients have asked for: who is busy, and which windows are pending.
+import ./plan { Window }
+
+pub type Name = Text where is_name(it), "must be one word of at most 200 bytes"
+pub type Pid = Int where 1 <= it <= 0x7fff_ffff
+
+// One process. Its start time tells it from a later one that's given the same ID.
+pub data Owner { pid: Pid, start_time: Int }
+
+// The machine has to stay awake until this is released, or its owner dies.
+pub data Claim { name: Name, owner: Owner }
+
+// A pending window. One that has an owner is a chore, and becomes that owner's claim when it's due.
+pub data Booking { name: Name, window: Window, owner: Owner? = none }
+
+pub type Ledger { pub readonly claims: List<Claim> = [], pub readonly bookings: List<Booking> = [] }
+
+fn is_name(text: Str) -> Bool {
+  1 <= text.size <= 200
+    and text.char_list().all(c => not c.is_space() and not c.is_unsafe_to_print())
+}
+
+pub fn Ledger.new() -> Ledger { Ledger {} }
+
+pub fn Ledger.add_claim(edit self, added: Claim) {
+  claim every held: Claim {
+    @claims.has(held) == (held == added or (old @claims).has(held))
+  }
+
+  claim @bookings == old @bookings
+
+  @claims.push_unique(added)
+}
+
+pub fn Ledger.release(edit self, name: Str, pid: Pid) {
+  // Another process's claim stays, even if it has the same name.
+  claim every held: Claim {
+    @claims.has(held) == ((old @claims).has(held) and (held.name != name or held.owner.pid != pid))
+  }
+
+  claim @bookings == old @bookings
+
+  @claims.retain(held => held.name != name or held.owner.pid != pid)
+}
+
+pub fn Ledger.book(edit self, added: Booking) {
+  claim every booking: Booking {
+    @bookings.has(booking) == (booking == added or (old @bookings).has(booking))
+  }
+
+  claim @claims == old @claims
+
+  @bookings.push_unique(added)
+}
+
+pub fn Ledger.cancel(edit self, name: Str) {
+  claim every booking: Booking {
+    @bookings.has(booking) == ((old @bookings).has(booking) and booking.name != name)
+  }
+
+  claim @claims == old @claims
+
+  @bookings.retain(booking => booking.name != name)
+}
+
+pub fn Ledger.owners(self) -> Set<Owner> {
+  Set.of(@claims.map(held => held.owner) + @bookings.filter_map(booking => booking.owner))
+}
+
+pub fn Ledger.drop_owners(edit self, dead: Set<Owner>) {
+  // All that the dead had goes, and nothing else does.
+  claim every held: Claim {
+    @claims.has(held) == ((old @claims).has(held) and not dead.has(held.owner))
+  }
+
+  claim every booking: Booking {
+    @bookings.has(booking)
+      == ((old @bookings).has(booking) and not (booking.owner is some(owner) and dead.has(owner)))
+  }
+
+  @claims.retain(held => not dead.has(held.owner))
+  @bookings.retain(booking => not (booking.owner is some(owner) and dead.has(owner)))
+}
+
+// The machine is awake at `now`, so this serves every window that has opened, and returns them.
+pub fn Ledger.serve_due(edit self, now: Moment) -> List<Booking> {
+  claim result == (old @bookings).filter(booking => booking.window.from <= now)
+  claim @bookings == (old @bookings).filter(booking => booking.window.from > now)
+
+  // There's no moment between a chore's window and its claim in which the machine could sleep.
+  claim every booking in result {
+    if booking.owner is some(owner) { @claims.has(Claim { name: booking.name, owner }) }
+  }
+
+  claim every held in old @claims { @claims.has(held) }
+
+  due = @bookings.filter(booking => booking.window.from <= now)
+  @bookings.retain(booking => booking.window.from > now)
+  for booking in due {
+    if booking.owner is some(owner) { @claims.push_unique(Claim { name: booking.name, owner }) }
+  }
+
+  due
+}
+
+pub fn Ledger.wakings(self) -> List<Moment> {
+  claim every booking in @bookings {
+    any waking in result { booking.window.from <= waking <= booking.window.until }
+  }
+
+  claim every waking in result { result[0] <= waking }
+
+  plan.wakings(@bookings.map(booking => booking.window))
+}
