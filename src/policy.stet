@@ -1,0 +1,93 @@
+// Decides whether the machine stays awake, gives its warning, or sleeps.
+import ./ledger { Ledger, Name }
+
+pub data Timing {
+  // The shortest sleep that's worth taking.
+  break_even: Duration,
+  // How long clients have to object.
+  warning: Duration,
+  // How long before a waking the alarm is set, so that the machine is up in time.
+  resume_time: Duration,
+} where break_even > 0s and warning > 0s and resume_time >= 0s
+
+// Windows go by the date. Warnings go by the steady clock, so setting the date can't cut one short.
+pub data Now { date: Moment, steady: MonotonicTime }
+
+// The machine stays awake for a while after some events, so that programs can make their claims.
+pub data Linger { cause: Cause, ends: MonotonicTime }
+
+pub type Cause = started | woke | window_due(Name) | objection(Name) | sleep_failed(Text)
+
+pub type Phase =
+  | awake(Reason)
+  | warning(ends: MonotonicTime)
+  | sleeping(alarm: Moment?)  // The sleep command is running.
+
+pub type Reason = busy(first: Name) | lingering(Cause) | short_gap(waking: Moment)
+
+// Returns the phase to be in now. `warning_ends` is none unless a warning is under way.
+pub fn decide(
+  timing: Timing,
+  ledger: Ledger,
+  linger: Linger,
+  warning_ends: MonotonicTime?,
+  now: Now,
+) -> Phase {
+  // A claim keeps the machine awake, whenever it was made.
+  claim (result is :awake(:busy(_))) == (ledger.claims.size > 0)
+  claim if result is :sleeping(alarm) { is_safe_to_sleep(timing, ledger, alarm) }
+
+  // No sleep is shorter than the break-even time.
+  claim if result is :sleeping(some(alarm)) {
+    alarm.micros() - now.date.micros() >= timing.break_even.micros()
+  }
+
+  // Only a warning that has run its length leads to sleep. One that's called off starts over.
+  claim if result is :sleeping(_) { warning_ends is some(ends) and now.steady >= ends }
+  claim if result is :warning(ends) { ends == (warning_ends else now.steady + timing.warning) }
+  claim if now.steady < linger.ends { result is :awake(_) }
+
+  // The machine is only awake for a true reason, and a warning doesn't outlast its end.
+  claim if result is :awake(:lingering(cause)) {
+    now.steady < linger.ends and cause == linger.cause
+  }
+
+  claim if result is :awake(:short_gap(waking)) {
+    spec warning_left = if warning_ends is some(ends) { ends - now.steady } else { timing.warning }
+    ledger.wakings().first() == waking
+      and waking.micros()
+          - timing.resume_time.micros()
+          - now.date.micros()
+          - max(warning_left.micros(), 0)
+        < timing.break_even.micros() + 1_000_000
+  }
+
+  claim if result is :warning(_) and warning_ends is some(ends) { now.steady < ends }
+
+  if ledger.claims.first() is some(held) { return :awake(:busy(held.name)) }
+  if now.steady < linger.ends { return :awake(:lingering(linger.cause)) }
+
+  ends = warning_ends else now.steady + timing.warning
+  var alarm: Moment? = none
+  if ledger.wakings().first() is some(waking) {
+    // The gap is the time that would really be spent asleep.
+    asleep_from = now.date + max(ends - now.steady, 0s)
+    asleep_until = alarm_for(timing, waking)
+    if asleep_until - asleep_from < timing.break_even { return :awake(:short_gap(waking)) }
+    alarm = asleep_until
+  }
+
+  if warning_ends is not none and now.steady >= ends { :sleeping(alarm) } else { :warning(ends) }
+}
+
+// Nobody is busy, and the alarm leaves time to wake before any window closes.
+pub spec fn is_safe_to_sleep(timing: Timing, ledger: Ledger, alarm: Moment?) -> Bool {
+  ledger.claims.size == 0 and every booking in ledger.bookings {
+    alarm is some(at) and at.micros() + timing.resume_time.micros() <= booking.window.until.micros()
+  }
+}
+
+// A hardware alarm counts whole seconds, and early is safer than late.
+fn alarm_for(timing: Timing, waking: Moment) -> Moment {
+  (waking - timing.resume_time).round_down(1s)
+}
