@@ -1,0 +1,41 @@
+// Words what the daemon is doing. Each line's first word says what kind of line it is.
+import time
+import zone { Zone }
+import ./policy { Cause, Phase, Reason, Timing }
+
+pub data Reporter { timing: Timing, zone: Zone }
+
+// The line stays the same for as long as the phase does.
+pub fn Reporter.phase(self, phase: Phase) -> Text {
+  match phase {
+    :awake(reason) => "awake because {@reason(reason)}"
+    :warning(_) => "warning of sleep, with {length(@timing.warning)} to object"
+    :sleeping(some(alarm)) => "sleeping until {@date(alarm)}"
+    :sleeping(none) => "sleeping with no alarm"
+  }
+}
+
+fn Reporter.reason(self, reason: Reason) -> Text {
+  match reason {
+    :busy(name) => "{name} is busy"
+    :lingering(cause) => describe(cause)
+    :short_gap(waking) => {
+      break_even = length(@timing.break_even)
+      "a sleep before the waking at {@date(waking)} would be under the break-even time of {break_even}"
+    }
+  }
+}
+
+fn describe(cause: Cause) -> Text {
+  match cause {
+    :started => "the daemon has just started"
+    :woke => "the machine has just woken"
+    :window_due(name) => "the window for {name} has just opened"
+    :objection(name) => "{name} objected"
+    :sleep_failed(how) => "the sleep command {how}"
+  }
+}
+
+fn Reporter.date(self, moment: Moment) -> Text { @zone.format("%Y-%m-%dT%H:%M:%S%:z", moment) }
+
+fn length(duration: Duration) -> Text { time.format_duration(duration) }
