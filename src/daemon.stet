@@ -4,6 +4,7 @@ import cli
 import system
 import tasks
 import zone
+import ./callers { Callers }
 import ./ledger { Ledger }
 import ./policy { Cause, Linger, Now, Phase, Timing }
 import ./report { Reporter }
@@ -20,17 +21,19 @@ type Daemon {
   timing: Timing,
   linger_time: Duration,
   reporter: Reporter,
+  callers: Callers,
   sleeper: Sleeper,
   ledger: Ledger,
   linger: Linger,
   phase: Phase,
 }
 
-pub fn run(options: Options) {
+pub fn run(socket: Path, options: Options) {
   var daemon = Daemon {
     timing: options.timing,
     linger_time: options.linger,
     reporter: Reporter { timing: options.timing, zone: zone.local(system.time_zone()) },
+    callers: Callers.listen(socket),
     sleeper: Sleeper.new(options.sleep_program, options.sleep_timeout),
     ledger: Ledger.new(),
     linger: Linger { cause: :started, ends: Clock.monotonic() + options.linger },
@@ -39,8 +42,10 @@ pub fn run(options: Options) {
 
   daemon.announce(daemon.reporter.phase(daemon.phase))
   while not tasks.is_canceled() {
+    daemon.callers.receive()
     if daemon.sleeper.outcome() is some(cause) { daemon.stay_up(cause) }
     if daemon.phase is not :sleeping(_) { daemon.decide() }
+    daemon.answer_questions()
     daemon.wait()
   }
 }
@@ -51,7 +56,17 @@ fn Daemon.wait(edit self) {
   now = Clock.now()
   var limit = now.round_down(1s) + 1s - now
   if @phase is :warning(ends) { limit = min(limit, ends - Clock.monotonic()) }
-  tasks.limit_waits(limit, () => @sleeper.wait())
+  tasks.limit_waits(limit, () => {
+    tasks.cancel_when_with(edit @sleeper, () => @callers.wait(), (edit sleeper) => sleeper.wait())
+  })
+}
+
+fn Daemon.answer_questions(edit self) {
+  for call in copy @callers.calls {
+    match call.request {
+      :status => @callers.answer(call.id, @reporter.status(@phase))
+    }
+  }
 }
 
 fn Daemon.decide(edit self) {

@@ -1,14 +1,21 @@
 // bedtime: the command line of the daemon and of its clients.
 import cli
 import io
+import settings
+import system
+import ./client
 import ./daemon
 import ./policy { Timing }
 
 // Puts a home server to sleep whenever it isn't useful.
-data Bedtime { command: Action }
+data Bedtime {
+  socket: cli.File?,  // the daemon's socket, if not $BEDTIME_SOCKET or /run/bedtime/socket
+  command: Action,
+}
 
 type Action =
   | serve(Serve)  // run the daemon
+  | status        // say why the machine is awake, and what's planned
 
 data Serve {
   sleep: cli.Setting,  // the sleep command, which is given the alarm's Unix time or "none"
@@ -25,16 +32,31 @@ type NotNegative = Duration where it >= 0s, "can't be negative"
 Bedtime is cli.Cli { command as "COMMAND" }
 Serve is cli.Cli { sleep as "--sleep PROGRAM" }
 
-fn serve(options: Serve) {
+fn serve(socket: Path, options: Serve) {
   Serve { break_even, warning, resume_time, linger, sleep_timeout, .. } = options
   timing = Timing { break_even, warning, resume_time }
-  daemon.run(daemon.Options { timing, linger, sleep_program: options.sleep, sleep_timeout })
+  daemon.run(socket, daemon.Options { timing, linger, sleep_program: options.sleep, sleep_timeout })
+}
+
+fn perform(bedtime: Bedtime) {
+  socket = bedtime.socket?.path() else settings.path("BEDTIME_SOCKET") else "/run/bedtime/socket"
+  match bedtime.command {
+    :serve(options) => serve(socket, options)
+    :status => client.ask(socket, :status)
+  }
+}
+
+fn complain(exit_code: u8, message: Str) -> u8 {
+  io.report(exit_code, "bedtime: {system.unquoted_line(message)}")
 }
 
 fn main() -> u8 {
   bedtime = cli.read<Bedtime>("bedtime") catch e { return cli.report(e) }
-  match bedtime.command {
-    :serve(options) => serve(options) catch e { return io.report(1, "bedtime: {e}") }
+  perform(bedtime) catch e {
+    return match e {
+      client.Unreachable(problem) => complain(3, "no answer from the daemon: {problem.why}")
+      else => complain(1, "{e}")
+    }
   }
 
   0

@@ -1,11 +1,12 @@
 // These tests run the real main on a simulated machine, whose date starts at 2027-03-01 09:00 UTC.
 import exec { Script }
-import server/scenarios { CommandResult, HostProcess, run_command, start_command, wait }
+import net
+import server/scenarios { CommandResult, HostProcess, main_host, run_command, start_command, wait }
 
 with scenarios
 
 fn with_machine(scene: fn()) {
-  scenarios.run(main, autostart: false, () => {
+  scenarios.run(main, autostart: false, settings: ["BEDTIME_SOCKET=socket"], () => {
     Exec.register("suspend", Script { steps: [:sleep(20s)] })
     scene()
   })
@@ -16,6 +17,21 @@ fn start_daemon() -> HostProcess {
   daemon = start_command("serve --sleep suspend --linger 10s --warning 5s --sleep-timeout 1m")
   wait(500ms)
   daemon
+}
+
+fn status() -> Text { run_command("status").stdout }
+
+// Sends bytes as a client of another's making would, and returns the reply.
+fn send_raw(bytes: [u8]) -> Text {
+  main_host().run_function(() => {
+    {
+      connection = net.connect_at("socket")
+      connection.add(bytes)
+      (connection.next() else []).utf8_lossy()
+    } catch e {
+      panic("{e}")
+    }
+  })
 }
 
 // What the sleep command has been given so far.
@@ -63,5 +79,39 @@ test "a length of time that makes no sense is refused" {
   with_machine(() => {
     option = each("--warning=0s", "--break-even=0s", "--linger=-1s", "--resume-time=-1s")
     expect run_command("serve --sleep suspend {option}").exit_code == 2
+  })
+}
+
+test "status follows the daemon, even while the sleep command runs" {
+  with_machine(() => {
+    expect run_command("status").exit_code == 3
+    _ = start_daemon()
+    expect run_command("status")
+      == CommandResult { stdout: "awake because the daemon has just started\n" }
+    wait(11s)
+    expect status() == "warning of sleep, with 5s to object\n"
+    wait(5s)
+    expect status() == "sleeping with no alarm\n"
+  })
+}
+
+test "a bad request is refused, and a silent client doesn't hold up sleep" {
+  with_machine(() => {
+    _ = start_daemon()
+    expect send_raw("nap\n") == "error unknown request, or the wrong number of words\n"
+    expect send_raw([0xff, '\n']) == "error the request isn't UTF-8\n"
+    expect send_raw("x".repeat(1025)) == "error the request is too long\n"
+    expect send_raw("status\r\n").ends_with("\nok\n")
+    wait(9s)
+    expect send_raw("stat") == "error no request came in time\n"
+    expect alarms() == ["none"]
+  })
+}
+
+test "a second daemon leaves the first one's socket alone" {
+  with_machine(() => {
+    _ = start_daemon()
+    expect start_daemon().exit_code() == 1
+    expect run_command("status").exit_code == 0
   })
 }

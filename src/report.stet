@@ -5,6 +5,8 @@ import ./policy { Cause, Phase, Reason, Timing }
 
 pub data Reporter { timing: Timing, zone: Zone }
 
+pub fn Reporter.status(self, phase: Phase) -> Text { "{@phase(phase)}\n" }
+
 // The line stays the same for as long as the phase does.
 pub fn Reporter.phase(self, phase: Phase) -> Text {
   match phase {

@@ -22,6 +22,9 @@ while [ -e asleep ]; do sleep 0.05; done
 END
 chmod +x suspend
 
+export BEDTIME_SOCKET=socket
+status_has() { "$PROGRAM" status 2> /dev/null | grep -q -- "$1"; }
+
 start_daemon() {
   "$PROGRAM" serve --sleep ./suspend --linger 0s --warning 2s 2>> log &
   daemon=$!
@@ -31,5 +34,7 @@ trap 'kill -KILL $daemon 2> /dev/null || true' EXIT
 start_daemon
 wait_for test -e asleep
 test "$(cat asleep)" = none
+status_has '^sleeping with no alarm'
+test "$(stat -c %a socket)" = 660
 rm asleep
 wait_for grep -q 'has just woken' log

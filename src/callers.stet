@@ -1,0 +1,102 @@
+// The daemon's side of the socket. It turns connections into calls, and never waits for one client.
+import conns { Conns }
+import error
+import net
+import sockets
+import tasks
+import ./protocol { Refusal, Request }
+
+const max_connections = 4096
+
+// How long a client has to send its request.
+const request_timeout = 10s
+
+pub type CallId = distinct Int
+
+// A request that hasn't been answered yet.
+pub data Call { id: CallId, request: Request }
+
+// A connection whose request hasn't all arrived.
+type Arrival { deadline: MonotonicTime, bytes: List<u8> = [] }
+
+pub type Callers {
+  listener: net.Conn,
+  connections: Conns<CallId>,
+  connection_count: Int = 0,
+  arrivals: Map<CallId, Arrival> = Map(),
+  pub readonly calls: List<Call> = [],  // oldest first
+}
+
+// The daemon's own user and group may connect.
+pub fn Callers.listen(path: Path) -> Callers {
+  listener = net.listen_at(path)
+  if Sockets.set_permissions(listener, 0o660, none, none) is :failed(_) {
+    fail error.other("can't set the socket's permissions")
+  }
+
+  limits = conns.Limits {
+    max_unsent_bytes: 4 << 20,
+    max_connections,
+    idle_timeout: forever,
+    write_timeout: 30s,
+  }
+
+  Callers { listener, connections: Conns<CallId>.new(limits) }
+}
+
+// Sends replies, and waits until there's something to `receive` or the task is canceled.
+pub fn Callers.wait(edit self) { @connections.wait_and_accept([@listener.id()]) }
+
+// Adds the requests that `wait` has read to `calls`.
+pub fn Callers.receive(edit self) {
+  while @connections.next() is some(event) {
+    match take event {
+      :accepted(connection, _) => @accept(connection)
+      :data(id, bytes) => @read(id, bytes)
+      :read_closed(id) => if @arrivals.has(id) { @refuse(id, "a request ends with a newline") }
+      :closed(id, _) => @forget(id)
+      :writable(_) => {}
+    }
+  }
+
+  now = Clock.monotonic()
+  for id in @arrivals.filter_map((id, arrival) => if now >= arrival.deadline { id } else { none }) {
+    @refuse(id, "no request came in time")
+  }
+}
+
+fn Callers.accept(edit self, take connection: net.Conn) {
+  @connection_count += 1
+  id = CallId(@connection_count)
+  if @connections.add(id, connection) {
+    @arrivals[id] = Arrival { deadline: Clock.monotonic() + request_timeout }
+  }
+}
+
+fn Callers.read(edit self, id: CallId, bytes: [u8]) {
+  edit arrival = @arrivals.get(id) else return  // Only the first line counts.
+  arrival.bytes.extend(bytes)
+  (line, rest) = arrival.bytes.cut('\n')
+  if line.size > protocol.max_request_bytes { return @refuse(id, "the request is too long") }
+  if rest is none { return }
+
+  request = Request.parse(line) catch Refusal(refusal) { return @refuse(id, refusal.message) }
+  @arrivals.swap_remove(id)
+  @calls.push(Call { id, request })
+}
+
+// Each of `lines` ends with a newline.
+pub fn Callers.answer(edit self, id: CallId, lines: Str = "") { @finish(id, "{lines}ok\n") }
+
+pub fn Callers.refuse(edit self, id: CallId, message: Str) { @finish(id, "error {message}\n") }
+
+fn Callers.finish(edit self, id: CallId, reply: Str) {
+  _ = @connections.send(id, reply)  // The client may have gone.
+  @connections.close(id)
+  @forget(id)
+}
+
+fn Callers.forget(edit self, id: CallId) {
+  @arrivals.swap_remove(id)
+  @calls.retain(call => call.id != id)
+}

@@ -1,0 +1,29 @@
+// The client's side of the socket.
+import error
+import net
+import streams
+import system
+import ./protocol { Refusal, Request }
+
+// The daemon isn't there, or went away before it answered.
+pub data Unreachable { why: Text }
+
+// Sends a request, and prints the reply's lines before its `ok`. There's no time limit, since the
+// machine may sleep before the answer comes.
+pub fn ask(socket: Path, request: Request) {
+  exchange(socket, request) catch error.Error(e) { fail Unreachable { why: "{e}" } }
+}
+
+fn exchange(socket: Path, request: Request) {
+  connection = net.connect_at(socket)
+  connection.add(request.line())
+  var lines = streams.LineReader.new(system.no_limit)
+  while connection.next_line(edit lines) {
+    line = lines.line().utf8_lossy()
+    if line == "ok" { return }
+    if line.strip_prefix("error ") is some(message) { fail Refusal { message } }
+    Console.print(line)
+  }
+
+  fail Unreachable { why: "it closed the connection" }
+}
