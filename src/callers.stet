@@ -4,6 +4,7 @@ import error
 import net
 import sockets
 import tasks
+import ./ledger { Pid }
 import ./protocol { Refusal, Request }
 
 const max_connections = 4096
@@ -14,10 +15,10 @@ const request_timeout = 10s
 pub type CallId = distinct Int
 
 // A request that hasn't been answered yet.
-pub data Call { id: CallId, request: Request }
+pub data Call { id: CallId, request: Request, sender: Pid? }
 
 // A connection whose request hasn't all arrived.
-type Arrival { deadline: MonotonicTime, bytes: List<u8> = [] }
+type Arrival { sender: Pid?, deadline: MonotonicTime, bytes: List<u8> = [] }
 
 pub type Callers {
   listener: net.Conn,
@@ -25,6 +26,7 @@ pub type Callers {
   connection_count: Int = 0,
   arrivals: Map<CallId, Arrival> = Map(),
   pub readonly calls: List<Call> = [],  // oldest first
+  hung_up: List<CallId> = [],
 }
 
 // The daemon's own user and group may connect.
@@ -47,13 +49,25 @@ pub fn Callers.listen(path: Path) -> Callers {
 // Sends replies, and waits until there's something to `receive` or the task is canceled.
 pub fn Callers.wait(edit self) { @connections.wait_and_accept([@listener.id()]) }
 
-// Adds the requests that `wait` has read to `calls`.
-pub fn Callers.receive(edit self) {
+// Receives all that has been sent so far, which may take several waits. A flood of clients can
+// only keep this going for a second.
+pub fn Callers.catch_up(edit self) {
+  deadline = Clock.monotonic() + 1s
+  while Clock.monotonic() < deadline {
+    tasks.limit_waits(5ms, () => @wait())
+    if not @receive() { return }
+  }
+}
+
+// Adds the requests that `wait` has read to `calls`. Returns false if it had found nothing.
+pub fn Callers.receive(edit self) -> Bool {
+  var has_news = false
   while @connections.next() is some(event) {
+    has_news = true
     match take event {
       :accepted(connection, _) => @accept(connection)
       :data(id, bytes) => @read(id, bytes)
-      :read_closed(id) => if @arrivals.has(id) { @refuse(id, "a request ends with a newline") }
+      :read_closed(id) => @hung_up.push(id)
       :closed(id, _) => @forget(id)
       :writable(_) => {}
     }
@@ -63,13 +77,21 @@ pub fn Callers.receive(edit self) {
   for id in @arrivals.filter_map((id, arrival) => if now >= arrival.deadline { id } else { none }) {
     @refuse(id, "no request came in time")
   }
+
+  has_news
 }
 
 fn Callers.accept(edit self, take connection: net.Conn) {
   @connection_count += 1
   id = CallId(@connection_count)
+  sender = if Sockets.peer_credentials(connection) is :known(peer) {
+    Pid.of(peer.process)
+  } else {
+    none
+  }
+
   if @connections.add(id, connection) {
-    @arrivals[id] = Arrival { deadline: Clock.monotonic() + request_timeout }
+    @arrivals[id] = Arrival { sender, deadline: Clock.monotonic() + request_timeout }
   }
 }
 
@@ -81,8 +103,14 @@ fn Callers.read(edit self, id: CallId, bytes: [u8]) {
   if rest is none { return }
 
   request = Request.parse(line) catch Refusal(refusal) { return @refuse(id, refusal.message) }
+  @calls.push(Call { id, request, sender: arrival.sender })
   @arrivals.swap_remove(id)
-  @calls.push(Call { id, request })
+}
+
+// Withdraws the requests of clients that closed their side and couldn't be answered at once. They
+// have most likely been interrupted, and would never know of a claim that was made for them later.
+pub fn Callers.dismiss_hung_up(edit self) {
+  for id in replace(edit @hung_up, []) { @refuse(id, "the client hung up before its answer") }
 }
 
 // Each of `lines` ends with a newline.

@@ -5,10 +5,16 @@ import system
 import tasks
 import zone
 import ./callers { Callers }
+import ./changes
 import ./ledger { Ledger }
 import ./policy { Cause, Linger, Now, Phase, Timing }
+import ./processes
+import ./protocol { Refusal }
 import ./report { Reporter }
 import ./sleeper { Sleeper }
+
+// The least time between two checks of every owner, however many requests come.
+const death_check_interval = 500ms
 
 pub data Options {
   timing: Timing,
@@ -26,6 +32,7 @@ type Daemon {
   ledger: Ledger,
   linger: Linger,
   phase: Phase,
+  next_death_check: MonotonicTime = MonotonicTime.distant_past(),
 }
 
 pub fn run(socket: Path, options: Options) {
@@ -42,12 +49,29 @@ pub fn run(socket: Path, options: Options) {
 
   daemon.announce(daemon.reporter.phase(daemon.phase))
   while not tasks.is_canceled() {
-    daemon.callers.receive()
-    if daemon.sleeper.outcome() is some(cause) { daemon.stay_up(cause) }
-    if daemon.phase is not :sleeping(_) { daemon.decide() }
-    daemon.answer_questions()
+    daemon.take_turn()
     daemon.wait()
   }
+}
+
+fn Daemon.take_turn(edit self) {
+  _ = @callers.receive()
+  if @sleeper.outcome() is some(cause) { @stay_up(cause) }
+
+  // While the sleep command runs, it's too late to promise anything. Changes wait until it ends.
+  if @phase is not :sleeping(_) {
+    // A claim that was sent during the warning counts, even if this process was too slow to read
+    // it.
+    is_last_call = @phase is :warning(ends) and Clock.monotonic() >= ends
+    if is_last_call { @callers.catch_up() }
+
+    @make_changes()
+    @drop_dead()
+    @decide(is_last_call)
+  }
+
+  @answer_questions()
+  @callers.dismiss_hung_up()
 }
 
 // Waits for something to happen, or for the next whole second. Reading the date that often
@@ -64,16 +88,44 @@ fn Daemon.wait(edit self) {
 fn Daemon.answer_questions(edit self) {
   for call in copy @callers.calls {
     match call.request {
-      :status => @callers.answer(call.id, @reporter.status(@phase))
+      :status => @callers.answer(call.id, @reporter.status(@phase, @ledger))
+      :change(_) => {}
     }
   }
 }
 
-fn Daemon.decide(edit self) {
+fn Daemon.make_changes(edit self) {
+  for call in copy @callers.calls {
+    :change(change) = call.request else continue
+    @ledger = changes.apply(copy @ledger, change, call.sender) catch Refusal(refusal) {
+      @callers.refuse(call.id, refusal.message)
+      continue
+    }
+
+    @callers.answer(call.id)
+  }
+}
+
+fn Daemon.drop_dead(edit self) {
+  now = Clock.monotonic()
+  if now < @next_death_check { return }
+  @next_death_check = now + death_check_interval
+
+  var dead = @ledger.owners()
+  dead.retain(owner => processes.is_dead(owner))
+  @ledger.drop_owners(dead)
+}
+
+fn Daemon.decide(edit self, is_last_call: Bool) {
   now = Now { date: Clock.now(), steady: Clock.monotonic() }
   warning_ends = if @phase is :warning(ends) { ends } else { none }
   next = policy.decide(@timing, @ledger, @linger, warning_ends, now)
-  if next is :sleeping(alarm) { @sleeper.start(alarm) }
+  if next is :sleeping(alarm) {
+    // The warning ran out during this turn, so the next is the last.
+    if not is_last_call { return }
+    @sleeper.start(alarm)
+  }
+
   @enter(next)
 }
 

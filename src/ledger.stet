@@ -32,6 +32,10 @@ pub fn Ledger.add_claim(edit self, added: Claim) {
   @claims.push_unique(added)
 }
 
+pub fn Ledger.has_claim(self, name: Str, pid: Pid) -> Bool {
+  @claims.any(held => held.name == name and held.owner.pid == pid)
+}
+
 pub fn Ledger.release(edit self, name: Str, pid: Pid) {
   // Another process's claim stays, even if it has the same name.
   claim every held: Claim {

@@ -5,7 +5,9 @@ import settings
 import system
 import ./client
 import ./daemon
+import ./ledger { Name, Pid }
 import ./policy { Timing }
+import ./protocol { Whose }
 
 // Puts a home server to sleep whenever it isn't useful.
 data Bedtime {
@@ -14,8 +16,14 @@ data Bedtime {
 }
 
 type Action =
-  | serve(Serve)  // run the daemon
-  | status        // say why the machine is awake, and what's planned
+  | serve(Serve)              // run the daemon
+  | status                    // say why the machine is awake, and what's planned
+  | busy(name: Name, Holder)  // keep the machine awake while the calling process lives
+  | done(name: Name, Holder)  // release that claim
+
+data Holder {
+  pid: Pid?,  // the process whose claim it is, if not the one that runs this command
+}
 
 data Serve {
   sleep: cli.Setting,  // the sleep command, which is given the alarm's Unix time or "none"
@@ -32,6 +40,10 @@ type NotNegative = Duration where it >= 0s, "can't be negative"
 Bedtime is cli.Cli { command as "COMMAND" }
 Serve is cli.Cli { sleep as "--sleep PROGRAM" }
 
+fn Holder.whose(self) -> Whose {
+  if @pid is some(pid) { :pid(pid) } else { :parent }
+}
+
 fn serve(socket: Path, options: Serve) {
   Serve { break_even, warning, resume_time, linger, sleep_timeout, .. } = options
   timing = Timing { break_even, warning, resume_time }
@@ -43,6 +55,8 @@ fn perform(bedtime: Bedtime) {
   match bedtime.command {
     :serve(options) => serve(socket, options)
     :status => client.ask(socket, :status)
+    :busy(name, holder) => client.ask(socket, :change(:busy(name, holder.whose())))
+    :done(name, holder) => client.ask(socket, :change(:done(name, holder.whose())))
   }
 }
 

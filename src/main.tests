@@ -1,6 +1,8 @@
 // These tests run the real main on a simulated machine, whose date starts at 2027-03-01 09:00 UTC.
 import exec { Script }
 import net
+import tasks
+import unix
 import server/scenarios { CommandResult, HostProcess, main_host, run_command, start_command, wait }
 
 with scenarios
@@ -33,6 +35,15 @@ fn send_raw(bytes: [u8]) -> Text {
     }
   })
 }
+
+// Plays a process that starts now.
+fn spawn(pid: Int, start_time: Int = 1) {
+  Machine.processes[pid] = unix.ProcessInfo { name: "job", parent: 1, memory: none, start_time }
+}
+
+fn end_process(pid: Int) { Machine.processes.swap_remove(pid) }
+
+fn expect_ok(arguments: Str) { expect run_command(arguments) == CommandResult {} }
 
 // What the sleep command has been given so far.
 fn alarms() -> List<Text> {
@@ -113,5 +124,93 @@ test "a second daemon leaves the first one's socket alone" {
     _ = start_daemon()
     expect start_daemon().exit_code() == 1
     expect run_command("status").exit_code == 0
+  })
+}
+
+test "the machine stays awake until the last claim is released or its process dies" {
+  with_machine(() => {
+    _ = start_daemon()
+    for pid in [70, 71] {
+      spawn(pid)
+      expect_ok("busy backup --pid {pid}")
+    }
+
+    wait(1m)
+    expect status() == """
+      awake because backup is busy
+      claim backup by process 70
+      claim backup by process 71
+
+      """
+    expect_ok("done backup --pid 70")
+    wait(1m)
+    expect alarms() == []
+
+    // It's just as dead if another process has taken its ID.
+    if each(true, false) { end_process(71) } else { spawn(71, start_time: 2) }
+    wait(4s)
+    expect alarms() == []
+    wait(3s)
+    expect alarms() == ["none"]
+  })
+}
+
+test "a claim in the warning calls off the sleep, and the next warning is a whole one" {
+  with_machine(() => {
+    _ = start_daemon()
+    spawn(70)
+    wait(14s)
+    expect status().starts_with("warning")
+    expect_ok("busy film --pid 70")
+    wait(30s)
+    expect_ok("done film --pid 70")
+    wait(4900ms)
+    expect alarms() == []
+    wait(200ms)
+    expect alarms() == ["none"]
+  })
+}
+
+test "claims that race the end of the warning either stop the sleep or wait for it to end" {
+  with_machine(() => {
+    _ = start_daemon()
+    wait(14400ms + 20ms * each(0..12))
+    clients = tasks.map_index(3, i => {
+      spawn(70 + i)
+      wait(10ms * i)
+      start_command("busy job{i} --pid {70 + i}")
+    })
+
+    wait(5s)
+    expected = if alarms().is_empty() { some(0) } else { none }
+    expect clients.all(each_client => each_client.exit_code() == expected)
+    wait(1m)
+    expect clients.all(each_client => each_client.exit_code() == 0)
+    expect status().count("claim job") == 3 and alarms().size <= 1
+  })
+}
+
+test "a client that gives up while the machine sleeps leaves no claim" {
+  with_machine(() => {
+    _ = start_daemon()
+    spawn(70)
+    wait(16s)
+    waiting = start_command("busy film --pid 70")
+    wait(1s)
+    waiting.signal(:int)
+    wait(20s)
+    expect status() == "awake because the machine has just woken\n"
+  })
+}
+
+test "a claim needs a running process, and only that process's can be released" {
+  with_machine(() => {
+    _ = start_daemon()
+    expect run_command("busy film --pid 70")
+      == CommandResult { exit_code: 1, stderr: "bedtime: process 70 isn't running\n" }
+    spawn(70)
+    expect_ok("busy film --pid 70")
+    expect run_command("done film --pid 71")
+      == CommandResult { exit_code: 1, stderr: "bedtime: process 71 has no claim named film\n" }
   })
 }

@@ -1,11 +1,16 @@
 // Words what the daemon is doing. Each line's first word says what kind of line it is.
 import time
 import zone { Zone }
+import ./ledger { Ledger }
 import ./policy { Cause, Phase, Reason, Timing }
 
 pub data Reporter { timing: Timing, zone: Zone }
 
-pub fn Reporter.status(self, phase: Phase) -> Text { "{@phase(phase)}\n" }
+pub fn Reporter.status(self, phase: Phase, ledger: Ledger) -> Text {
+  var lines = "{@phase(phase)}\n"
+  for held in ledger.claims { lines += "claim {held.name} by process {held.owner.pid}\n" }
+  lines
+}
 
 // The line stays the same for as long as the phase does.
 pub fn Reporter.phase(self, phase: Phase) -> Text {

@@ -32,6 +32,30 @@ start_daemon() {
 trap 'kill -KILL $daemon 2> /dev/null || true' EXIT
 
 start_daemon
+wait_for status_has .
+
+# A claim belongs to the process that ran the command, and goes when that's killed.
+sh -c '"$PROGRAM" busy film && exec sleep 60' &
+film=$!
+wait_for status_has "^claim film by process $film"
+sleep 3
+test ! -e asleep
+kill -KILL $film
+
+# A claim that's sent in the warning counts, even if the daemon stalls until the warning is over.
+wait_for status_has ^warning
+kill -STOP $daemon
+for _ in 1 2 3 4 5; do "$PROGRAM" status > /dev/null & done
+sleep 0.3
+"$PROGRAM" busy late --pid $$ &
+late=$!
+sleep 3
+kill -CONT $daemon
+wait_for status_has '^awake because late is busy'
+wait $late
+test ! -e asleep
+"$PROGRAM" done late
+
 wait_for test -e asleep
 test "$(cat asleep)" = none
 status_has '^sleeping with no alarm'

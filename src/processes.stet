@@ -1,0 +1,39 @@
+// Asks the kernel about the processes that own claims.
+import unix
+import ./ledger { Owner, Pid }
+import ./protocol { Refusal, Whose }
+
+// `sender` is none if the kernel didn't say who is at the other end of the socket.
+pub fn pid_of(whose: Whose, sender: Pid?) -> Pid {
+  if whose is :pid(pid) { return pid }
+  pid = sender else fail Refusal { message: "the daemon can't see the sender's process" }
+  if whose is :sender { return pid }
+
+  // Init adopts orphans and never exits, so a claim of its own would never be dropped.
+  parent = Pid.of(look_up(pid).parent)
+  if parent is some(found) and found != 1 { return found }
+  fail Refusal { message: "the sender has no parent but init" }
+}
+
+pub fn owner(whose: Whose, sender: Pid?) -> Owner {
+  pid = pid_of(whose, sender)
+  start_time = look_up(pid).start_time
+    else fail Refusal { message: "can't tell when process {pid} started" }
+  Owner { pid, start_time }
+}
+
+// A process that can't be inspected counts as alive, since that errs toward staying awake.
+pub fn is_dead(process: Owner) -> Bool {
+  match Machine.process(process.pid) {
+    :ok(info) => info.start_time is some(started) and started != process.start_time
+    :failed(e) => e is :missing
+  }
+}
+
+fn look_up(pid: Pid) -> unix.ProcessInfo {
+  match Machine.process(pid) {
+    :ok(info) => info
+    :failed(:missing) => fail Refusal { message: "process {pid} isn't running" }
+    :failed(e) => fail Refusal { message: "can't inspect process {pid}: {e}" }
+  }
+}

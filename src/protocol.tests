@@ -1,0 +1,13 @@
+test "a request reads back as it was written" (request: Request) {
+  line = request.line()
+  expect Request.parse(line) == request
+  expect line.size <= max_request_bytes and line.count("\n") == 1
+}
+
+test "any line is parsed or refused" (line: List<u8>) {
+  _ = Request.parse(line) catch Refusal(_) { Request.status }
+}
+
+test "a process ID that's out of range is refused" {
+  expect Request.parse("busy backup {each("0", "-1", "2147483648", "me")}") fails Refusal { .. }
+}
