@@ -1,5 +1,5 @@
 // Carries out the requests that edit the ledger.
-import ./ledger { Claim, Ledger, Pid }
+import ./ledger { Booking, Claim, Ledger, Pid }
 import ./processes
 import ./protocol { Change, Refusal }
 
@@ -7,7 +7,7 @@ import ./protocol { Change, Refusal }
 const quota = 10_000
 
 // Returns the ledger as the change leaves it, or fails with a Refusal.
-pub fn apply(take ledger: Ledger, change: Change, sender: Pid?) -> Ledger {
+pub fn apply(take ledger: Ledger, change: Change, sender: Pid?, now: Moment) -> Ledger {
   match change {
     :busy(name, whose) => {
       if ledger.claims.size >= quota { fail Refusal { message: "there are too many claims" } }
@@ -21,7 +21,21 @@ pub fn apply(take ledger: Ledger, change: Change, sender: Pid?) -> Ledger {
 
       ledger.release(name, pid)
     }
+    :wake(name, span) => book(edit ledger, Booking { name, window: span.window() }, now)
+    :cancel(name) => {
+      if not ledger.bookings.any(booking => booking.name == name) {
+        fail Refusal { message: "no window named {name} is pending" }
+      }
+
+      ledger.cancel(name)
+    }
   }
 
   ledger
+}
+
+fn book(edit ledger: Ledger, booking: Booking, now: Moment) {
+  if booking.window.is_over(now) { fail Refusal { message: "the window is already over" } }
+  if ledger.bookings.size >= quota { fail Refusal { message: "there are too many windows" } }
+  ledger.book(booking)
 }

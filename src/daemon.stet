@@ -67,6 +67,7 @@ fn Daemon.take_turn(edit self) {
 
     @make_changes()
     @drop_dead()
+    @serve_due()
     @decide(is_last_call)
   }
 
@@ -97,7 +98,7 @@ fn Daemon.answer_questions(edit self) {
 fn Daemon.make_changes(edit self) {
   for call in copy @callers.calls {
     :change(change) = call.request else continue
-    @ledger = changes.apply(copy @ledger, change, call.sender) catch Refusal(refusal) {
+    @ledger = changes.apply(copy @ledger, change, call.sender, Clock.now()) catch Refusal(refusal) {
       @callers.refuse(call.id, refusal.message)
       continue
     }
@@ -114,6 +115,13 @@ fn Daemon.drop_dead(edit self) {
   var dead = @ledger.owners()
   dead.retain(owner => processes.is_dead(owner))
   @ledger.drop_owners(dead)
+}
+
+fn Daemon.serve_due(edit self) {
+  now = Clock.now()
+  due = @ledger.serve_due(now)
+  for booking in due { @announce(@reporter.due(booking, now)) }
+  if due.first() is some(booking) { @stay_up(:window_due(booking.name)) }
 }
 
 fn Daemon.decide(edit self, is_last_call: Bool) {

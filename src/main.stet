@@ -3,11 +3,13 @@ import cli
 import io
 import settings
 import system
+import zone
 import ./client
 import ./daemon
 import ./ledger { Name, Pid }
 import ./policy { Timing }
-import ./protocol { Whose }
+import ./protocol { Span, Whose }
+import ./times
 
 // Puts a home server to sleep whenever it isn't useful.
 data Bedtime {
@@ -20,6 +22,9 @@ type Action =
   | status                    // say why the machine is awake, and what's planned
   | busy(name: Name, Holder)  // keep the machine awake while the calling process lives
   | done(name: Name, Holder)  // release that claim
+  // be awake sometime between, as in 02:00 05:00 or now +2h
+  | wake(name: Name, from: Text, until: Text)
+  | cancel(name: Name)  // drop the windows of that name
 
 data Holder {
   pid: Pid?,  // the process whose claim it is, if not the one that runs this command
@@ -44,6 +49,10 @@ fn Holder.whose(self) -> Whose {
   if @pid is some(pid) { :pid(pid) } else { :parent }
 }
 
+fn read_span(from: Str, until: Str) -> Span {
+  times.span(from, until, Clock.now(), zone.local(system.time_zone()))
+}
+
 fn serve(socket: Path, options: Serve) {
   Serve { break_even, warning, resume_time, linger, sleep_timeout, .. } = options
   timing = Timing { break_even, warning, resume_time }
@@ -57,6 +66,8 @@ fn perform(bedtime: Bedtime) {
     :status => client.ask(socket, :status)
     :busy(name, holder) => client.ask(socket, :change(:busy(name, holder.whose())))
     :done(name, holder) => client.ask(socket, :change(:done(name, holder.whose())))
+    :wake(name, from, until) => client.ask(socket, :change(:wake(name, read_span(from, until))))
+    :cancel(name) => client.ask(socket, :change(:cancel(name)))
   }
 }
 

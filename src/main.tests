@@ -2,8 +2,11 @@
 import exec { Script }
 import net
 import tasks
+import time
 import unix
-import server/scenarios { CommandResult, HostProcess, main_host, run_command, start_command, wait }
+import server/scenarios {
+  CommandResult, HostProcess, becomes_true, main_host, run_command, start_command, wait,
+}
 
 with scenarios
 
@@ -42,6 +45,20 @@ fn spawn(pid: Int, start_time: Int = 1) {
 }
 
 fn end_process(pid: Int) { Machine.processes.swap_remove(pid) }
+
+// The Unix time of a time of day on the first day, as the sleep command is given it.
+fn unix_time(time_of_day: Str) -> Text {
+  moment = time.parse("2027-03-01T{time_of_day}Z") else panic("it's a time of day")
+  "{moment.seconds()}"
+}
+
+// Waits for the sleep command to start, and has the date be this when it ends.
+fn sleep_until(time_of_day: Str) {
+  expect becomes_true(15m, () => status().starts_with("sleeping"))
+  moment = time.parse("2027-03-01T{time_of_day}Z") else panic("it's a time of day")
+  main_host().move_clock(moment - main_host().run_function(() => Clock.now()) - 20s)
+  wait(21s)
+}
 
 fn expect_ok(arguments: Str) { expect run_command(arguments) == CommandResult {} }
 
@@ -212,5 +229,80 @@ test "a claim needs a running process, and only that process's can be released" 
     expect_ok("busy film --pid 70")
     expect run_command("done film --pid 71")
       == CommandResult { exit_code: 1, stderr: "bedtime: process 71 has no claim named film\n" }
+  })
+}
+
+test "overlapping windows share a waking, and the machine sleeps from one waking to the next" {
+  with_machine(() => {
+    daemon = start_daemon()
+    for window in ["backup 11:00 12:00", "film 20:00 20:00", "scrub 12:00 15:00"] {
+      expect_ok("wake {window}")
+    }
+
+    expect status() == """
+      awake because the daemon has just started
+      waking 2027-03-01T12:00:00+00:00
+      window backup from 2027-03-01T11:00:00+00:00 until 2027-03-01T12:00:00+00:00
+      window scrub from 2027-03-01T12:00:00+00:00 until 2027-03-01T15:00:00+00:00
+      waking 2027-03-01T20:00:00+00:00
+      window film from 2027-03-01T20:00:00+00:00 until 2027-03-01T20:00:00+00:00
+
+      """
+    sleep_until("11:59:40")
+    sleep_until("19:59:40")
+    wait(40s)
+    expect alarms() == [unix_time("11:59:30"), unix_time("19:59:30"), "none"]
+    expect daemon.stderr().count("\ndue ") == 3
+  })
+}
+
+test "a short gap is spent awake, and status says why" {
+  with_machine(() => {
+    _ = start_daemon()
+    expect_ok("wake backup 09:02 10:00")
+    wait(30s)
+    expect status().starts_with(
+      "awake because a sleep before the waking at 2027-03-01T09:02:00+00:00 would be under the break-even time of 10m0s\n"
+    )
+    wait(95s)
+    expect status() == "awake because the window for backup has just opened\n" and alarms() == []
+    wait(15s)
+    expect alarms() == ["none"]
+  })
+}
+
+test "the alarm allows for windows that are booked and canceled in the warning" {
+  with_machine(() => {
+    _ = start_daemon()
+    expect_ok("wake early 10:00 10:30")
+    wait(13s)
+    expect_ok("wake later 11:00 12:00")
+    expect_ok("cancel early")
+    expect run_command("cancel early").exit_code == 1
+    wait(3s)
+    expect alarms() == [unix_time("10:59:30")]
+  })
+}
+
+test "a window that the machine overslept is reported as late, and one that's over is refused" {
+  with_machine(() => {
+    daemon = start_daemon()
+    expect_ok("wake backup 11:00 12:00")
+    sleep_until("13:00:00")
+    expect daemon.stderr().contains("\nlate backup from")
+    expect run_command("wake backup 2027-03-01T11:00:00Z 12:00")
+      == CommandResult { exit_code: 1, stderr: "bedtime: the window is already over\n" }
+  })
+}
+
+test "setting the date doesn't shorten the warning" {
+  with_machine(() => {
+    _ = start_daemon()
+    wait(11s)
+    main_host().move_clock(each(1h, -1h))
+    wait(3s)
+    expect alarms() == []
+    wait(2s)
+    expect alarms() == ["none"]
   })
 }

@@ -3,7 +3,8 @@
 // The machine has to be awake at some moment from `from` to `until`, which both count.
 pub data Window { from: Moment, until: Moment } where from <= until
 
-pub fn Window.contains(self, moment: Moment) -> Bool { @from <= moment <= @until }
+// Times are given in whole seconds, so a window has all of its last one.
+pub fn Window.is_over(self, now: Moment) -> Bool { now >= @until + 1s }
 
 // Returns the moments to be awake at, earliest first. Each is the first moment at which all the
 // windows of its group are open, which leaves the most room for a machine that's slow to wake.

@@ -1,23 +1,41 @@
 // The socket's protocol. A client connects and sends one line. The reply's last line is `ok`, or
 // `error` and a message.
 import ./ledger { Name, Pid }
+import ./plan { Window }
 
 pub const max_request_bytes = 1024
 
 pub type Request = change(Change) | status
 
 // The requests that edit the ledger.
-pub type Change = busy(Name, Whose) | done(Name, Whose)
+pub type Change = busy(Name, Whose) | done(Name, Whose) | wake(Name, Span) | cancel(Name)
 
 // The daemon finds the sender and its parent itself, so those are right even for a client in a
 // container, where process IDs are different.
 pub type Whose = sender | parent | pid(Pid)
+
+// A window as it's sent, in Unix time.
+pub data Span { from: Second, until: Second } where from <= until
+pub type Second = Int where 0 <= it <= 253_402_300_799
+
+pub const out_of_range = "a time has to be in the years 1970 to 9999"
 
 // Why a request wasn't carried out.
 pub data Refusal { message: Text }
 
 Refusal is Shown {
   fn text(self) -> Text { @message }
+}
+
+pub fn Span.between(start: Int, end: Int) -> Span {
+  (some(from), some(until)) = (Second.of(start), Second.of(end))
+    else fail Refusal { message: out_of_range }
+  if until < from { fail Refusal { message: "the window ends before it starts" } }
+  Span { from, until }
+}
+
+pub fn Span.window(self) -> Window {
+  Window { from: Moment.from_seconds(@from), until: Moment.from_seconds(@until) }
 }
 
 pub fn Request.parse(line: [u8]) -> Request {
@@ -28,6 +46,8 @@ pub fn Request.parse(line: [u8]) -> Request {
     ["busy", name, whose] => :change(:busy(parse_name(name), parse_whose(whose)))
     ["done", name] => :change(:done(parse_name(name), :sender))
     ["done", name, whose] => :change(:done(parse_name(name), parse_whose(whose)))
+    ["wake", name, from, until] => :change(:wake(parse_name(name), parse_span(from, until)))
+    ["cancel", name] => :change(:cancel(parse_name(name)))
     else => fail Refusal { message: "unknown request, or the wrong number of words" }
   }
 }
@@ -42,11 +62,19 @@ fn parse_whose(word: Str) -> Whose {
   fail Refusal { message: "expected a process ID, or the word parent" }
 }
 
+fn parse_span(from: Str, until: Str) -> Span {
+  (some(start), some(end)) = (from.to_int(), until.to_int())
+    else fail Refusal { message: "expected two Unix times, in seconds" }
+  Span.between(start, end)
+}
+
 pub fn Request.line(self) -> Text {
   match self {
     :status => "status\n"
     :change(:busy(name, whose)) => "busy {name}{whose.suffix()}\n"
     :change(:done(name, whose)) => "done {name}{whose.suffix()}\n"
+    :change(:wake(name, span)) => "wake {name} {span.from} {span.until}\n"
+    :change(:cancel(name)) => "cancel {name}\n"
   }
 }
 

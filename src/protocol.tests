@@ -11,3 +11,9 @@ test "any line is parsed or refused" (line: List<u8>) {
 test "a process ID that's out of range is refused" {
   expect Request.parse("busy backup {each("0", "-1", "2147483648", "me")}") fails Refusal { .. }
 }
+
+test "a window that's backward or out of range is refused" {
+  expect Request.parse(
+    "wake backup {each("5 4", "-1 4", "5 253402300800", "5 later")}"
+  ) fails Refusal { .. }
+}

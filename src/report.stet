@@ -1,7 +1,7 @@
 // Words what the daemon is doing. Each line's first word says what kind of line it is.
 import time
 import zone { Zone }
-import ./ledger { Ledger }
+import ./ledger { Booking, Ledger }
 import ./policy { Cause, Phase, Reason, Timing }
 
 pub data Reporter { timing: Timing, zone: Zone }
@@ -9,7 +9,25 @@ pub data Reporter { timing: Timing, zone: Zone }
 pub fn Reporter.status(self, phase: Phase, ledger: Ledger) -> Text {
   var lines = "{@phase(phase)}\n"
   for held in ledger.claims { lines += "claim {held.name} by process {held.owner.pid}\n" }
+
+  // Each window comes after the waking that it will be served at.
+  var bookings = ledger.bookings.sorted_by(booking => booking.window.from)[..]
+  for waking in ledger.wakings() {
+    lines += "waking {@date(waking)}\n"
+    served = bookings.partition_point(booking => booking.window.from <= waking)
+    for booking in bookings[..served] { lines += "window {@booking(booking)}\n" }
+    bookings = bookings[served..]
+  }
+
   lines
+}
+
+pub fn Reporter.due(self, booking: Booking, now: Moment) -> Text {
+  "{if booking.window.is_over(now) { "late" } else { "due" }} {@booking(booking)}"
+}
+
+fn Reporter.booking(self, booking: Booking) -> Text {
+  "{booking.name} from {@date(booking.window.from)} until {@date(booking.window.until)}"
 }
 
 // The line stays the same for as long as the phase does.

@@ -1,0 +1,33 @@
+// Reads a window in Berlin's time zone, and gives its ends in UTC.
+fn read(from: Str, until: Str, now: Str = "2027-01-07T11:00:00.4Z") -> Text {
+  berlin = zone.parse_posix("CET-1CEST,M3.5.0,M10.5.0/3") else panic("it's a valid rule")
+  window = span(from, until, time.parse(now) else panic("it's a timestamp"), berlin).window()
+  [window.from, window.until].map(end => zone.format("%m-%d %H:%M:%S", end)).join(" to ")
+}
+
+expect read("now", "+1h30m") == "01-07 11:00:00 to 01-07 12:30:00"
+expect read("2027-02-01T03:00:00+01:00", "04:00") == "02-01 02:00:00 to 02-01 03:00:00"
+
+test "a time of day is the next one, and the end follows the start" {
+  expect read("13:00", "13:00") == "01-07 12:00:00 to 01-07 12:00:00"
+  expect read("23:00", "01:00") == "01-07 22:00:00 to 01-08 00:00:00"
+  expect read("12:00", "14:00") == "01-08 11:00:00 to 01-08 13:00:00"
+  expect read("now", "02:00") == "01-07 11:00:00 to 01-08 01:00:00"
+}
+
+test "a window keeps to its night when the clocks change" {
+  expect read("02:30", "03:00", now: "2027-03-27T20:00:00Z") == "03-28 01:00:00 to 03-28 01:00:00"
+  expect read("02:30", "03:00", now: "2027-10-30T20:00:00Z") == "10-31 00:30:00 to 10-31 02:00:00"
+}
+
+test "nonsense is refused" {
+  expect read(
+    each("soon", "25:00", "+", "90m", "+3h", "1969-01-01T00:00:00Z"),
+    "+2h",
+  ) fails Refusal { .. }
+  expect read(each("now", "+200y", "9999-12-31T22:00:00Z"), "1999-01-01T00:00:00Z") fails Refusal {
+    ..,
+  }
+
+  expect read("9999-12-31T22:00:00Z", "01:00") fails Refusal { .. }
+}
