@@ -6,12 +6,13 @@ import tasks
 import zone
 import ./callers { Callers }
 import ./changes
-import ./ledger { Ledger }
+import ./ledger { Ledger, Pid }
 import ./policy { Cause, Linger, Now, Phase, Timing }
 import ./processes
-import ./protocol { Refusal }
+import ./protocol { Change, Refusal }
 import ./report { Reporter }
 import ./sleeper { Sleeper }
+import ./store { Store }
 
 // The least time between two checks of every owner, however many requests come.
 const death_check_interval = 500ms
@@ -29,20 +30,24 @@ type Daemon {
   reporter: Reporter,
   callers: Callers,
   sleeper: Sleeper,
+  store: Store,
   ledger: Ledger,
   linger: Linger,
   phase: Phase,
   next_death_check: MonotonicTime = MonotonicTime.distant_past(),
 }
 
-pub fn run(socket: Path, options: Options) {
+pub fn run(socket: Path, state: Path, options: Options) {
+  saved = Store.open(state)
+  ledger = saved.load()
   var daemon = Daemon {
     timing: options.timing,
     linger_time: options.linger,
     reporter: Reporter { timing: options.timing, zone: zone.local(system.time_zone()) },
     callers: Callers.listen(socket),
     sleeper: Sleeper.new(options.sleep_program, options.sleep_timeout),
-    ledger: Ledger.new(),
+    store: saved,
+    ledger,
     linger: Linger { cause: :started, ends: Clock.monotonic() + options.linger },
     phase: :awake(:lingering(:started)),
   }
@@ -98,13 +103,30 @@ fn Daemon.answer_questions(edit self) {
 fn Daemon.make_changes(edit self) {
   for call in copy @callers.calls {
     :change(change) = call.request else continue
-    @ledger = changes.apply(copy @ledger, change, call.sender, Clock.now()) catch Refusal(refusal) {
+    @make_change(change, call.sender) catch Refusal(refusal) {
       @callers.refuse(call.id, refusal.message)
       continue
     }
 
     @callers.answer(call.id)
   }
+}
+
+// A change only takes effect once it's saved.
+fn Daemon.make_change(edit self, change: Change, sender: Pid?) {
+  changed = changes.apply(copy @ledger, change, sender, Clock.now())
+  @store.save(changed) catch e {
+    // Somebody wants the machine, and may try again.
+    @stay_up(:save_failed)
+    fail Refusal { message: "the daemon can't save: {e}" }
+  }
+
+  @ledger = changed
+}
+
+// If this fails, a restart only has to drop the same owners, or serve the same windows, again.
+fn Daemon.save_progress(self) {
+  @store.save(@ledger) catch e { Log.line("can't save: {e}") }
 }
 
 fn Daemon.drop_dead(edit self) {
@@ -114,14 +136,19 @@ fn Daemon.drop_dead(edit self) {
 
   var dead = @ledger.owners()
   dead.retain(owner => processes.is_dead(owner))
+  if dead.is_empty() { return }
   @ledger.drop_owners(dead)
+  @save_progress()
 }
 
 fn Daemon.serve_due(edit self) {
   now = Clock.now()
   due = @ledger.serve_due(now)
   for booking in due { @announce(@reporter.due(booking, now)) }
-  if due.first() is some(booking) { @stay_up(:window_due(booking.name)) }
+  if due.first() is some(booking) {
+    @save_progress()
+    @stay_up(:window_due(booking.name))
+  }
 }
 
 fn Daemon.decide(edit self, is_last_call: Bool) {

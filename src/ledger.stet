@@ -1,4 +1,5 @@
 // What the clients have asked for: who is busy, and which windows are pending.
+import json { Json }
 import ./plan { Window }
 
 pub type Name = Text where is_name(it), "must be one word of at most 200 bytes"
@@ -14,6 +15,8 @@ pub data Claim { name: Name, owner: Owner }
 pub data Booking { name: Name, window: Window, owner: Owner? = none }
 
 pub type Ledger { pub readonly claims: List<Claim> = [], pub readonly bookings: List<Booking> = [] }
+
+pub Ledger is Json
 
 fn is_name(text: Str) -> Bool {
   1 <= text.size <= 200

@@ -32,6 +32,7 @@ data Holder {
 
 data Serve {
   sleep: cli.Setting,  // the sleep command, which is given the alarm's Unix time or "none"
+  state: cli.File?,  // the folder for saved claims and windows, if not /var/lib/bedtime
   break_even: Positive = 10m,  // the shortest sleep that's worth taking
   warning: Positive = 30s,  // how long clients have to object
   resume_time: NotNegative = 30s,  // how long before a waking to set the alarm
@@ -43,7 +44,7 @@ type Positive = Duration where it > 0s, "must be more than 0s"
 type NotNegative = Duration where it >= 0s, "can't be negative"
 
 Bedtime is cli.Cli { command as "COMMAND" }
-Serve is cli.Cli { sleep as "--sleep PROGRAM" }
+Serve is cli.Cli { sleep as "--sleep PROGRAM", state as "--state FOLDER" }
 
 fn Holder.whose(self) -> Whose {
   if @pid is some(pid) { :pid(pid) } else { :parent }
@@ -56,7 +57,13 @@ fn read_span(from: Str, until: Str) -> Span {
 fn serve(socket: Path, options: Serve) {
   Serve { break_even, warning, resume_time, linger, sleep_timeout, .. } = options
   timing = Timing { break_even, warning, resume_time }
-  daemon.run(socket, daemon.Options { timing, linger, sleep_program: options.sleep, sleep_timeout })
+  state = options.state?.path() else "/var/lib/bedtime"
+  daemon.run(socket, state, daemon.Options {
+    timing,
+    linger,
+    sleep_program: options.sleep,
+    sleep_timeout,
+  })
 }
 
 fn perform(bedtime: Bedtime) {

@@ -10,16 +10,26 @@ import server/scenarios {
 
 with scenarios
 
+const boot_id_file = "/proc/sys/kernel/random/boot_id"
+
 fn with_machine(scene: fn()) {
-  scenarios.run(main, autostart: false, settings: ["BEDTIME_SOCKET=socket"], () => {
-    Exec.register("suspend", Script { steps: [:sleep(20s)] })
-    scene()
-  })
+  scenarios.run(
+    main,
+    autostart: false,
+    settings: ["BEDTIME_SOCKET=socket"],
+    files: [(boot_id_file, "first\n")],
+    () => {
+      Exec.register("suspend", Script { steps: [:sleep(20s)] })
+      scene()
+    },
+  )
 }
 
 // Left alone, the daemon warns after 10 s and sleeps after 15 s.
 fn start_daemon() -> HostProcess {
-  daemon = start_command("serve --sleep suspend --linger 10s --warning 5s --sleep-timeout 1m")
+  daemon = start_command(
+    "serve --sleep suspend --state state --linger 10s --warning 5s --sleep-timeout 1m"
+  )
   wait(500ms)
   daemon
 }
@@ -136,10 +146,11 @@ test "a bad request is refused, and a silent client doesn't hold up sleep" {
   })
 }
 
-test "a second daemon leaves the first one's socket alone" {
+test "a second daemon can't share the first one's socket or state" {
   with_machine(() => {
     _ = start_daemon()
-    expect start_daemon().exit_code() == 1
+    other = each("--state elsewhere", "--state state --socket elsewhere")
+    expect run_command("serve --sleep suspend {other}").exit_code == 1
     expect run_command("status").exit_code == 0
   })
 }
@@ -304,5 +315,72 @@ test "setting the date doesn't shorten the warning" {
     expect alarms() == []
     wait(2s)
     expect alarms() == ["none"]
+  })
+}
+
+test "claims and windows outlast the daemon, and only windows outlast a reboot" {
+  with_machine(() => {
+    first = start_daemon()
+    spawn(70)
+    expect_ok("busy film --pid 70")
+    expect_ok("wake backup 11:00 12:00")
+    before = status()
+    first.signal(each(:kill, :term))
+    wait(1s)
+    _ = start_daemon()
+    wait(1m)
+    expect status() == before and alarms() == []
+
+    // After the reboot, another process happens to have the same ID and start time.
+    main_host().power_loss()
+    main_host().write_file(boot_id_file, "second\n")
+    spawn(70)
+    _ = start_daemon()
+    wait(16s)
+    expect alarms() == [unix_time("10:59:30")]
+  })
+}
+
+test "a window that was served isn't served again after a restart" {
+  with_machine(() => {
+    first = start_daemon()
+    expect_ok("wake backup now +1h")
+    first.signal(:kill)
+    wait(1s)
+    expect not start_daemon().stderr().contains("backup")
+  })
+}
+
+test "whatever fails, a window that was accepted is still there" {
+  with_machine(() => {
+    _ = start_daemon()
+    accepted = simulate(() => {
+      ["a", "b"].filter(name => run_command("wake {name} 11:00 12:00").exit_code == 0)
+    })
+
+    main_host().power_loss()
+    _ = start_daemon()
+    expect run_command("status").exit_code == 0
+    for name in accepted { expect status().contains("window {name} from") }
+  })
+}
+
+test "a request that can't be saved is refused, and calls off the warning" {
+  with_machine(() => {
+    _ = start_daemon()
+    spawn(70)
+    wait(12s)
+    main_host().set_disk_fault(:full)
+    expect run_command("busy film --pid 70").stderr.starts_with("bedtime: the daemon can't save")
+    expect status() == "awake because a request couldn't be saved\n"
+  })
+}
+
+test "a damaged state file stops the daemon, and is left as it is" {
+  with_machine(() => {
+    main_host().write_file("state/ledger.json", `{"boot_id":`)
+    daemon = start_daemon()
+    expect daemon.exit_code() == 1 and daemon.stderr().contains("is damaged")
+    expect main_host().read_file("state/ledger.json") == `{"boot_id":`
   })
 }

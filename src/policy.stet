@@ -16,7 +16,13 @@ pub data Now { date: Moment, steady: MonotonicTime }
 // The machine stays awake for a while after some events, so that programs can make their claims.
 pub data Linger { cause: Cause, ends: MonotonicTime }
 
-pub type Cause = started | woke | window_due(Name) | objection(Name) | sleep_failed(Text)
+pub type Cause =
+  | started
+  | woke
+  | window_due(Name)
+  | objection(Name)
+  | sleep_failed(Text)
+  | save_failed
 
 pub type Phase =
   | awake(Reason)

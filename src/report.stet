@@ -58,6 +58,7 @@ fn describe(cause: Cause) -> Text {
     :window_due(name) => "the window for {name} has just opened"
     :objection(name) => "{name} objected"
     :sleep_failed(how) => "the sleep command {how}"
+    :save_failed => "a request couldn't be saved"
   }
 }
 

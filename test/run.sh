@@ -26,7 +26,7 @@ export BEDTIME_SOCKET=socket
 status_has() { "$PROGRAM" status 2> /dev/null | grep -q -- "$1"; }
 
 start_daemon() {
-  "$PROGRAM" serve --sleep ./suspend --linger 0s --warning 2s 2>> log &
+  "$PROGRAM" serve --sleep ./suspend --state state --linger 0s --warning 2s 2>> log &
   daemon=$!
 }
 trap 'kill -KILL $daemon 2> /dev/null || true' EXIT
@@ -34,10 +34,14 @@ trap 'kill -KILL $daemon 2> /dev/null || true' EXIT
 start_daemon
 wait_for status_has .
 
-# A claim belongs to the process that ran the command, and goes when that's killed.
+# A claim belongs to the process that ran the command, outlasts the daemon, and goes when its
+# process is killed.
 sh -c '"$PROGRAM" busy film && exec sleep 60' &
 film=$!
 wait_for status_has "^claim film by process $film"
+kill -KILL $daemon
+wait $daemon || true
+start_daemon
 sleep 3
 test ! -e asleep
 kill -KILL $film
