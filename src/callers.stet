@@ -7,7 +7,10 @@ import tasks
 import ./ledger { Pid }
 import ./protocol { Refusal, Request }
 
+// Watchers and calls that wait can't use up the connections, so a new claim can always get in.
 const max_connections = 4096
+const max_watchers = 1000
+const max_waiting_calls = 1000
 
 // How long a client has to send its request.
 const request_timeout = 10s
@@ -26,6 +29,7 @@ pub type Callers {
   connection_count: Int = 0,
   arrivals: Map<CallId, Arrival> = Map(),
   pub readonly calls: List<Call> = [],  // oldest first
+  watchers: List<CallId> = [],
   hung_up: List<CallId> = [],
 }
 
@@ -107,10 +111,28 @@ fn Callers.read(edit self, id: CallId, bytes: [u8]) {
   @arrivals.swap_remove(id)
 }
 
-// Withdraws the requests of clients that closed their side and couldn't be answered at once. They
-// have most likely been interrupted, and would never know of a claim that was made for them later.
-pub fn Callers.dismiss_hung_up(edit self) {
+// Refuses the calls that couldn't be answered at once and mustn't go on waiting.
+pub fn Callers.trim(edit self) {
+  // Such a client has most likely been interrupted, and would never know of a claim made later.
   for id in replace(edit @hung_up, []) { @refuse(id, "the client hung up before its answer") }
+  while @calls.size > max_waiting_calls {
+    @refuse(@calls[@calls.size - 1].id, "too many clients are waiting")
+  }
+}
+
+// Sends `first_line`, and from then on each line that's broadcast.
+pub fn Callers.subscribe(edit self, id: CallId, first_line: Str) {
+  if @watchers.size >= max_watchers { return @refuse(id, "there are too many watchers") }
+  @forget(id)
+  @watchers.push(id)
+  _ = @connections.send(id, "{first_line}\n")
+}
+
+pub fn Callers.broadcast(edit self, line: Str) {
+  for id in @watchers {
+    // A watcher is cut off rather than left to miss a warning without knowing it.
+    if @connections.send(id, "{line}\n") is :full { @connections.abort(id) }
+  }
 }
 
 // Each of `lines` ends with a newline.
@@ -127,4 +149,5 @@ fn Callers.finish(edit self, id: CallId, reply: Str) {
 fn Callers.forget(edit self, id: CallId) {
   @arrivals.swap_remove(id)
   @calls.retain(call => call.id != id)
+  @watchers.retain(watcher => watcher != id)
 }

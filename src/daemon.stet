@@ -70,14 +70,14 @@ fn Daemon.take_turn(edit self) {
     is_last_call = @phase is :warning(ends) and Clock.monotonic() >= ends
     if is_last_call { @callers.catch_up() }
 
-    @make_changes()
+    @take_requests()
     @drop_dead()
     @serve_due()
     @decide(is_last_call)
   }
 
   @answer_questions()
-  @callers.dismiss_hung_up()
+  @callers.trim()
 }
 
 // Waits for something to happen, or for the next whole second. Reading the date that often
@@ -95,17 +95,24 @@ fn Daemon.answer_questions(edit self) {
   for call in copy @callers.calls {
     match call.request {
       :status => @callers.answer(call.id, @reporter.status(@phase, @ledger))
+      :watch => @callers.subscribe(call.id, @reporter.phase(@phase))
+
+      // These are only left if the sleep command is running.
+      :object(_) => @callers.refuse(call.id, "it's too late, as the machine is going to sleep")
       :change(_) => {}
     }
   }
 }
 
-fn Daemon.make_changes(edit self) {
+fn Daemon.take_requests(edit self) {
   for call in copy @callers.calls {
-    :change(change) = call.request else continue
-    @make_change(change, call.sender) catch Refusal(refusal) {
-      @callers.refuse(call.id, refusal.message)
-      continue
+    match call.request {
+      :change(change) => @make_change(change, call.sender) catch Refusal(refusal) {
+        @callers.refuse(call.id, refusal.message)
+        continue
+      }
+      :object(name) => @stay_up(:objection(name))
+      :status | :watch => continue
     }
 
     @callers.answer(call.id)
@@ -175,4 +182,7 @@ fn Daemon.enter(edit self, phase: Phase) {
   @phase = phase
 }
 
-fn Daemon.announce(self, line: Str) { Log.line(system.unquoted_line(line)) }
+fn Daemon.announce(edit self, line: Str) {
+  Log.line(system.unquoted_line(line))
+  @callers.broadcast(line)
+}

@@ -25,6 +25,8 @@ type Action =
   // be awake sometime between, as in 02:00 05:00 or now +2h
   | wake(name: Name, from: Text, until: Text)
   | cancel(name: Name)  // drop the windows of that name
+  | watch               // print each event as it happens, including the warning
+  | object(name: Name)  // call off the warning, and stay up for the linger time
 
 data Holder {
   pid: Pid?,  // the process whose claim it is, if not the one that runs this command
@@ -75,6 +77,8 @@ fn perform(bedtime: Bedtime) {
     :done(name, holder) => client.ask(socket, :change(:done(name, holder.whose())))
     :wake(name, from, until) => client.ask(socket, :change(:wake(name, read_span(from, until))))
     :cancel(name) => client.ask(socket, :change(:cancel(name)))
+    :watch => client.ask(socket, :watch)
+    :object(name) => client.ask(socket, :object(name))
   }
 }
 

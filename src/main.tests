@@ -384,3 +384,36 @@ test "a damaged state file stops the daemon, and is left as it is" {
     expect main_host().read_file("state/ledger.json") == `{"boot_id":`
   })
 }
+
+test "watchers hear the warning, and an objection puts off the sleep" {
+  with_machine(() => {
+    _ = start_daemon()
+    early = start_command("watch")
+    wait(12s)
+    late = start_command("watch")
+    wait(2s)
+    expect_ok("object guest")
+    wait(14s)
+    expect alarms() == []
+    wait(3s)
+    expect late.stdout() == """
+      warning of sleep, with 5s to object
+      awake because guest objected
+      warning of sleep, with 5s to object
+      sleeping with no alarm
+
+      """
+    expect early.stdout() == "awake because the daemon has just started\n{late.stdout()}"
+    expect run_command("object guest").stderr.contains("too late")
+  })
+}
+
+test "a watcher learns that the daemon has gone" {
+  with_machine(() => {
+    daemon = start_daemon()
+    watcher = start_command("watch")
+    wait(1s)
+    daemon.signal(:term)
+    expect watcher.wait_for_exit(1s) == 3
+  })
+}

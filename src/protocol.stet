@@ -1,11 +1,11 @@
 // The socket's protocol. A client connects and sends one line. The reply's last line is `ok`, or
-// `error` and a message.
+// `error` and a message. The reply to `watch` goes on for as long as the client listens.
 import ./ledger { Name, Pid }
 import ./plan { Window }
 
 pub const max_request_bytes = 1024
 
-pub type Request = change(Change) | status
+pub type Request = change(Change) | object(Name) | status | watch
 
 // The requests that edit the ledger.
 pub type Change = busy(Name, Whose) | done(Name, Whose) | wake(Name, Span) | cancel(Name)
@@ -42,6 +42,8 @@ pub fn Request.parse(line: [u8]) -> Request {
   text = line.utf8() else fail Refusal { message: "the request isn't UTF-8" }
   match text.words().list() {
     ["status"] => :status
+    ["watch"] => :watch
+    ["object", name] => :object(parse_name(name))
     ["busy", name] => :change(:busy(parse_name(name), :sender))
     ["busy", name, whose] => :change(:busy(parse_name(name), parse_whose(whose)))
     ["done", name] => :change(:done(parse_name(name), :sender))
@@ -71,6 +73,8 @@ fn parse_span(from: Str, until: Str) -> Span {
 pub fn Request.line(self) -> Text {
   match self {
     :status => "status\n"
+    :watch => "watch\n"
+    :object(name) => "object {name}\n"
     :change(:busy(name, whose)) => "busy {name}{whose.suffix()}\n"
     :change(:done(name, whose)) => "done {name}{whose.suffix()}\n"
     :change(:wake(name, span)) => "wake {name} {span.from} {span.until}\n"

@@ -58,7 +58,14 @@ kill -CONT $daemon
 wait_for status_has '^awake because late is busy'
 wait $late
 test ! -e asleep
+
+# A watcher in a pipeline hears the warning in time to object.
+"$PROGRAM" watch | while read -r event _; do
+  if [ "$event" = warning ] && [ ! -e objected ]; then "$PROGRAM" object guest && touch objected; fi
+done &
 "$PROGRAM" done late
+wait_for test -e objected
+grep -q '^awake because guest objected' log
 
 wait_for test -e asleep
 test "$(cat asleep)" = none
