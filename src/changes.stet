@@ -22,6 +22,10 @@ pub fn apply(take ledger: Ledger, change: Change, sender: Pid?, now: Moment) -> 
       ledger.release(name, pid)
     }
     :wake(name, span) => book(edit ledger, Booking { name, window: span.window() }, now)
+    :chore(name, span) => {
+      owner = processes.owner(:sender, sender)
+      book(edit ledger, Booking { name, window: span.window(), owner }, now)
+    }
     :cancel(name) => {
       if not ledger.bookings.any(booking => booking.name == name) {
         fail Refusal { message: "no window named {name} is pending" }

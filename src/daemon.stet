@@ -4,7 +4,7 @@ import cli
 import system
 import tasks
 import zone
-import ./callers { Callers }
+import ./callers { Call, Callers }
 import ./changes
 import ./ledger { Ledger, Pid }
 import ./policy { Cause, Linger, Now, Phase, Timing }
@@ -96,12 +96,23 @@ fn Daemon.answer_questions(edit self) {
     match call.request {
       :status => @callers.answer(call.id, @reporter.status(@phase, @ledger))
       :watch => @callers.subscribe(call.id, @reporter.phase(@phase))
+      :wait(name) => @answer_wait(call, name)
 
       // These are only left if the sleep command is running.
       :object(_) => @callers.refuse(call.id, "it's too late, as the machine is going to sleep")
       :change(_) => {}
     }
   }
+}
+
+// Leaves the call unanswered for as long as the sender's chore is pending.
+fn Daemon.answer_wait(edit self, call: Call, name: Str) {
+  if call.sender is some(pid) {
+    if @ledger.has_chore(name, pid) { return }
+    if @ledger.has_claim(name, pid) { return @callers.answer(call.id) }
+  }
+
+  @callers.refuse(call.id, "the chore {name} was canceled, or never booked")
 }
 
 fn Daemon.take_requests(edit self) {
@@ -112,7 +123,7 @@ fn Daemon.take_requests(edit self) {
         continue
       }
       :object(name) => @stay_up(:objection(name))
-      :status | :watch => continue
+      :status | :watch | :wait(_) => continue
     }
 
     @callers.answer(call.id)

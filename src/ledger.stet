@@ -60,6 +60,12 @@ pub fn Ledger.book(edit self, added: Booking) {
   @bookings.push_unique(added)
 }
 
+pub fn Ledger.has_chore(self, name: Str, pid: Pid) -> Bool {
+  @bookings.any(
+    booking => booking.owner is some(owner) and owner.pid == pid and booking.name == name
+  )
+}
+
 pub fn Ledger.cancel(edit self, name: Str) {
   claim every booking: Booking {
     @bookings.has(booking) == ((old @bookings).has(booking) and booking.name != name)

@@ -4,11 +4,12 @@ import io
 import settings
 import system
 import zone
+import ./chore
 import ./client
 import ./daemon
 import ./ledger { Name, Pid }
 import ./policy { Timing }
-import ./protocol { Span, Whose }
+import ./protocol { Refusal, Span, Whose }
 import ./times
 
 // Puts a home server to sleep whenever it isn't useful.
@@ -25,8 +26,14 @@ type Action =
   // be awake sometime between, as in 02:00 05:00 or now +2h
   | wake(name: Name, from: Text, until: Text)
   | cancel(name: Name)  // drop the windows of that name
-  | watch               // print each event as it happens, including the warning
+  | watch  // print each event as it happens, including the warning
   | object(name: Name)  // call off the warning, and stay up for the linger time
+  | run(program: cli.Setting, arguments: cli.Rest, Run)  // run a command under a claim
+
+data Run {
+  name: Name?,             // the claim's name, if not the program's
+  between: (Text, Text)?,  // first wait for the machine to be awake in this window
+}
 
 data Holder {
   pid: Pid?,  // the process whose claim it is, if not the one that runs this command
@@ -46,10 +53,17 @@ type Positive = Duration where it > 0s, "must be more than 0s"
 type NotNegative = Duration where it >= 0s, "can't be negative"
 
 Bedtime is cli.Cli { command as "COMMAND" }
+Run is cli.Cli { between as "--between FROM UNTIL" }
 Serve is cli.Cli { sleep as "--sleep PROGRAM", state as "--state FOLDER" }
 
 fn Holder.whose(self) -> Whose {
   if @pid is some(pid) { :pid(pid) } else { :parent }
+}
+
+fn name_after(program: Str) -> Name {
+  file_name = program.cut_last('/').1 else program
+  Name.of(file_name)
+    else fail Refusal { message: "the program's name won't do for a claim, so give a --name" }
 }
 
 fn read_span(from: Str, until: Str) -> Span {
@@ -79,6 +93,11 @@ fn perform(bedtime: Bedtime) {
     :cancel(name) => client.ask(socket, :change(:cancel(name)))
     :watch => client.ask(socket, :watch)
     :object(name) => client.ask(socket, :object(name))
+    :run(program, arguments, options) => {
+      name = options.name else name_after(program.text())
+      window = if options.between is some((from, until)) { read_span(from, until) } else { none }
+      chore.run(socket, name, window, program, arguments.texts())
+    }
   }
 }
 
@@ -91,6 +110,7 @@ fn main() -> u8 {
   perform(bedtime) catch e {
     return match e {
       client.Unreachable(problem) => complain(3, "no answer from the daemon: {problem.why}")
+      chore.CannotRun(problem) => complain(127, problem.message)
       else => complain(1, "{e}")
     }
   }

@@ -5,10 +5,15 @@ import ./plan { Window }
 
 pub const max_request_bytes = 1024
 
-pub type Request = change(Change) | object(Name) | status | watch
+pub type Request = change(Change) | object(Name) | wait(Name) | status | watch
 
 // The requests that edit the ledger.
-pub type Change = busy(Name, Whose) | done(Name, Whose) | wake(Name, Span) | cancel(Name)
+pub type Change =
+  | busy(Name, Whose)
+  | done(Name, Whose)
+  | wake(Name, Span)
+  | chore(Name, Span)
+  | cancel(Name)
 
 // The daemon finds the sender and its parent itself, so those are right even for a client in a
 // container, where process IDs are different.
@@ -43,12 +48,14 @@ pub fn Request.parse(line: [u8]) -> Request {
   match text.words().list() {
     ["status"] => :status
     ["watch"] => :watch
+    ["wait", name] => :wait(parse_name(name))
     ["object", name] => :object(parse_name(name))
     ["busy", name] => :change(:busy(parse_name(name), :sender))
     ["busy", name, whose] => :change(:busy(parse_name(name), parse_whose(whose)))
     ["done", name] => :change(:done(parse_name(name), :sender))
     ["done", name, whose] => :change(:done(parse_name(name), parse_whose(whose)))
     ["wake", name, from, until] => :change(:wake(parse_name(name), parse_span(from, until)))
+    ["chore", name, from, until] => :change(:chore(parse_name(name), parse_span(from, until)))
     ["cancel", name] => :change(:cancel(parse_name(name)))
     else => fail Refusal { message: "unknown request, or the wrong number of words" }
   }
@@ -74,10 +81,12 @@ pub fn Request.line(self) -> Text {
   match self {
     :status => "status\n"
     :watch => "watch\n"
+    :wait(name) => "wait {name}\n"
     :object(name) => "object {name}\n"
     :change(:busy(name, whose)) => "busy {name}{whose.suffix()}\n"
     :change(:done(name, whose)) => "done {name}{whose.suffix()}\n"
     :change(:wake(name, span)) => "wake {name} {span.from} {span.until}\n"
+    :change(:chore(name, span)) => "chore {name} {span.from} {span.until}\n"
     :change(:cancel(name)) => "cancel {name}\n"
   }
 }

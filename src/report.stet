@@ -27,7 +27,8 @@ pub fn Reporter.due(self, booking: Booking, now: Moment) -> Text {
 }
 
 fn Reporter.booking(self, booking: Booking) -> Text {
-  "{booking.name} from {@date(booking.window.from)} until {@date(booking.window.until)}"
+  owner = if booking.owner is some(process) { " for process {process.pid}" } else { "" }
+  "{booking.name} from {@date(booking.window.from)} until {@date(booking.window.until)}{owner}"
 }
 
 // The line stays the same for as long as the phase does.

@@ -1,0 +1,36 @@
+// `bedtime run`: runs a command under a busy claim, now or in a window.
+import cli
+import exec
+import tasks
+import ./client { Unreachable }
+import ./ledger { Name }
+import ./protocol { Span }
+
+pub data CannotRun { message: Text }
+
+// Only returns by failing. The command takes this process's place, and so its claim. There's no
+// wrapper whose death could drop the claim while the command goes on.
+pub fn run(socket: Path, name: Name, window: Span?, program: cli.Setting, arguments: [Text]) {
+  if window is some(span) {
+    client.ask(socket, :change(:chore(name, span)))
+    wait_for_claim(socket, name)
+  } else {
+    client.ask(socket, :change(:busy(name, :sender)))
+  }
+
+  command = exec.any_program(program.setting(), arguments)
+  reason = exec.replace(command, exec.Start { passes_inherited_fds: true })
+  fail CannotRun { message: "can't run {program.text()}: {reason}" }
+}
+
+// The daemon has saved the chore, so if it goes away, its next run can be asked instead.
+fn wait_for_claim(socket: Path, name: Name) {
+  loop {
+    client.ask(socket, :wait(name)) catch Unreachable(problem) {
+      if tasks.sleep(1s) is not :woke { fail problem }
+      continue
+    }
+
+    return
+  }
+}
