@@ -8,3 +8,4 @@ limits src/main.stet
   may connect to $--socket, $BEDTIME_SOCKET, /run/bedtime/socket
   may listen on $--socket, $BEDTIME_SOCKET, /run/bedtime/socket
   only src/chore may use exec.any_program
+  only src/sleeper may use exec.start

@@ -8,6 +8,25 @@ const quota = 10_000
 
 // Returns the ledger as the change leaves it, or fails with a Refusal.
 pub fn apply(take ledger: Ledger, change: Change, sender: Pid?, now: Moment) -> Ledger {
+  // What's accepted is in the ledger.
+  claim if succeeds and change is :busy(name, _) { result.claims.any(held => held.name == name) }
+  claim if succeeds and change is :wake(name, span) | :chore(name, span) {
+    result.bookings.any(booking => booking.name == name and booking.window == span.window())
+  }
+
+  // Nothing leaves it, unless that's what was asked for.
+  claim if succeeds {
+    every held in (old ledger).claims {
+      result.claims.has(held) or (change is :done(name, _) and name == held.name)
+    }
+  }
+
+  claim if succeeds {
+    every booking in (old ledger).bookings {
+      result.bookings.has(booking) or change == :cancel(booking.name)
+    }
+  }
+
   match change {
     :busy(name, whose) => {
       if ledger.claims.size >= quota { fail Refusal { message: "there are too many claims" } }

@@ -1,5 +1,5 @@
-// The event loop. It alone owns the ledger, so nothing can come between a decision to sleep and
-// the start of the sleep command.
+// The event loop. It alone owns the ledger, so no claim can be accepted between a decision to sleep
+// and the start of the sleep command.
 import cli
 import system
 import tasks
@@ -36,8 +36,12 @@ type Daemon {
   phase: Phase,
   next_death_check: MonotonicTime = MonotonicTime.distant_past(),
 }
+  // Nothing that's accepted while the sleep command runs can make that sleep a wrong one.
+  claim if @phase is :sleeping(alarm) { policy.is_safe_to_sleep(@timing, @ledger, alarm) }
 
 pub fn run(socket: Path, state: Path, options: Options) {
+  claim never uses Sleeper.start except [Daemon.order_sleep]
+
   saved = Store.open(state)
   ledger = saved.load()
   var daemon = Daemon {
@@ -65,8 +69,7 @@ fn Daemon.take_turn(edit self) {
 
   // While the sleep command runs, it's too late to promise anything. Changes wait until it ends.
   if @phase is not :sleeping(_) {
-    // A claim that was sent during the warning counts, even if this process was too slow to read
-    // it.
+    // A claim that was sent during the warning counts, even if the daemon was slow to read it.
     is_last_call = @phase is :warning(ends) and Clock.monotonic() >= ends
     if is_last_call { @callers.catch_up() }
 
@@ -116,6 +119,9 @@ fn Daemon.answer_wait(edit self, call: Call, name: Str) {
 }
 
 fn Daemon.take_requests(edit self) {
+  proved require @phase is not :sleeping(_)
+  claim @phase is not :sleeping(_)
+
   for call in copy @callers.calls {
     match call.request {
       :change(change) => @make_change(change, call.sender) catch Refusal(refusal) {
@@ -132,6 +138,9 @@ fn Daemon.take_requests(edit self) {
 
 // A change only takes effect once it's saved.
 fn Daemon.make_change(edit self, change: Change, sender: Pid?) {
+  proved require @phase is not :sleeping(_)
+  claim @phase is not :sleeping(_)
+
   changed = changes.apply(copy @ledger, change, sender, Clock.now())
   @store.save(changed) catch e {
     // Somebody wants the machine, and may try again.
@@ -148,6 +157,9 @@ fn Daemon.save_progress(self) {
 }
 
 fn Daemon.drop_dead(edit self) {
+  proved require @phase is not :sleeping(_)
+  claim @phase is not :sleeping(_)
+
   now = Clock.monotonic()
   if now < @next_death_check { return }
   @next_death_check = now + death_check_interval
@@ -160,6 +172,8 @@ fn Daemon.drop_dead(edit self) {
 }
 
 fn Daemon.serve_due(edit self) {
+  proved require @phase is not :sleeping(_)
+
   now = Clock.now()
   due = @ledger.serve_due(now)
   for booking in due { @announce(@reporter.due(booking, now)) }
@@ -174,12 +188,20 @@ fn Daemon.decide(edit self, is_last_call: Bool) {
   warning_ends = if @phase is :warning(ends) { ends } else { none }
   next = policy.decide(@timing, @ledger, @linger, warning_ends, now)
   if next is :sleeping(alarm) {
-    // The warning ran out during this turn, so the next is the last.
-    if not is_last_call { return }
-    @sleeper.start(alarm)
+    // If the warning only ran out during this turn, the next turn is the last call.
+    if is_last_call { @order_sleep(alarm) }
+  } else {
+    @enter(next)
   }
+}
 
-  @enter(next)
+fn Daemon.order_sleep(edit self, alarm: Moment?) {
+  proved require policy.is_safe_to_sleep(@timing, @ledger, alarm)
+  proved require @phase is :warning(_)
+  claim @phase == :sleeping(alarm)
+
+  @sleeper.start(alarm)
+  @enter(:sleeping(alarm))
 }
 
 // Calls off any warning, and puts off the next one.
@@ -189,6 +211,8 @@ fn Daemon.stay_up(edit self, cause: Cause) {
 }
 
 fn Daemon.enter(edit self, phase: Phase) {
+  proved require if phase is :sleeping(alarm) { policy.is_safe_to_sleep(@timing, @ledger, alarm) }
+
   if phase != @phase { @announce(@reporter.phase(phase)) }
   @phase = phase
 }
