@@ -6,7 +6,7 @@ import tasks
 import zone
 import ./callers { Call, Callers }
 import ./changes
-import ./ledger { Ledger, Pid }
+import ./ledger { Ledger, Name, Pid }
 import ./policy { Cause, Linger, Now, Phase, Timing }
 import ./processes
 import ./protocol { Change, Refusal }
@@ -95,11 +95,12 @@ fn Daemon.wait(edit self) {
 }
 
 fn Daemon.answer_questions(edit self) {
+  chores = @ledger.chores()
   for call in copy @callers.calls {
     match call.request {
       :status => @callers.answer(call.id, @reporter.status(@phase, @ledger))
       :watch => @callers.subscribe(call.id, @reporter.phase(@phase))
-      :wait(name) => @answer_wait(call, name)
+      :wait(name) => @answer_wait(call, name, chores)
 
       // These are only left if the sleep command is running.
       :object(_) => @callers.refuse(call.id, "it's too late, as the machine is going to sleep")
@@ -109,9 +110,9 @@ fn Daemon.answer_questions(edit self) {
 }
 
 // Leaves the call unanswered for as long as the sender's chore is pending.
-fn Daemon.answer_wait(edit self, call: Call, name: Str) {
+fn Daemon.answer_wait(edit self, call: Call, name: Name, chores: Set<(Name, Pid)>) {
   if call.sender is some(pid) {
-    if @ledger.has_chore(name, pid) { return }
+    if chores.has((name, pid)) { return }
     if @ledger.has_claim(name, pid) { return @callers.answer(call.id) }
   }
 

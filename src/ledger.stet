@@ -60,10 +60,9 @@ pub fn Ledger.book(edit self, added: Booking) {
   @bookings.push_unique(added)
 }
 
-pub fn Ledger.has_chore(self, name: Str, pid: Pid) -> Bool {
-  @bookings.any(
-    booking => booking.owner is some(owner) and owner.pid == pid and booking.name == name
-  )
+// The name and process of each pending chore.
+pub fn Ledger.chores(self) -> Set<(Name, Pid)> {
+  Set.of(@bookings.filter_map(booking => booking.owner.map(owner => (booking.name, owner.pid))))
 }
 
 pub fn Ledger.cancel(edit self, name: Str) {
