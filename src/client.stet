@@ -11,7 +11,9 @@ pub data Unreachable { why: Text }
 // Sends a request, and prints the reply's lines before its `ok`. There's no time limit, since the
 // machine may sleep before the answer comes.
 pub fn ask(socket: Path, request: Request) {
-  exchange(socket, request) catch error.Error(e) { fail Unreachable { why: "{e}" } }
+  exchange(socket, request) catch error.Error(e) {
+    fail Unreachable { why: "{socket.display()}: {e}" }
+  }
 }
 
 fn exchange(socket: Path, request: Request) {

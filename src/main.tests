@@ -122,7 +122,11 @@ test "a length of time that makes no sense is refused" {
 
 test "status follows the daemon, even while the sleep command runs" {
   with_machine(() => {
-    expect run_command("status").exit_code == 3
+    expect run_command("status") == CommandResult {
+      exit_code: 3,
+      stderr: "bedtime: no answer from the daemon: socket: connection refused\n",
+    }
+
     _ = start_daemon()
     expect run_command("status")
       == CommandResult { stdout: "awake because the daemon has just started\n" }
