@@ -12,3 +12,20 @@
 5. Clients get the whole warning before each sleep, and any of them can call it off.
 6. The server does sleep when nothing needs it. A program that has died doesn't keep it awake.
 7. A claim or a window that was accepted isn't forgotten when the daemon restarts.
+
+## Other rules
+- A waking is planned for the first moment at which all of its group's windows are open. Windows that only touch count as overlapping.
+- A window is served as soon as it opens, if the machine is awake then. That includes one that's open when it's booked. One that's already over is refused.
+- The gap that's compared with the break-even time runs from the end of the warning to the alarm. A gap of exactly that time is slept.
+- With no window pending, the machine sleeps with no alarm.
+- Booking adds a window, and never replaces another of its name. An exact repeat of a window or a claim changes nothing.
+- Releasing a claim or canceling a window that isn't there is refused. `done` only releases the claim of the process that it's for.
+- A dead process, or a zombie, loses its claims and chores within about a second. One that can't be inspected counts as alive. A claim doesn't cover its process's children.
+- `busy` with no `--pid` is refused if its parent is init, since that claim would never end.
+- While the sleep command runs, `status` and `watch` work, `object` is refused, and changes wait until it ends. A change whose client hangs up meanwhile is withdrawn.
+- A sleep command that fails is tried again after the linger time and a new warning. One that runs out of time, or outlives the daemon, is killed with all that it started.
+- A change that can't be saved is refused, and calls off the warning. A damaged state file stops the daemon from starting.
+- A reboot drops all claims and chores, since their processes are gone. A waiting `run` carries on through a restart of the daemon, but fails if there's no daemon when it starts.
+- The end of a window, given as a time of day, is the first such time from its start. When the clocks change, a time that comes twice means the first, and one that's skipped means the moment of the change.
+- Times are whole seconds, in the years 1970 to 9999. The daemon prints them in its own time zone.
+- The quotas are 10,000 claims, 10,000 windows, 1,000 watchers and 1,000 waiting clients. A name has at most 200 bytes, and a request 1,024, which have to arrive within 10 s. A watcher that stops reading is cut off.
