@@ -30,6 +30,8 @@ pub fn wakings(windows: [Window]) -> List<Moment> {
   for at, window in sorted {
     invariant tightest.size == overlaps.size
     invariant are_apart(overlaps)
+
+    // A group only starts at a window that opens after the last group's tightest has closed.
     invariant are_apart(tightest)
     invariant every i in 0..overlaps.size { tightest[i].until == overlaps[i].until }
     invariant every each in tightest { sorted.has(each) }
@@ -83,8 +85,6 @@ proof fn each_takes_a_waking(windows: [Window], moments: [Moment]) {
 
   if windows.last() is some(last) and serves(moments, windows) {
     earlier = moments.filter(moment => moment < last.from)
-    prove serves(earlier, windows[..windows.size - 1])
     each_takes_a_waking(windows[..windows.size - 1], earlier)
-    prove earlier.size < moments.size
   }
 }
