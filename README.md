@@ -35,7 +35,7 @@ A time is `now`, `+90m`, `2027-03-01T02:30:00Z`, or a local time of day such as 
 
 ```sh
 # Back up every night, at a time when the machine is awake anyway if there is one.
-while bedtime run --between 02:00 05:00 restic backup /srv; do :; done
+while true; do bedtime run --between 02:00 05:00 restic backup /srv || sleep 60; done
 
 # Stay awake while anyone is logged in.
 bedtime watch | while read -r event _; do
@@ -82,7 +82,7 @@ Connect, send one line, and keep your side open until the reply's last line, whi
 
 ## What's proved
 - The sleep command is only started when the daemon holds no claim, and with an alarm that's at least the resume time before every pending window closes. Both stay true until the command ends.
-- An accepted change puts its claim or window in the ledger, and removes none but those of the name that it releases or cancels. Dropping dead processes removes just what they owned. Telling which processes are dead is only tested.
+- Applying a request adds its claim or window, and removes none but those of the name that it releases or cancels. Dropping dead processes removes just what they owned. Telling which processes are dead, and keeping the result before answering `ok`, are only tested.
 - Every pending window contains a planned waking, and no plan could do that with fewer.
 - The rule that decides on sleep never chooses one that's shorter than the break-even time, or comes before the warning's end. It only chooses to stay awake for a claim, the linger time, or a gap that's short when measured to the second, and the reason that it gives is true. That the daemon gives it the right times is only tested.
 

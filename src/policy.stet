@@ -54,6 +54,7 @@ pub fn decide(
   claim if now.steady < linger.ends { result is :awake(_) }
 
   // The machine is only awake for a true reason, and a warning doesn't outlast its end.
+  claim if result is :awake(:busy(name)) { ledger.claims.any(held => held.name == name) }
   claim if result is :awake(:lingering(cause)) {
     now.steady < linger.ends and cause == linger.cause
   }

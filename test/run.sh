@@ -17,8 +17,10 @@ wait_for() {
 cat > suspend <<'END'
 #!/bin/sh
 echo "$1" > alarm
+(while [ -e alarm ] || [ -e asleep ]; do sleep 0.05; done) &
+echo $! > helper
 mv alarm asleep
-while [ -e asleep ]; do sleep 0.05; done
+wait
 END
 chmod +x suspend
 
@@ -125,3 +127,9 @@ wait_for test -s backup -a -e scrub
 test "$(cat backup)" -ge $waking
 wait_for grep -qsx none asleep
 test ! -e wrong
+
+# Nothing is left of the sleep command that could suspend the machine under the next daemon.
+is_gone() { ! grep -qs '^State:.[^Z]' "/proc/$1/status"; }
+if is_gone "$(cat helper)"; then exit 1; fi
+kill -KILL $daemon
+wait_for is_gone "$(cat helper)"
