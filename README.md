@@ -8,8 +8,9 @@ Build it with `stet release -o out/bedtime`, and put out/ on your PATH.
 This doesn't suspend anything, since its sleep command is `echo`.
 
 ```sh
-export BEDTIME_SOCKET=/tmp/bedtime.sock
-bedtime serve --sleep echo --state /tmp/bedtime --linger 5s --warning 3s &
+folder=$(mktemp -d)
+export BEDTIME_SOCKET=$folder/socket
+bedtime serve --sleep echo --state "$folder" --linger 5s --warning 3s &
 sleep 1
 bedtime wake backup 02:00 05:00
 bedtime wake scrub 04:00 09:00
@@ -54,7 +55,7 @@ done
 | `--sleep-timeout` | 5m | How long the sleep command may run, not counting the sleep itself |
 | `--state` | /var/lib/bedtime | Where claims and windows are saved |
 
-The socket is `--socket`, `$BEDTIME_SOCKET` or /run/bedtime/socket, and its folder has to exist. The daemon's user and group may connect, and are all trusted alike. Under systemd, `RuntimeDirectory=bedtime` and `Group=` see to both.
+The socket is `--socket`, `$BEDTIME_SOCKET` or /run/bedtime/socket, and has to be in a folder that only its owner can write to. The daemon's user and group may connect, and are all trusted alike. Under systemd, `RuntimeDirectory=bedtime` and `Group=` see to both.
 
 The sleep command gets one argument: the alarm as a Unix time, or `none`. **It mustn't return until the machine is awake again,** since that's when the daemon starts accepting claims again. A bare `systemctl suspend` returns too soon. This one should do, but hasn't been tried on real hardware:
 

@@ -36,8 +36,13 @@ pub type Callers {
 // The daemon's own user and group may connect.
 pub fn Callers.listen(path: Path) -> Callers {
   listener = net.listen_at(path)
+
+  // This fails in a folder such as /tmp, where somebody else could put a file in the socket's
+  // place.
   if Sockets.set_permissions(listener, 0o660, none, none) is :failed(_) {
-    fail error.other("can't set the socket's permissions")
+    fail error.other(
+      "can't set the socket's permissions. Put it in a folder that only its owner can write to"
+    )
   }
 
   limits = conns.Limits {

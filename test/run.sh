@@ -37,6 +37,10 @@ trap 'kill -KILL $daemon 2> /dev/null || true' EXIT
 start_daemon
 wait_for status_has .
 
+mkdir -m 1777 public
+if timeout 10 "$PROGRAM" --socket public/socket serve --sleep ./suspend --state other 2> errors; then exit 1; fi
+grep -q 'only its owner can write' errors
+
 # A claim belongs to the process that ran the command, outlasts the daemon, and goes when its
 # process is killed.
 sh -c '"$PROGRAM" busy film && exec sleep 60' &
