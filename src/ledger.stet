@@ -115,12 +115,26 @@ pub fn Ledger.serve_due(edit self, now: Moment) -> List<Booking> {
   due
 }
 
+// The plan that the daemon sleeps by, and that `status` prints.
 pub fn Ledger.wakings(self) -> List<Moment> {
-  claim every booking in @bookings {
-    any waking in result { booking.window.from <= waking <= booking.window.until }
+  // Every pending window has a waking in it, and no other plan does that with fewer.
+  claim @is_served_by(result)
+  claim every other: List<Moment> {
+    if @is_served_by(other) { result.size <= other.size }
   }
 
   claim every waking in result { result[0] <= waking }
+  claim if result.first() is some(first) { @is_first_waking(first) } else { @bookings.size == 0 }
 
   plan.wakings(@bookings.map(booking => booking.window))
+}
+
+pub spec fn Ledger.is_served_by(self, wakings: [Moment]) -> Bool {
+  every booking in @bookings {
+    any waking in wakings { booking.window.from <= waking <= booking.window.until }
+  }
+}
+
+pub spec fn Ledger.is_first_waking(self, moment: Moment) -> Bool {
+  plan.is_first_waking(moment, @bookings.map(booking => booking.window))
 }

@@ -18,6 +18,9 @@ pub fn wakings(windows: [Window]) -> List<Moment> {
     if serves(other, windows) { result.size <= other.size }
   }
 
+  // The first waking is as a window opens, and by then all have opened that could share it.
+  claim if result.first() is some(first) { is_first_waking(first, windows) }
+
   sorted = windows.sorted_by(window => window.from)
 
   // The time that each group's windows have in common.
@@ -37,6 +40,16 @@ pub fn wakings(windows: [Window]) -> List<Moment> {
     invariant every each in tightest { sorted.has(each) }
     invariant if overlaps.size > 0 {
       at > 0 and overlaps[overlaps.size - 1].from == sorted[at - 1].from
+    }
+
+    invariant every overlap in overlaps {
+      any each in sorted { each.from == overlap.from }
+    }
+
+    invariant if overlaps.size > 0 {
+      every done in sorted[..at] {
+        done.from <= overlaps[0].from or overlaps[0].until < done.from
+      }
     }
 
     invariant every done in sorted[..at] {
@@ -71,6 +84,16 @@ pub spec fn serves(moments: [Moment], windows: [Window]) -> Bool {
   every window in windows {
     any moment in moments { window.from <= moment <= window.until }
   }
+}
+
+// The last moment at which a window opens before any has closed. A later waking would miss a
+// window, and an earlier one would leave out a window that could have shared it.
+pub spec fn is_first_waking(moment: Moment, windows: [Window]) -> Bool {
+  (any window in windows { window.from == moment })
+    and (every window in windows { moment <= window.until })
+    and every later in windows {
+      later.from <= moment or any missed in windows { missed.until < later.from }
+    }
 }
 
 spec fn are_apart(windows: [Window]) -> Bool {

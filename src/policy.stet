@@ -43,6 +43,8 @@ pub fn decide(
   claim (result is :awake(:busy(_))) == (ledger.claims.size > 0)
   claim if result is :sleeping(alarm) { is_safe_to_sleep(timing, ledger, alarm) }
 
+  claim if result is :sleeping(alarm) { is_for_first_waking(timing, ledger, alarm) }
+
   // No sleep is shorter than the break-even time.
   claim if result is :sleeping(some(alarm)) {
     alarm.micros() - now.date.micros() >= timing.break_even.micros()
@@ -91,6 +93,18 @@ pub fn decide(
 pub spec fn is_safe_to_sleep(timing: Timing, ledger: Ledger, alarm: Moment?) -> Bool {
   ledger.claims.size == 0 and every booking in ledger.bookings {
     alarm is some(at) and at.micros() + timing.resume_time.micros() <= booking.window.until.micros()
+  }
+}
+
+// The alarm isn't early, which would cost an extra waking. It's the resume time before the first
+// planned one, to the second, and there's only an alarm if a window is pending.
+pub spec fn is_for_first_waking(timing: Timing, ledger: Ledger, alarm: Moment?) -> Bool {
+  if alarm is some(at) {
+    ledger.wakings().first() is some(waking)
+      and at.micros() % 1_000_000 == 0
+      and 0 <= waking.micros() - timing.resume_time.micros() - at.micros() < 1_000_000
+  } else {
+    ledger.bookings.size == 0
   }
 }
 
