@@ -1,50 +1,82 @@
 // Carries out the requests that edit the ledger.
-import ./ledger { Booking, Claim, Ledger, Pid }
+import ./ledger { Booking, Claim, Ledger, Name, Pid }
 import ./processes
-import ./protocol { Change, Refusal }
+import ./protocol { Change, Refusal, Whose }
 
 // The most claims, and the most windows, that clients may have between them.
 const quota = 10_000
 
-// Returns the ledger as the change leaves it, or fails with a Refusal.
-pub fn apply(take ledger: Ledger, change: Change, sender: Pid?, now: Moment) -> Ledger {
-  // What's accepted is in the ledger.
-  claim if succeeds and change is :busy(name, _) { result.claims.any(held => held.name == name) }
-  claim if succeeds and change is :wake(name, span) | :chore(name, span) {
-    result.bookings.any(booking => booking.name == name and booking.window == span.window())
-  }
+// A change, once the process that it's for has been looked up.
+pub type Update = hold(Claim) | release(Name, Pid) | book(Booking) | cancel(Name)
 
-  // Nothing leaves it, unless that's what was asked for.
-  claim if succeeds {
-    every held in (old ledger).claims {
-      result.claims.has(held) or (change is :done(name, _) and name == held.name)
-    }
-  }
-
-  claim if succeeds {
-    every booking in (old ledger).bookings {
-      result.bookings.has(booking) or change == :cancel(booking.name)
-    }
-  }
+// Fails with a Refusal if there's no such process.
+pub fn resolve(change: Change, sender: Pid?) -> Update {
+  claim if succeeds { is_asked_for(result, change, sender) }
+  claim if fails { processes.owner failed _ or processes.pid_of failed _ }
 
   match change {
-    :busy(name, whose) => {
-      if ledger.claims.size >= quota { fail Refusal { message: "there are too many claims" } }
-      ledger.add_claim(Claim { name, owner: processes.owner(whose, sender) })
+    :busy(name, whose) => :hold(Claim { name, owner: processes.owner(whose, sender) })
+    :done(name, whose) => :release(name, processes.pid_of(whose, sender))
+    :wake(name, span) => :book(Booking { name, window: span.window() })
+    :chore(name, span) => {
+      :book(Booking { name, window: span.window(), owner: processes.owner(:sender, sender) })
     }
-    :done(name, whose) => {
-      pid = processes.pid_of(whose, sender)
+    :cancel(name) => :cancel(name)
+  }
+}
+
+// The update has the request's name and times, and is for the process that the request means.
+pub spec fn is_asked_for(update: Update, change: Change, sender: Pid?) -> Bool {
+  match change {
+    :busy(name, whose) => update is :hold(held)
+      and held.name == name
+      and processes.is_meant(held.owner.pid, whose, sender)
+      and processes.was_running(held.owner)
+    :done(name, whose) => update is :release(released, pid)
+      and released == name
+      and processes.is_meant(pid, whose, sender)
+    :wake(name, span) => update is :book(booking)
+      and booking.name == name
+      and span.is_same_as(booking.window)
+      and booking.owner is none
+    :chore(name, span) => update is :book(booking)
+      and booking.name == name
+      and span.is_same_as(booking.window)
+      and booking.owner is some(owner)
+      and sender == owner.pid
+      and processes.was_running(owner)
+    :cancel(name) => update == :cancel(name)
+  }
+}
+
+// Returns the ledger as the update leaves it, or fails with a Refusal.
+pub fn apply(take ledger: Ledger, update: Update, now: Moment) -> Ledger {
+  claim if succeeds { is_updated(old ledger, update, result) }
+
+  // Only these are refused.
+  claim fails == match update {
+    :hold(_) => (old ledger).claims.size >= 10_000
+    :release(name, pid) => not any held in (old ledger).claims {
+      held.name == name and held.owner.pid == pid
+    }
+    :book(booking) => now.micros() - booking.window.until.micros() >= 1_000_000
+      or (old ledger).bookings.size >= 10_000
+    :cancel(name) => not any booking in (old ledger).bookings { booking.name == name }
+  }
+
+  match update {
+    :hold(held) => {
+      if ledger.claims.size >= quota { fail Refusal { message: "there are too many claims" } }
+      ledger.add_claim(held)
+    }
+    :release(name, pid) => {
       if not ledger.has_claim(name, pid) {
         fail Refusal { message: "process {pid} has no claim named {name}" }
       }
 
       ledger.release(name, pid)
     }
-    :wake(name, span) => book(edit ledger, Booking { name, window: span.window() }, now)
-    :chore(name, span) => {
-      owner = processes.owner(:sender, sender)
-      book(edit ledger, Booking { name, window: span.window(), owner }, now)
-    }
+    :book(booking) => book(edit ledger, booking, now)
     :cancel(name) => {
       if not ledger.bookings.any(booking => booking.name == name) {
         fail Refusal { message: "no window named {name} is pending" }
@@ -55,6 +87,21 @@ pub fn apply(take ledger: Ledger, change: Change, sender: Pid?, now: Moment) -> 
   }
 
   ledger
+}
+
+// `now` has what the update adds and all that `was` had, less what the update names for removal.
+// It has nothing else. Claims and windows are compared whole, with their owners.
+pub spec fn is_updated(was: Ledger, update: Update, now: Ledger) -> Bool {
+  (every held: Claim {
+    now.claims.has(held)
+      == (update == :hold(held)
+        or (was.claims.has(held) and update != :release(held.name, held.owner.pid)))
+  })
+    and every booking: Booking {
+      now.bookings.has(booking)
+        == (update == :book(booking)
+          or (was.bookings.has(booking) and update != :cancel(booking.name)))
+    }
 }
 
 fn book(edit ledger: Ledger, booking: Booking, now: Moment) {

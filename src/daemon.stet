@@ -142,7 +142,7 @@ fn Daemon.make_change(edit self, change: Change, sender: Pid?) {
   proved require @phase is not :sleeping(_)
   claim @phase is not :sleeping(_)
 
-  changed = changes.apply(copy @ledger, change, sender, Clock.now())
+  changed = changes.apply(copy @ledger, changes.resolve(change, sender), Clock.now())
   @store.save(changed) catch e {
     // Somebody wants the machine, and may try again.
     @stay_up(:save_failed)

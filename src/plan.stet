@@ -4,7 +4,7 @@
 pub data Window { from: Moment, until: Moment } where from <= until
 
 // Times are given in whole seconds, so a window has all of its last one.
-pub fn Window.is_over(self, now: Moment) -> Bool { now >= @until + 1s }
+pub fn Window.is_over(self, now: Moment) -> Bool { now - @until >= 1s }
 
 // Returns the moments to be awake at, earliest first. Each is the first moment at which all the
 // windows of its group are open, which leaves the most room for a machine that's slow to wake.

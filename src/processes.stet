@@ -5,6 +5,9 @@ import ./protocol { Refusal, Whose }
 
 // `sender` is none if the kernel didn't say who is at the other end of the socket.
 pub fn pid_of(whose: Whose, sender: Pid?) -> Pid {
+  claim if succeeds { is_meant(result, whose, sender) }
+  claim if whose is :pid(_) or (whose is :sender and sender is not none) { succeeds }
+
   if whose is :pid(pid) { return pid }
   pid = sender else fail Refusal { message: "the daemon can't see the sender's process" }
   if whose is :sender { return pid }
@@ -16,6 +19,8 @@ pub fn pid_of(whose: Whose, sender: Pid?) -> Pid {
 }
 
 pub fn owner(whose: Whose, sender: Pid?) -> Owner {
+  claim if succeeds { is_meant(result.pid, whose, sender) and was_running(result) }
+
   pid = pid_of(whose, sender)
   start_time = look_up(pid).start_time
     else fail Refusal { message: "can't tell when process {pid} started" }
@@ -24,9 +29,40 @@ pub fn owner(whose: Whose, sender: Pid?) -> Owner {
 
 // A process that can't be inspected counts as alive, since that errs toward staying awake.
 pub fn is_dead(process: Owner) -> Bool {
+  claim result == was_gone(process)
+
   match Machine.process(process.pid) {
     :ok(info) => info.start_time is some(started) and started != process.start_time
     :failed(e) => e is :missing
+  }
+}
+
+// This is the process that a request names, or else its sender or the sender's parent.
+pub spec fn is_meant(pid: Pid, whose: Whose, sender: Pid?) -> Bool {
+  match whose {
+    :pid(named) => pid == named
+    :sender => sender == pid
+    :parent => pid != 1
+      and any Machine.process(child) returned :ok(info) {
+        sender is some(known) and known == child and info.parent == pid
+      }
+  }
+}
+
+// The kernel has said that a process had this ID and start time.
+pub spec fn was_running(process: Owner) -> Bool {
+  any Machine.process(pid) returned :ok(info) {
+    pid == process.pid and info.start_time == process.start_time
+  }
+}
+
+// The kernel has said that no process has this ID, or that another one does.
+pub spec fn was_gone(process: Owner) -> Bool {
+  any Machine.process(pid) returned answer {
+    pid == process.pid and match answer {
+      :ok(info) => info.start_time is not none and info.start_time != process.start_time
+      :failed(why) => why is :missing
+    }
   }
 }
 

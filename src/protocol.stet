@@ -43,6 +43,10 @@ pub fn Span.window(self) -> Window {
   Window { from: Moment.from_seconds(@from), until: Moment.from_seconds(@until) }
 }
 
+pub spec fn Span.is_same_as(self, window: Window) -> Bool {
+  window.from.micros() == @from * 1_000_000 and window.until.micros() == @until * 1_000_000
+}
+
 pub fn Request.parse(line: [u8]) -> Request {
   text = line.utf8() else fail Refusal { message: "the request isn't UTF-8" }
   match text.words().list() {

@@ -1,0 +1,52 @@
+import unix { FakeMachine, ProcessInfo }
+import ./ledger { Owner }
+import ./protocol { Span }
+
+const shell = Owner { pid: 10, start_time: 100 }
+const job = Owner { pid: 11, start_time: 200 }
+const span = Span { from: 60, until: 120 }
+
+// Init started the shell, which started the job.
+fn machine() -> FakeMachine {
+  var processes = Map<Int, ProcessInfo>()
+  for (process, parent) in [(Owner { pid: 1, start_time: 0 }, 0), (shell, 1), (job, 10)] {
+    processes[process.pid] = ProcessInfo {
+      name: "sh",
+      parent,
+      memory: none,
+      start_time: process.start_time,
+    }
+  }
+
+  FakeMachine { processes }
+}
+
+with Machine = machine()
+
+test "a claim is for the sender, its parent or the process that it names" {
+  (whose, owner) = each((Whose.sender, job), (Whose.parent, shell), (Whose.pid(shell.pid), shell))
+  expect resolve(:busy("film", whose), job.pid) == :hold(Claim { name: "film", owner })
+  expect resolve(:done("film", whose), job.pid) == :release("film", owner.pid)
+}
+
+test "a chore is its sender's, and a plain window is nobody's" {
+  plain = Booking { name: "scrub", window: span.window() }
+  expect resolve(:wake("scrub", span), job.pid) == :book(plain)
+  expect resolve(:chore("scrub", span), job.pid) == :book(Booking { ..plain, owner: job })
+}
+
+test "a claim that could never be dropped is refused" {
+  expect resolve(:busy("film", :parent), shell.pid) fails Refusal { .. }
+  expect resolve(each(Change.busy("film", :sender), :chore("scrub", span)), none) fails Refusal {
+    ..,
+  }
+
+  Machine.processes[job.pid] = ProcessInfo { name: "sh", parent: 10, memory: none }
+  expect resolve(:busy("film", :sender), job.pid) fails Refusal { .. }
+}
+
+test "a window can be booked until its last second is over" {
+  update = Update.book(Booking { name: "scrub", window: span.window() })
+  expect apply(Ledger.new(), update, Moment.from_ms(120_999)) succeeds
+  expect apply(Ledger.new(), update, Moment.from_ms(121_000)) fails Refusal { .. }
+}
