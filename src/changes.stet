@@ -53,20 +53,13 @@ pub spec fn is_asked_for(update: Update, change: Change, sender: Pid?) -> Bool {
 pub fn apply(take ledger: Ledger, update: Update, now: Moment) -> Ledger {
   claim if succeeds { is_updated(old ledger, update, result) }
 
-  // Only these are refused.
-  claim fails == match update {
-    :hold(_) => (old ledger).claims.size >= 10_000
-    :release(name, pid) => not any held in (old ledger).claims {
-      held.name == name and held.owner.pid == pid
-    }
-    :book(booking) => now.micros() - booking.window.until.micros() >= 1_000_000
-      or (old ledger).bookings.size >= 10_000
-    :cancel(name) => not any booking in (old ledger).bookings { booking.name == name }
-  }
+  // A request is refused just if there's nothing for it to do, or it would go over a quota.
+  claim fails == is_refused(old ledger, update, now)
+  claim if succeeds and is_within_quotas(old ledger) { is_within_quotas(result) }
 
   match update {
-    :hold(held) => {
-      if ledger.claims.size >= quota { fail Refusal { message: "there are too many claims" } }
+    :hold(held) => if not ledger.claims.has(held) {
+      check_room_for_claim(ledger)
       ledger.add_claim(held)
     }
     :release(name, pid) => {
@@ -104,8 +97,34 @@ pub spec fn is_updated(was: Ledger, update: Update, now: Ledger) -> Bool {
     }
 }
 
+spec fn is_refused(ledger: Ledger, update: Update, now: Moment) -> Bool {
+  are_claims_full = ledger.claims_to_be() >= 10_000
+  match update {
+    :hold(held) => are_claims_full and not ledger.claims.has(held)
+    :release(name, pid) => not any held in ledger.claims {
+      held.name == name and held.owner.pid == pid
+    }
+    :book(booking) => now.micros() - booking.window.until.micros() >= 1_000_000
+      or (not ledger.bookings.has(booking)
+        and (ledger.bookings.size >= 10_000 or (booking.owner is not none and are_claims_full)))
+    :cancel(name) => not any booking in ledger.bookings { booking.name == name }
+  }
+}
+
+spec fn is_within_quotas(ledger: Ledger) -> Bool {
+  ledger.claims_to_be() <= 10_000 and ledger.bookings.size <= 10_000
+}
+
 fn book(edit ledger: Ledger, booking: Booking, now: Moment) {
   if booking.window.is_over(now) { fail Refusal { message: "the window is already over" } }
+  if ledger.bookings.has(booking) { return }
   if ledger.bookings.size >= quota { fail Refusal { message: "there are too many windows" } }
+
+  // A chore can't be refused its claim when it's due, so it takes up that room now.
+  if booking.owner is not none { check_room_for_claim(ledger) }
   ledger.book(booking)
+}
+
+fn check_room_for_claim(ledger: Ledger) {
+  if ledger.claims_to_be() >= quota { fail Refusal { message: "there are too many claims" } }
 }

@@ -65,6 +65,11 @@ pub fn Ledger.chores(self) -> Set<(Name, Pid)> {
   Set.of(@bookings.filter_map(booking => booking.owner.map(owner => (booking.name, owner.pid))))
 }
 
+// How many claims there would be at most, if every pending chore were due.
+pub fn Ledger.claims_to_be(self) -> Int {
+  @claims.size + @bookings.count(booking => booking.owner is not none)
+}
+
 pub fn Ledger.cancel(edit self, name: Str) {
   claim every booking: Booking {
     @bookings.has(booking) == ((old @bookings).has(booking) and booking.name != name)
@@ -106,9 +111,19 @@ pub fn Ledger.serve_due(edit self, now: Moment) -> List<Booking> {
 
   claim every held in old @claims { @claims.has(held) }
 
+  // It makes no other claim, so it keeps to the quota.
+  claim every held in @claims {
+    (old @claims).has(held)
+      or any booking in result { booking.name == held.name and booking.owner == held.owner }
+  }
+
+  claim @claims_to_be() <= (old self).claims_to_be()
+
   due = @bookings.filter(booking => booking.window.from <= now)
   @bookings.retain(booking => booking.window.from > now)
-  for booking in due {
+  for at, booking in due {
+    invariant @claims.size <= (old @claims).size + due[..at].count(each => each.owner is not none)
+
     if booking.owner is some(owner) { @claims.push_unique(Claim { name: booking.name, owner }) }
   }
 

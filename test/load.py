@@ -36,6 +36,11 @@ def status():
     return subprocess.run([PROGRAM, "--socket", "socket", "status"], capture_output=True)
 
 
+def count_lines(*first_words):
+    lines = status().stdout.decode().splitlines()
+    return [sum(line.startswith(word + " ") for line in lines) for word in first_words]
+
+
 def send(request):
     with socket.socket(socket.AF_UNIX) as connection:
         connection.connect("socket")
@@ -85,13 +90,18 @@ try:
     began = time.monotonic()
     assert ask(f"busy last {holder.pid}") == "ok\n"
     assert ask("busy extra") == "error there are too many claims\n"
-    for request in ["wake last", "chore last"]:
+    assert ask(f"busy last {holder.pid}") == "ok\n", "a repeat needs no room"
+    assert count_lines("claim") == [QUOTA]
+
+    # A chore will be a claim, so it needs the room for one, and keeps it.
+    assert ask(f"chore extra 0 {first}") == "error there are too many claims\n"
+    assert ask(f"done last {holder.pid}") == "ok\n"
+    for request in ["wake last", "chore last"] * 2:
         assert ask(f"{request} {first + QUOTA} {first + QUOTA}") == "ok\n"
+    assert ask("busy extra") == "error there are too many claims\n"
     assert ask(f"wake extra {first} {first}") == "error there are too many windows\n"
-    lines = status().stdout.decode().splitlines()
-    for word, count in [("claim", QUOTA), ("window", QUOTA), ("waking", QUOTA // 2)]:
-        assert sum(line.startswith(word + " ") for line in lines) == count
-    print(f"six requests on a full ledger took {time.monotonic() - began:.2f} s")
+    assert count_lines("claim", "window", "waking") == [QUOTA - 1, QUOTA, QUOTA // 2]
+    print(f"13 requests on a full ledger took {time.monotonic() - began:.2f} s")
 
     watchers = [send("watch") for _ in range(MAX_WAITING)]
     assert all(watcher.readline().startswith("awake") for watcher in watchers)
