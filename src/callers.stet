@@ -58,6 +58,12 @@ pub fn Callers.listen(path: Path) -> Callers {
 // Sends replies, and waits until there's something to `receive` or the task is canceled.
 pub fn Callers.wait(edit self) { @connections.wait_and_accept([@listener.id()]) }
 
+// Sends what's queued, without waiting. What it reads meanwhile is left for the next `receive`.
+pub fn Callers.flush(edit self) {
+  _ = @receive()  // Nothing is sent while there's news, such as of a watcher that was just cut off.
+  tasks.limit_waits(0s, () => @connections.wait())
+}
+
 // Receives all that has been sent so far, which may take several waits. A flood of clients can
 // only keep this going for a second.
 pub fn Callers.catch_up(edit self) {

@@ -188,12 +188,20 @@ fn Daemon.decide(edit self, is_last_call: Bool) {
   now = Now { date: Clock.now(), steady: Clock.monotonic() }
   warning_ends = if @phase is :warning(ends) { ends } else { none }
   next = policy.decide(@timing, @ledger, @linger, warning_ends, now)
-  if next is :sleeping(alarm) {
+  match next {
+    :awake(_) => @enter(next)
+    :warning(_) => if warning_ends is none { @give_warning() }
+
     // If the warning only ran out during this turn, the next turn is the last call.
-    if is_last_call { @order_sleep(alarm) }
-  } else {
-    @enter(next)
+    :sleeping(alarm) => if is_last_call { @order_sleep(alarm) }
   }
+}
+
+// The time only starts once the warning has been sent, since writing the log can block.
+fn Daemon.give_warning(edit self) {
+  @announce(@reporter.warning())
+  @callers.flush()
+  @phase = :warning(Clock.monotonic() + @timing.warning)
 }
 
 fn Daemon.order_sleep(edit self, alarm: Moment?) {

@@ -35,10 +35,14 @@ fn Reporter.booking(self, booking: Booking) -> Text {
 pub fn Reporter.phase(self, phase: Phase) -> Text {
   match phase {
     :awake(reason) => "awake because {@reason(reason)}"
-    :warning(_) => "warning of sleep, with {length(@timing.warning)} to object"
+    :warning(_) => @warning()
     :sleeping(some(alarm)) => "sleeping until {@date(alarm)}"
     :sleeping(none) => "sleeping with no alarm"
   }
+}
+
+pub fn Reporter.warning(self) -> Text {
+  "warning of sleep, with {length(@timing.warning)} to object"
 }
 
 fn Reporter.reason(self, reason: Reason) -> Text {
