@@ -1,5 +1,7 @@
 // The event loop. It alone owns the ledger, so no claim can be accepted between a decision to sleep
 // and the start of the sleep command.
+part daemon_rules
+
 import cli
 import system
 import tasks
@@ -38,9 +40,23 @@ type Daemon {
 }
   // Nothing that's accepted while the sleep command runs can make that sleep a wrong one.
   claim if @phase is :sleeping(alarm) { policy.is_safe_to_sleep(@timing, @ledger, alarm) }
+  claim every method { @timing == old @timing }
 
 pub fn run(socket: Path, state: Path, options: Options) {
   claim never uses Sleeper.start except [Daemon.order_sleep]
+
+  // No sleep is shorter than the owner's break-even time.
+  claim before Sleeper.start(_, alarm) { is_worth_sleeping(options.timing, alarm) }
+
+  // The whole warning has run, and hasn't been called off or used for an earlier sleep.
+  claim before Sleeper.start {
+    last Daemon.send_warning returned sent
+      and has_come(sent + options.timing.warning)
+      and is_warning_in_force()
+  }
+
+  // No change is accepted while the sleep command runs.
+  claim before Daemon.make_change { has_sleep_ended() }
 
   saved = Store.open(state)
   ledger = saved.load()
@@ -58,12 +74,35 @@ pub fn run(socket: Path, state: Path, options: Options) {
 
   daemon.announce(daemon.reporter.phase(daemon.phase))
   while not tasks.is_canceled() {
+    invariant daemon.timing == options.timing
+    invariant daemon.is_warning_on_record()
+    invariant daemon.phase is :sleeping(_) or has_sleep_ended()
+
     daemon.take_turn()
     daemon.wait()
   }
 }
 
 fn Daemon.take_turn(edit self) {
+  claim before Sleeper.start(_, alarm) { is_worth_sleeping(old @timing, alarm) }
+  claim before Sleeper.start {
+    old @phase is :warning(ends) and has_come(ends) and is_phase_untouched()
+  }
+
+  claim if @phase is :warning(_) {
+    @is_warning_on_record() or (@phase == old @phase and is_phase_untouched())
+  }
+
+  claim if @phase is not :sleeping(_) {
+    Sleeper.start never called
+      and (old @phase is not :sleeping(_) or Sleeper.outcome returned some(_))
+  }
+
+  claim before Daemon.make_change {
+    Sleeper.start never called
+      and (old @phase is not :sleeping(_) or Sleeper.outcome returned some(_))
+  }
+
   _ = @callers.receive()
   if @sleeper.outcome() is some(cause) { @stay_up(cause) }
 
@@ -121,7 +160,7 @@ fn Daemon.answer_wait(edit self, call: Call, name: Name, chores: Set<(Name, Pid)
 
 fn Daemon.take_requests(edit self) {
   proved require @phase is not :sleeping(_)
-  claim @phase is not :sleeping(_)
+  claim @phase is :awake(_) or (@phase == old @phase and is_phase_untouched())
 
   for call in copy @callers.calls {
     match call.request {
@@ -140,7 +179,7 @@ fn Daemon.take_requests(edit self) {
 // A change only takes effect once it's saved.
 fn Daemon.make_change(edit self, change: Change, sender: Pid?) {
   proved require @phase is not :sleeping(_)
-  claim @phase is not :sleeping(_)
+  claim @phase is :awake(_) or (@phase == old @phase and is_phase_untouched())
 
   changed = changes.apply(copy @ledger, changes.resolve(change, sender), Clock.now())
   @store.save(changed) catch e {
@@ -159,7 +198,7 @@ fn Daemon.save_progress(self) {
 
 fn Daemon.drop_dead(edit self) {
   proved require @phase is not :sleeping(_)
-  claim @phase is not :sleeping(_)
+  claim @phase is :awake(_) or (@phase == old @phase and is_phase_untouched())
 
   now = Clock.monotonic()
   if now < @next_death_check { return }
@@ -174,6 +213,7 @@ fn Daemon.drop_dead(edit self) {
 
 fn Daemon.serve_due(edit self) {
   proved require @phase is not :sleeping(_)
+  claim @phase is :awake(_) or (@phase == old @phase and is_phase_untouched())
 
   now = Clock.now()
   due = @ledger.serve_due(now)
@@ -190,23 +230,31 @@ fn Daemon.decide(edit self, is_last_call: Bool) {
   next = policy.decide(@timing, @ledger, @linger, warning_ends, now)
   match next {
     :awake(_) => @enter(next)
-    :warning(_) => if warning_ends is none { @give_warning() }
+    :warning(_) => if warning_ends is none { @phase = :warning(@send_warning() + @timing.warning) }
 
     // If the warning only ran out during this turn, the next turn is the last call.
     :sleeping(alarm) => if is_last_call { @order_sleep(alarm) }
   }
 }
 
-// The time only starts once the warning has been sent, since writing the log can block.
-fn Daemon.give_warning(edit self) {
+// Returns the time that the warning runs from. That's after it's sent, as writing the log can
+// block.
+fn Daemon.send_warning(edit self) -> MonotonicTime {
+  claim Callers.broadcast(line: @reporter.warning()) called
+  claim after Callers.broadcast returned _ { Callers.flush called }
+  claim after Callers.flush returned _ { Clock.monotonic returned result }
+
   @announce(@reporter.warning())
   @callers.flush()
-  @phase = :warning(Clock.monotonic() + @timing.warning)
+  Clock.monotonic()
 }
 
 fn Daemon.order_sleep(edit self, alarm: Moment?) {
   proved require policy.is_safe_to_sleep(@timing, @ledger, alarm)
+  proved require policy.is_for_first_waking(@timing, @ledger, alarm)
   proved require @phase is :warning(_)
+  claim before Sleeper.start(_, given) { given == alarm }
+  claim Sleeper.start.calls.size == 1
   claim @phase == :sleeping(alarm)
 
   @sleeper.start(alarm)
@@ -219,7 +267,9 @@ fn Daemon.stay_up(edit self, cause: Cause) {
   @enter(:awake(:lingering(cause)))
 }
 
+// A warning has to start through `send_warning`, and every other phase starts here.
 fn Daemon.enter(edit self, phase: Phase) {
+  proved require phase is not :warning(_)
   proved require if phase is :sleeping(alarm) { policy.is_safe_to_sleep(@timing, @ledger, alarm) }
 
   if phase != @phase { @announce(@reporter.phase(phase)) }
