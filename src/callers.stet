@@ -147,7 +147,7 @@ pub fn Callers.broadcast(edit self, line: Str) {
 }
 
 // Each of `lines` ends with a newline.
-pub fn Callers.answer(edit self, id: CallId, lines: Str = "") { @finish(id, "{lines}ok\n") }
+pub fn Callers.answer(edit self, call: Call, lines: Str = "") { @finish(call.id, "{lines}ok\n") }
 
 pub fn Callers.refuse(edit self, id: CallId, message: Str) { @finish(id, "error {message}\n") }
 

@@ -7,8 +7,8 @@ import system
 import tasks
 import zone
 import ./callers { Call, Callers }
-import ./changes
-import ./ledger { Ledger, Name, Pid }
+import ./changes { Update }
+import ./ledger { Booking, Claim, Ledger, Name, Pid }
 import ./policy { Cause, Linger, Now, Phase, Timing }
 import ./processes
 import ./protocol { Change, Refusal }
@@ -58,8 +58,17 @@ pub fn run(socket: Path, state: Path, options: Options) {
   // No change is accepted while the sleep command runs.
   claim before Daemon.make_change { has_sleep_ended() }
 
+  // A request is only answered `ok` once it has been carried out.
+  claim before Callers.answer(_, call, _) { is_carried_out(call) }
+
+  // Whenever the daemon decides, it holds all that it loaded, and all that it has accepted since.
+  claim before policy.decide(_, held, _, _, _) {
+    keeps_accepted(held) and last Store.load returned loaded and keeps(loaded, held)
+  }
+
   saved = Store.open(state)
   ledger = saved.load()
+  spec at_start = ledger
   var daemon = Daemon {
     timing: options.timing,
     linger_time: options.linger,
@@ -75,6 +84,7 @@ pub fn run(socket: Path, state: Path, options: Options) {
   daemon.announce(daemon.reporter.phase(daemon.phase))
   while not tasks.is_canceled() {
     invariant daemon.timing == options.timing
+    invariant keeps(at_start, daemon.ledger) and keeps_accepted(daemon.ledger)
     invariant daemon.is_warning_on_record()
     invariant daemon.phase is :sleeping(_) or has_sleep_ended()
 
@@ -103,6 +113,9 @@ fn Daemon.take_turn(edit self) {
       and (old @phase is not :sleeping(_) or Sleeper.outcome returned some(_))
   }
 
+  claim before policy.decide(_, held, _, _, _) { keeps(old @ledger, held) and keeps_accepted(held) }
+  claim keeps(old @ledger, @ledger) and keeps_accepted(@ledger)
+
   _ = @callers.receive()
   if @sleeper.outcome() is some(cause) { @stay_up(cause) }
 
@@ -112,9 +125,7 @@ fn Daemon.take_turn(edit self) {
     is_last_call = @phase is :warning(ends) and Clock.monotonic() >= ends
     if is_last_call { @callers.catch_up() }
 
-    @take_requests()
-    @drop_dead()
-    @serve_due()
+    @update_ledger()
     @decide(is_last_call)
   }
 
@@ -137,7 +148,7 @@ fn Daemon.answer_questions(edit self) {
   chores = @ledger.chores()
   for call in copy @callers.calls {
     match call.request {
-      :status => @callers.answer(call.id, @reporter.status(@phase, @ledger))
+      :status => @callers.answer(call, @reporter.status(@phase, @ledger))
       :watch => @callers.subscribe(call.id, @reporter.phase(@phase))
       :wait(name) => @answer_wait(call, name, chores)
 
@@ -152,19 +163,35 @@ fn Daemon.answer_questions(edit self) {
 fn Daemon.answer_wait(edit self, call: Call, name: Name, chores: Set<(Name, Pid)>) {
   if call.sender is some(pid) {
     if chores.has((name, pid)) { return }
-    if @ledger.has_claim(name, pid) { return @callers.answer(call.id) }
+    if @ledger.has_claim(name, pid) { return @callers.answer(call) }
   }
 
   @callers.refuse(call.id, "the chore {name} was canceled, or never booked")
 }
 
+fn Daemon.update_ledger(edit self) {
+  proved require @phase is not :sleeping(_)
+  claim @phase is :awake(_) or (@phase == old @phase and is_phase_untouched())
+  claim keeps(old @ledger, @ledger) and keeps_accepted(@ledger)
+
+  @take_requests()
+  @drop_dead()
+  prove keeps(old @ledger, @ledger)
+  prove keeps_accepted(@ledger)
+  @serve_due()
+}
+
 fn Daemon.take_requests(edit self) {
   proved require @phase is not :sleeping(_)
   claim @phase is :awake(_) or (@phase == old @phase and is_phase_untouched())
+  claim keeps(old @ledger, @ledger) and keeps_accepted(@ledger)
 
   for call in copy @callers.calls {
+    invariant keeps(old @ledger, @ledger)
+    invariant keeps_accepted(@ledger)
+
     match call.request {
-      :change(change) => @make_change(change, call.sender) catch Refusal(refusal) {
+      :change(change) => _ = @make_change(change, call.sender) catch Refusal(refusal) {
         @callers.refuse(call.id, refusal.message)
         continue
       }
@@ -172,16 +199,25 @@ fn Daemon.take_requests(edit self) {
       :status | :watch | :wait(_) => continue
     }
 
-    @callers.answer(call.id)
+    @callers.answer(call)
   }
 }
 
 // A change only takes effect once it's saved.
-fn Daemon.make_change(edit self, change: Change, sender: Pid?) {
+fn Daemon.make_change(edit self, change: Change, sender: Pid?) -> Update {
   proved require @phase is not :sleeping(_)
   claim @phase is :awake(_) or (@phase == old @phase and is_phase_untouched())
+  claim if succeeds { changes.is_asked_for(result, change, sender) }
+  claim if succeeds {
+    changes.is_updated(old @ledger, result, @ledger)
+  } else {
+    @ledger == old @ledger
+  }
 
-  changed = changes.apply(copy @ledger, changes.resolve(change, sender), Clock.now())
+  claim if succeeds { last Store.save(_, saved) returned _ and saved == @ledger }
+
+  update = changes.resolve(change, sender)
+  changed = changes.apply(copy @ledger, update, Clock.now())
   @store.save(changed) catch e {
     // Somebody wants the machine, and may try again.
     @stay_up(:save_failed)
@@ -189,6 +225,7 @@ fn Daemon.make_change(edit self, change: Change, sender: Pid?) {
   }
 
   @ledger = changed
+  update
 }
 
 // If this fails, a restart only has to drop the same owners, or serve the same windows, again.
@@ -199,6 +236,7 @@ fn Daemon.save_progress(self) {
 fn Daemon.drop_dead(edit self) {
   proved require @phase is not :sleeping(_)
   claim @phase is :awake(_) or (@phase == old @phase and is_phase_untouched())
+  claim keeps(old @ledger, @ledger)
 
   now = Clock.monotonic()
   if now < @next_death_check { return }
@@ -214,6 +252,7 @@ fn Daemon.drop_dead(edit self) {
 fn Daemon.serve_due(edit self) {
   proved require @phase is not :sleeping(_)
   claim @phase is :awake(_) or (@phase == old @phase and is_phase_untouched())
+  claim keeps(old @ledger, @ledger)
 
   now = Clock.now()
   due = @ledger.serve_due(now)

@@ -35,3 +35,48 @@ spec fn Daemon.is_warning_on_record(self) -> Bool {
 spec fn has_sleep_ended() -> Bool {
   after Sleeper.start returned _ { Sleeper.outcome returned some(_) }
 }
+
+spec fn is_carried_out(call: Call) -> Bool {
+  match call.request {
+    :change(change) => last Daemon.make_change(_, made, sender) returned _
+      and made == change
+      and sender == call.sender
+    :object(name) => last Daemon.stay_up(_, cause) returned _ and cause == :objection(name)
+    :status | :watch | :wait(_) => true
+  }
+}
+
+// A claim only goes if its process releases it, or is found dead.
+spec fn keeps_claim(ledger: Ledger, held: Claim) -> Bool {
+  ledger.claims.has(held)
+    or Daemon.make_change returned :release(held.name, held.owner.pid)
+    or processes.is_dead(held.owner) returned true
+}
+
+// A window only goes if it's canceled or has opened. A chore also goes if its process is found
+// dead, and otherwise becomes that process's claim as it opens.
+spec fn keeps_booking(ledger: Ledger, booking: Booking) -> Bool {
+  ledger.bookings.has(booking)
+    or Daemon.make_change returned :cancel(booking.name)
+    or if booking.owner is some(owner) {
+      processes.is_dead(owner) returned true
+        or (has_opened(booking) and keeps_claim(ledger, Claim { name: booking.name, owner }))
+    } else {
+      has_opened(booking)
+    }
+}
+
+spec fn has_opened(booking: Booking) -> Bool {
+  any Clock.now returned date { date >= booking.window.from }
+}
+
+spec fn keeps(was: Ledger, now: Ledger) -> Bool {
+  (every held in was.claims { keeps_claim(now, held) })
+    and every booking in was.bookings { keeps_booking(now, booking) }
+}
+
+// Only what happened after a change was accepted can excuse its loss.
+spec fn keeps_accepted(ledger: Ledger) -> Bool {
+  (after Daemon.make_change returned :hold(held) { keeps_claim(ledger, held) })
+    and after Daemon.make_change returned :book(booking) { keeps_booking(ledger, booking) }
+}
