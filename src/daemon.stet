@@ -116,6 +116,20 @@ fn Daemon.take_turn(edit self) {
   claim before policy.decide(_, held, _, _, _) { keeps(old @ledger, held) and keeps_accepted(held) }
   claim keeps(old @ledger, @ledger) and keeps_accepted(@ledger)
 
+  // The last call: once the warning is over, it reads the socket and acts on that before it sleeps.
+  claim before Callers.catch_up { old @phase is :warning(ends) and has_come(ends) }
+  claim before Sleeper.start {
+    Callers.catch_up returned _
+      and after Callers.catch_up returned _ { Daemon.take_requests returned _ }
+  }
+
+  // Every turn that's spent awake ends in a decision. One to sleep is carried out, unless the
+  // warning was still running when the turn began.
+  claim old @phase is :sleeping(_) or policy.decide called
+  claim not policy.decide returned :sleeping(_)
+    or @phase is :sleeping(_)
+    or (old @phase is :warning(ends) and any Clock.monotonic returned now { now < ends })
+
   _ = @callers.receive()
   if @sleeper.outcome() is some(cause) { @stay_up(cause) }
 
@@ -186,7 +200,12 @@ fn Daemon.take_requests(edit self) {
   claim @phase is :awake(_) or (@phase == old @phase and is_phase_untouched())
   claim keeps(old @ledger, @ledger) and keeps_accepted(@ledger)
 
-  for call in copy @callers.calls {
+  // No change or objection is passed over, and an objection calls off the warning.
+  claim every call in old @callers.calls { was_tried(call) }
+  claim @phase is :awake(_) or Daemon.stay_up never called
+
+  for at, call in copy @callers.calls {
+    invariant every earlier in (old @callers.calls)[..at] { was_tried(earlier) }
     invariant keeps(old @ledger, @ledger)
     invariant keeps_accepted(@ledger)
 
@@ -238,12 +257,17 @@ fn Daemon.drop_dead(edit self) {
   claim @phase is :awake(_) or (@phase == old @phase and is_phase_untouched())
   claim keeps(old @ledger, @ledger)
 
+  // Unless it's too soon to check again, every claim and chore that's left has a live owner.
+  claim (any Clock.monotonic returned now { now < old @next_death_check })
+    or has_live_owners(@ledger)
+  claim @next_death_check == old @next_death_check
+    or any Clock.monotonic returned now { @next_death_check <= now + 500ms }
+
   now = Clock.monotonic()
   if now < @next_death_check { return }
   @next_death_check = now + death_check_interval
 
-  var dead = @ledger.owners()
-  dead.retain(owner => processes.is_dead(owner))
+  dead = processes.dead_among(@ledger.owners())
   if dead.is_empty() { return }
   @ledger.drop_owners(dead)
   @save_progress()
@@ -264,6 +288,23 @@ fn Daemon.serve_due(edit self) {
 }
 
 fn Daemon.decide(edit self, is_last_call: Bool) {
+  // The decision is made from the daemon's own state and the clocks.
+  claim before policy.decide(timing, ledger, linger, warning_ends, now) {
+    timing == old @timing
+      and ledger == old @ledger
+      and linger == old @linger
+      and warning_ends == if old @phase is :warning(ends) { some(ends) } else { none }
+      and last Clock.now returned now.date
+      and last Clock.monotonic returned now.steady
+  }
+
+  // The daemon follows it, and doesn't put off the end of a warning.
+  claim last policy.decide returned next and match next {
+    :awake(_) => @phase == next
+    :warning(_) => @phase is :warning(_) and (old @phase is not :warning(_) or @phase == old @phase)
+    :sleeping(_) => @phase == if is_last_call { next } else { old @phase }
+  }
+
   now = Now { date: Clock.now(), steady: Clock.monotonic() }
   warning_ends = if @phase is :warning(ends) { ends } else { none }
   next = policy.decide(@timing, @ledger, @linger, warning_ends, now)
@@ -302,6 +343,9 @@ fn Daemon.order_sleep(edit self, alarm: Moment?) {
 
 // Calls off any warning, and puts off the next one.
 fn Daemon.stay_up(edit self, cause: Cause) {
+  claim @phase == :awake(:lingering(cause)) and @linger.cause == cause
+  claim any Clock.monotonic returned now { @linger.ends == now + @linger_time }
+
   @linger = Linger { cause, ends: Clock.monotonic() + @linger_time }
   @enter(:awake(:lingering(cause)))
 }

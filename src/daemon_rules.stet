@@ -46,6 +46,22 @@ spec fn is_carried_out(call: Call) -> Bool {
   }
 }
 
+spec fn was_tried(call: Call) -> Bool {
+  match call.request {
+    :change(change) => Daemon.make_change(change: change, sender: call.sender) called
+    :object(name) => Daemon.stay_up(cause: :objection(name)) called
+    :status | :watch | :wait(_) => true
+  }
+}
+
+spec fn has_live_owners(ledger: Ledger) -> Bool {
+  (every held in ledger.claims { processes.is_dead(held.owner) returned false })
+    and every booking in ledger.bookings {
+      booking.owner is none
+        or (booking.owner is some(owner) and processes.is_dead(owner) returned false)
+    }
+}
+
 // A claim only goes if its process releases it, or is found dead.
 spec fn keeps_claim(ledger: Ledger, held: Claim) -> Bool {
   ledger.claims.has(held)

@@ -81,6 +81,11 @@ pub fn Ledger.cancel(edit self, name: Str) {
 }
 
 pub fn Ledger.owners(self) -> Set<Owner> {
+  claim every held in @claims { result.has(held.owner) }
+  claim every booking in @bookings {
+    if booking.owner is some(owner) { result.has(owner) }
+  }
+
   Set.of(@claims.map(held => held.owner) + @bookings.filter_map(booking => booking.owner))
 }
 

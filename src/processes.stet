@@ -27,6 +27,23 @@ pub fn owner(whose: Whose, sender: Pid?) -> Owner {
   Owner { pid, start_time }
 }
 
+pub fn dead_among(owners: Set<Owner>) -> Set<Owner> {
+  claim every process in result { is_dead(process) returned true }
+  claim every process in owners { result.has(process) or is_dead(process) returned false }
+
+  var dead = Set<Owner>()
+  for process in owners {
+    invariant every each in dead { is_dead(each) returned true }
+    invariant every each in owners {
+      _rest.has(each) or dead.has(each) or is_dead(each) returned false
+    }
+
+    if is_dead(process) { dead.add(process) }
+  }
+
+  dead
+}
+
 // A process that can't be inspected counts as alive, since that errs toward staying awake.
 pub fn is_dead(process: Owner) -> Bool {
   claim result == was_gone(process)
