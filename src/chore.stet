@@ -11,6 +11,17 @@ pub data CannotRun { message: Text }
 // Only returns by failing. The command takes this process's place, and so its claim. There's no
 // wrapper whose death could drop the claim while the command goes on.
 pub fn run(socket: Path, name: Name, window: Span?, program: cli.Setting, arguments: [Text]) {
+  // The command only starts once the daemon has said that this process holds the claim.
+  claim before exec.replace {
+    if window is some(span) {
+      client.ask(request: :change(:chore(name, span))) returned _
+        and last client.ask(_, request) returned _
+        and request == :wait(name)
+    } else {
+      client.ask(request: :change(:busy(name, :sender))) returned _
+    }
+  }
+
   if window is some(span) {
     client.ask(socket, :change(:chore(name, span)))
     wait_for_claim(socket, name)

@@ -44,6 +44,7 @@ type Daemon {
 
 pub fn run(socket: Path, state: Path, options: Options) {
   claim never uses Sleeper.start except [Daemon.order_sleep]
+  claim never uses Store.save except [Daemon.make_change, Daemon.save_progress]
 
   // No sleep is shorter than the owner's break-even time.
   claim before Sleeper.start(_, alarm) { is_worth_sleeping(options.timing, alarm) }
@@ -159,6 +160,13 @@ fn Daemon.wait(edit self) {
 }
 
 fn Daemon.answer_questions(edit self) {
+  // A chore is only told to start once its process holds the claim.
+  claim before Callers.answer(_, call, _) {
+    if call.request is :wait(name) {
+      any held in (old @ledger).claims { held.name == name and call.sender == held.owner.pid }
+    }
+  }
+
   chores = @ledger.chores()
   for call in copy @callers.calls {
     match call.request {
@@ -249,6 +257,8 @@ fn Daemon.make_change(edit self, change: Change, sender: Pid?) -> Update {
 
 // If this fails, a restart only has to drop the same owners, or serve the same windows, again.
 fn Daemon.save_progress(self) {
+  claim before Store.save(_, saved) { saved == @ledger }
+
   @store.save(@ledger) catch e { Log.line("can't save: {e}") }
 }
 

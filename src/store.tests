@@ -1,0 +1,27 @@
+import system { FakeDisk }
+import ./ledger { Claim, Owner }
+import ./protocol { Span }
+
+const boot_id_file = "/proc/sys/kernel/random/boot_id"
+
+with Fs, Disk, FileInfo, FileControl = FakeDisk.new()
+
+fn open_in_boot(boot_id: Str) -> Store {
+  Fs.files[boot_id_file] = copy boot_id.bytes
+  Store.open("state")
+}
+
+test "a restart loads what was saved, and a reboot just its plain windows" (
+  claims: List<Claim>,
+  windows: List<(ledger.Name, Span, Owner?)>,
+) {
+  var saved = Ledger.new()
+  for held in claims { saved.add_claim(held) }
+  for (name, span, owner) in windows { saved.book(Booking { name, window: span.window(), owner }) }
+  open_in_boot("first").save(saved)
+  expect open_in_boot("first").load() == saved
+
+  rebooted = open_in_boot("second").load()
+  expect rebooted.claims == []
+  expect rebooted.bookings == saved.bookings.filter(booking => booking.owner is none)
+}
