@@ -4,6 +4,7 @@ import net
 import tasks
 import time
 import unix
+import zone
 import server/scenarios {
   CommandResult, HostProcess, becomes_true, main_host, run_command, start_command, wait,
 }
@@ -26,9 +27,9 @@ fn with_machine(scene: fn()) {
 }
 
 // Left alone, the daemon warns after 10 s and sleeps after 15 s.
-fn start_daemon() -> HostProcess {
+fn start_daemon(options: Str = "") -> HostProcess {
   daemon = start_command(
-    "serve --sleep suspend --state state --linger 10s --warning 5s --sleep-timeout 1m"
+    "serve --sleep suspend --state state --linger 10s --warning 5s --sleep-timeout 1m {options}"
   )
   wait(500ms)
   daemon
@@ -419,5 +420,139 @@ test "a watcher learns that the daemon has gone" {
     wait(1s)
     daemon.signal(:term)
     expect watcher.wait_for_exit(1s) == 3
+  })
+}
+
+// With so few of each, generated steps often meet the same name, process or hour.
+type Job = film | scrub
+type Worker = Int where 70 <= it <= 71
+type Hours = Int where 0 <= it <= 3
+
+type Step =
+  | busy(Job, Worker)
+  | done(Job, Worker)
+  | die(Worker)
+  | wake(Job, opens_in: Hours, length: Hours)
+  | cancel(Job)
+  | restart
+  | idle     // until the warning, if one is to come
+  | move_on  // to the next waking if the machine sleeps, or else to the next hour
+
+type Steps = List<Step> where it.size <= 12
+
+// What clients have been promised, written from NOTES.md. Times are hours from the first midnight.
+type Model {
+  hour: Int = 9,
+  claims: List<(Job, Worker)> = [],
+  windows: List<(Job, Int, Int)> = [],
+  alarms: List<Text> = [],
+}
+
+fn at_hour(hour: Int) -> Moment {
+  (time.parse("2027-03-01T00:00:00Z") else panic("it's a timestamp")) + 1h * hour
+}
+
+fn shown(hour: Int) -> Text { zone.format("%Y-%m-%dT%H:%M:%S+00:00", at_hour(hour)) }
+
+// When all are open that can share a waking with the window that closes first.
+fn first_waking(windows: [(Job, Int, Int)]) -> Int? {
+  first_close = try windows.map(window => window.2).min()
+  windows.map(window => window.1).filter(from => from <= first_close).max()
+}
+
+// What `status` should print after its first line.
+fn Model.listing(self) -> List<Text> {
+  var lines = @claims.map(((job, pid)) => "claim {job.name} by process {pid}")
+  var left = @windows.sorted_by(window => window.1)
+  while first_waking(left) is some(waking) {
+    lines.push("waking {shown(waking)}")
+    for (job, from, until) in left.filter(window => window.1 <= waking) {
+      lines.push("window {job.name} from {shown(from)} until {shown(until)}")
+    }
+
+    left.retain(window => window.1 > waking)
+  }
+
+  lines
+}
+
+// The break-even time is 90 minutes, so a waking in the next hour is too soon to sleep for.
+fn Model.reason_to_stay_up(self) -> Text? {
+  if @claims.first() is some((job, _)) { return "{job.name} is busy" }
+  waking = try first_waking(@windows)
+  if waking > @hour + 1 { return none }
+  "a sleep before the waking at {shown(waking)} would be under the break-even time of 1h30m0s"
+}
+
+fn Model.idle(self) {
+  if @reason_to_stay_up() is some(reason) {
+    wait(20s)
+    expect status().starts_with("awake because {reason}\n")
+  } else {
+    expect becomes_true(11s, () => status().starts_with("warning"))
+  }
+}
+
+fn Model.move_on(edit self) {
+  @idle()
+  if @reason_to_stay_up() is none {
+    expect becomes_true(6s, () => status().starts_with("sleeping"))
+    waking = first_waking(@windows)
+    @alarms.push(if waking is some(hour) { "{at_hour(hour).seconds() - 45}" } else { "none" })
+    @hour = waking else @hour + 1
+  } else {
+    @hour += 1
+  }
+
+  main_host().move_clock(at_hour(@hour) - main_host().run_function(() => Clock.now()))
+  wait(1100ms)
+  expect becomes_true(20s, () => not status().starts_with("sleeping"))
+}
+
+test "the daemon agrees with a plain model, through deaths, restarts and sleeps" (steps: Steps) {
+  with_machine(() => {
+    options = "--break-even 90m --resume-time 45s"
+    var daemon = start_daemon(options), model = Model {}
+    for pid in [70, 71] { spawn(pid) }
+    for number, step in steps + [:move_on] {
+      match step {
+        :busy(job, pid) => {
+          expect_ok("busy {job.name} --pid {pid}")
+          model.claims.push_unique((job, pid))
+        }
+        :done(job, pid) => {
+          exit_code = run_command("done {job.name} --pid {pid}").exit_code
+          expect exit_code == if model.claims.has((job, pid)) { 0 } else { 1 }
+          model.claims.retain(held => held != (job, pid))
+        }
+        :die(pid) => {
+          spawn(pid, start_time: 2 + number)
+          if model.claims.any(held => held.1 == pid) { wait(1600ms) }
+          model.claims.retain(held => held.1 != pid)
+        }
+        :wake(job, opens_in, length) => {
+          // This hour has begun, so a window can't end on it.
+          from = model.hour + opens_in
+          until = max(from + length, model.hour + 1)
+          expect_ok("wake {job.name} {shown(from)} {shown(until)}")
+          model.windows.push_unique((job, from, until))
+        }
+        :cancel(job) => {
+          exit_code = run_command("cancel {job.name}").exit_code
+          expect exit_code == if model.windows.any(window => window.0 == job) { 0 } else { 1 }
+          model.windows.retain(window => window.0 != job)
+        }
+        :restart => {
+          daemon.signal(:kill)
+          daemon = start_daemon(options)
+        }
+        :idle => model.idle()
+        :move_on => model.move_on()
+      }
+
+      model.windows.retain(window => window.1 > model.hour)
+      expect status().lines()[1..].map(line => "{line}") == model.listing()
+      expect alarms() == model.alarms
+    }
   })
 }
