@@ -13,6 +13,9 @@ with scenarios
 
 const boot_id_file = "/proc/sys/kernel/random/boot_id"
 
+// The process that the simulated kernel gives as every request's sender.
+const sender = 2
+
 fn with_machine(scene: fn()) {
   scenarios.run(
     main,
@@ -38,11 +41,16 @@ fn start_daemon(options: Str = "") -> HostProcess {
 fn status() -> Text { run_command("status").stdout }
 
 // Sends bytes as a client of another's making would, and returns the reply.
-fn send_raw(bytes: [u8]) -> Text {
+fn send_raw(bytes: [u8], later: [u8] = []) -> Text {
   main_host().run_function(() => {
     {
       connection = net.connect_at("socket")
       connection.add(bytes)
+      if not later.is_empty() {
+        _ = tasks.sleep(1s)
+        connection.add(later)
+      }
+
       (connection.next() else []).utf8_lossy()
     } catch e {
       panic("{e}")
@@ -99,6 +107,24 @@ test "an idle machine sleeps after its warning, and again after it's woken" {
   })
 }
 
+test "by default it lingers for 2 minutes, warns for 30 s, and gives the command 5 minutes" {
+  with_machine(() => {
+    Exec.register("suspend", Script { steps: [:sleep(24h)] })
+    _ = start_command("serve --sleep suspend --state state")
+    for (time, phase) in [
+      (119s, "awake"),
+      (2s, "warning"),
+      (28s, "warning"),
+      (2s, "sleeping"),
+      (298s, "sleeping"),
+      (2s, "awake"),
+    ] {
+      wait(time)
+      expect status().starts_with(phase)
+    }
+  })
+}
+
 test "a sleep command that fails is reported, and tried again" {
   (script, report) = each(
     (Script { code: 3 }, "exited with 3"),
@@ -148,6 +174,15 @@ test "a bad request is refused, and a silent client doesn't hold up sleep" {
     wait(9s)
     expect send_raw("stat") == "error no request came in time\n"
     expect alarms() == ["none"]
+  })
+}
+
+test "a request may come in pieces, and only its first line counts" {
+  with_machine(() => {
+    _ = start_daemon()
+    spawn(70)
+    expect send_raw("busy fi", "lm 70\ndone film 70\n") == "ok\n"
+    expect send_raw("status".pad_end(1024), "\n").contains("claim film by process 70\n")
   })
 }
 
@@ -223,6 +258,21 @@ test "claims that race the end of the warning either stop the sleep or wait for 
   })
 }
 
+test "a request that's sent in the warning counts, even if the daemon stalls until it's over" {
+  with_machine(() => {
+    daemon = start_daemon()
+    spawn(70)
+    wait(12s)
+    daemon.signal(:stop)
+    requests = ["status", "status", each("busy film --pid 70", "object guest", "wake soon +1m +2m")]
+    clients = requests.map(request => start_command(request))
+    wait(10s)
+    daemon.signal(:cont)
+    wait(5s)
+    expect clients.all(each_client => each_client.exit_code() == 0) and alarms() == []
+  })
+}
+
 test "a client that gives up while the machine sleeps leaves no claim" {
   with_machine(() => {
     _ = start_daemon()
@@ -269,6 +319,25 @@ test "overlapping windows share a waking, and the machine sleeps from one waking
     wait(40s)
     expect alarms() == [unix_time("11:59:30"), unix_time("19:59:30"), "none"]
     expect daemon.stderr().count("\ndue ") == 3
+  })
+}
+
+test "a chore waits through a sleep, and then keeps the machine awake until it dies" {
+  with_machine(() => {
+    _ = start_daemon()
+    spawn(sender)
+    expect send_raw("chore scrub {unix_time("11:00:00")} {unix_time("12:00:00")}\n") == "ok\n"
+    expect status().ends_with("until 2027-03-01T12:00:00+00:00 for process {sender}\n")
+    sleep_until("10:59:58")
+    expect send_raw("wait scrub\n") == "ok\n"
+    expect main_host().run_function(() => Clock.now()) >= at_hour(11)
+    wait(1m)
+    expect status() == "awake because scrub is busy\nclaim scrub by process {sender}\n"
+
+    end_process(sender)
+    wait(7s)
+    expect alarms() == [unix_time("10:59:30"), "none"]
+    expect send_raw("wait scrub\n") == "error the chore scrub was canceled, or never booked\n"
   })
 }
 
@@ -367,6 +436,25 @@ test "whatever fails, a window that was accepted is still there" {
     _ = start_daemon()
     expect run_command("status").exit_code == 0
     for name in accepted { expect status().contains("window {name} from") }
+  })
+}
+
+test "whatever fails, clients that act together lose no claim that was accepted" {
+  with_machine(() => {
+    first = start_daemon()
+    for pid in [70, 71] { spawn(pid) }
+    for request in ["busy kept --pid 70", "busy film --pid 71"] { expect_ok(request) }
+    requests = ["busy film --pid 70", "done film --pid 71", "busy copy --pid 71"]
+    were_accepted = simulate(() => tasks.map_index(3, i => run_command(requests[i]).exit_code == 0))
+
+    first.signal(:kill)
+    _ = start_daemon()
+    wait(1m)
+    held = status()
+    expect held.contains("claim kept by process 70\n") and alarms() == []
+    if were_accepted[0] { expect held.contains("claim film by process 70\n") }
+    if were_accepted[1] { expect not held.contains("claim film by process 71\n") }
+    if were_accepted[2] { expect held.contains("claim copy by process 71\n") }
   })
 }
 

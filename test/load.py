@@ -1,5 +1,6 @@
 #!/usr/bin/env python3
 """Fills each of the daemon's quotas, and checks that it still answers, warns and sleeps."""
+import contextlib
 import json
 import os
 import resource
@@ -66,8 +67,17 @@ first = int(time.time()) + 86_400
 holder = subprocess.Popen(["sleep", "120"])
 daemon = start_daemon()
 try:
-    # Most of each quota is written to the file, since every request would wait for the disk.
     assert ask(f"busy seed {holder.pid}") == "ok\n"
+
+    # A watcher that stops reading is cut off, so that it can't take old news for the latest.
+    stuck = send("watch")
+    assert stuck.readline() == "awake because seed is busy\n"
+    for number in range(25_000):
+        assert ask(f"object {long_name(number)}") == "ok\n"
+    with contextlib.suppress(ConnectionResetError):
+        assert len(stuck.read()) < 4 << 20
+
+    # Most of each quota is written to the file, since every request would wait for the disk.
     daemon.kill()
     daemon.wait()
     with open("state/ledger.json") as file:
