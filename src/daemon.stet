@@ -127,6 +127,7 @@ fn Daemon.take_turn(edit self) {
   // Every turn that's spent awake ends in a decision. One to sleep is carried out, unless the
   // warning was still running when the turn began.
   claim old @phase is :sleeping(_) or policy.decide called
+  claim before policy.decide { Daemon.drop_dead returned _ and Daemon.serve_due returned _ }
   claim not policy.decide returned :sleeping(_)
     or @phase is :sleeping(_)
     or (old @phase is :warning(ends) and any Clock.monotonic returned now { now < ends })
@@ -287,6 +288,9 @@ fn Daemon.serve_due(edit self) {
   proved require @phase is not :sleeping(_)
   claim @phase is :awake(_) or (@phase == old @phase and is_phase_untouched())
   claim keeps(old @ledger, @ledger)
+  claim any Clock.now returned date {
+    every booking in @ledger.bookings { date < booking.window.from }
+  }
 
   now = Clock.now()
   due = @ledger.serve_due(now)
