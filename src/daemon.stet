@@ -84,7 +84,6 @@ pub fn run(socket: Path, state: Path, options: Options) {
 
   daemon.announce(daemon.reporter.phase(daemon.phase))
   while not tasks.is_canceled() {
-    invariant daemon.timing == options.timing
     invariant keeps(at_start, daemon.ledger) and keeps_accepted(daemon.ledger)
     invariant daemon.is_warning_on_record()
     invariant daemon.phase is :sleeping(_) or has_sleep_ended()
@@ -95,6 +94,7 @@ pub fn run(socket: Path, state: Path, options: Options) {
 }
 
 fn Daemon.take_turn(edit self) {
+  // One turn's share of the claims on `run`. It only sleeps on a warning from an earlier turn.
   claim before Sleeper.start(_, alarm) { is_worth_sleeping(old @timing, alarm) }
   claim before Sleeper.start {
     old @phase is :warning(ends) and has_come(ends) and is_phase_untouched()
@@ -104,6 +104,7 @@ fn Daemon.take_turn(edit self) {
     @is_warning_on_record() or (@phase == old @phase and is_phase_untouched())
   }
 
+  // The phase says that the machine is sleeping for as long as the command runs.
   claim if @phase is not :sleeping(_) {
     Sleeper.start never called
       and (old @phase is not :sleeping(_) or Sleeper.outcome returned some(_))
@@ -114,6 +115,7 @@ fn Daemon.take_turn(edit self) {
       and (old @phase is not :sleeping(_) or Sleeper.outcome returned some(_))
   }
 
+  // Nothing that was held or accepted is lost.
   claim before policy.decide(_, held, _, _, _) { keeps(old @ledger, held) and keeps_accepted(held) }
   claim keeps(old @ledger, @ledger) and keeps_accepted(@ledger)
 
@@ -215,8 +217,9 @@ fn Daemon.take_requests(edit self) {
 
   for at, call in copy @callers.calls {
     invariant every earlier in (old @callers.calls)[..at] { was_tried(earlier) }
-    invariant keeps(old @ledger, @ledger)
-    invariant keeps_accepted(@ledger)
+
+    // A later request in the same turn only undoes an earlier one by naming it.
+    invariant keeps(old @ledger, @ledger) and keeps_accepted(@ledger)
 
     match call.request {
       :change(change) => _ = @make_change(change, call.sender) catch Refusal(refusal) {

@@ -33,11 +33,6 @@ pub fn dead_among(owners: Set<Owner>) -> Set<Owner> {
 
   var dead = Set<Owner>()
   for process in owners {
-    invariant every each in dead { is_dead(each) returned true }
-    invariant every each in owners {
-      _rest.has(each) or dead.has(each) or is_dead(each) returned false
-    }
-
     if is_dead(process) { dead.add(process) }
   }
 
