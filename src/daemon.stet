@@ -247,6 +247,15 @@ fn Daemon.make_change(edit self, change: Change, sender: Pid?) -> Update {
 
   claim if succeeds { last Store.save(_, saved) returned _ and saved == @ledger }
 
+  // It's only refused for its process, by the ledger's rules at this moment, or by the disk.
+  claim if fails {
+    changes.resolve failed _ or changes.apply failed _ or Store.save failed _
+  }
+
+  claim before changes.apply(ledger, update, now) {
+    ledger == old @ledger and last changes.resolve returned update and last Clock.now returned now
+  }
+
   update = changes.resolve(change, sender)
   changed = changes.apply(copy @ledger, update, Clock.now())
   @store.save(changed) catch e {
@@ -361,6 +370,7 @@ fn Daemon.order_sleep(edit self, alarm: Moment?) {
 // Calls off any warning, and puts off the next one.
 fn Daemon.stay_up(edit self, cause: Cause) {
   claim @phase == :awake(:lingering(cause)) and @linger.cause == cause
+  claim Daemon.enter called
   claim any Clock.monotonic returned now { @linger.ends == now + @linger_time }
 
   @linger = Linger { cause, ends: Clock.monotonic() + @linger_time }

@@ -67,6 +67,8 @@ pub fn Ledger.chores(self) -> Set<(Name, Pid)> {
 
 // How many claims there would be at most, if every pending chore were due.
 pub fn Ledger.claims_to_be(self) -> Int {
+  claim result == @claims.size + @bookings.filter_map(booking => booking.owner).size
+
   @claims.size + @bookings.count(booking => booking.owner is not none)
 }
 

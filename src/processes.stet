@@ -41,6 +41,7 @@ pub fn dead_among(owners: Set<Owner>) -> Set<Owner> {
 
 // A process that can't be inspected counts as alive, since that errs toward staying awake.
 pub fn is_dead(process: Owner) -> Bool {
+  claim Machine.process(process.pid) called
   claim result == was_gone(process)
 
   match Machine.process(process.pid) {
