@@ -82,9 +82,28 @@ Connect, send one line, and keep your side open until the reply's last line, whi
 | `status`, `watch`, `object NAME` | They reply with what the commands print |
 
 ## What's proved
-- The sleep command is only started when the daemon holds no claim, and with an alarm that's at least the resume time before every pending window closes. Both stay true until the command ends.
-- Applying a request adds its claim or window, and removes none but those of the name that it releases or cancels. Dropping dead processes removes just what they owned. Telling which processes are dead, and keeping the result before answering `ok`, are only tested.
-- Every pending window contains a planned waking, and no plan could do that with fewer.
-- The rule that decides on sleep never chooses one that's shorter than the break-even time, or comes before the warning's end. It only chooses to stay awake for a claim, the linger time, or a gap that's short when measured to the second, and the reason that it gives is true. That the daemon gives it the right times is only tested.
+The proofs start at a request that has been read and parsed, and end at the calls that queue a reply, save the file and start the sleep command. They take the clocks and the kernel at their word, and don't rule out a panic.
 
-Everything else is only tested: the socket and its protocol, reading a claim that was sent just before the warning ended, saving and restarts, times of day, the wording of `status`, and passing the alarm to the command. src/main.tests runs the program on a simulated machine, with crashes and disk faults. The scripts in test/ use real processes and signals, and fill every quota. No test suspends a machine.
+**Whenever the sleep command is started,**
+- the daemon holds no claim, and it accepts no change until the command has ended
+- the alarm is the resume time before the first planned waking, rounded down to the second, and so is early enough for every pending window. There's no alarm just when no window is pending
+- the alarm is at least the break-even time away, by the latest reading of the date
+- the whole warning has run since it was handed to the watchers' sockets, with no objection accepted and no other sleep since
+- the daemon has gone back to its socket after the warning's end, and tried each change and objection that it had read. That this finds everything sent during the warning is only tested.
+
+**Requests.**
+- A change is only answered `ok` once it has been saved and is in the ledger, with the name, times and process that it asked for. It adds or removes nothing else, so `done` leaves other processes' claims alone. One that's refused leaves the ledger in memory as it was.
+- Whenever the daemon decides, it still holds all that it loaded or has accepted since. A claim only goes if it's released or its process is found dead. A window only goes if it's canceled, has opened, or is a chore whose process is found dead. A chore that opens becomes its process's claim.
+- Once its process has been found, a change that can be saved is only refused for a full quota, a window that's over, or having nothing to release or cancel. No request or due chore takes the ledger over a quota. That a running process is found, and that the reply arrives, are only tested.
+- `run` only starts its command after the daemon has accepted its claim, or has answered its `wait`. That's only answered `ok` while the process holds the claim. The client's reading of the answer is only tested.
+
+**Wakings.** Every pending window contains one of the wakings that the daemon and `status` use, and no plan could do that with fewer. The first comes as soon as all the windows that could share it are open. That the later ones come as early as they could is only tested.
+
+**Staying awake.** The daemon only decides to stay awake for a claim, the linger time, or a gap that's short when measured to the second, and the reason that it records is true. It follows its decision, and doesn't put off the end of a warning. Before it decides, it checks every owner if a check is due, and a check puts the next off by at most half a second. A process counts as dead just if the kernel says that it's missing or has another start time, and then loses its claims and chores. That the loop wakes in time to do these things is only tested.
+
+**Saving.** A save writes the whole ledger and asks for it to be synced, and that text reads back the same. Loading gives what the file holds, or after a reboot just its plain windows. What the disk keeps through a crash is only tested.
+
+## What's only tested
+The socket, its protocol and its limits on clients, the command line, times of day, what `status` prints, running the sleep command with the alarm as its argument, and telling when it has ended. src/main.tests runs the program on a simulated machine, against a plain model and with crashes and disk faults. The scripts in test/ use real processes and signals, fill every quota, and stall the log as a warning starts. No test suspends a machine.
+
+Names, process IDs, times and the options' ranges are checked at run time as they're read, from the state file too.
