@@ -128,6 +128,11 @@ pub fn Ledger.serve_due(edit self, now: Moment) -> List<Booking> {
 
   due = @bookings.filter(booking => booking.window.from <= now)
   @bookings.retain(booking => booking.window.from > now)
+
+  // Each chore is either due or still pending.
+  prove (old @bookings).count(each => each.owner is not none)
+    == due.count(each => each.owner is not none) + @bookings.count(each => each.owner is not none)
+
   for at, booking in due {
     invariant @claims.size <= (old @claims).size + due[..at].count(each => each.owner is not none)
 
