@@ -27,6 +27,7 @@ pub type Callers {
   listener: net.Conn,
   connections: Conns<CallId>,
   connection_count: Int = 0,
+  open_count: Int = 0,
   arrivals: Map<CallId, Arrival> = Map(),
   pub readonly calls: List<Call> = [],  // oldest first
   watchers: List<CallId> = [],
@@ -64,6 +65,9 @@ pub fn Callers.flush(edit self) {
   tasks.limit_waits(0s, () => @connections.wait())
 }
 
+// With every connection taken, new clients queue at the listener, where `wait` doesn't see them.
+pub fn Callers.has_room(self) -> Bool { @open_count < max_connections }
+
 // Receives all that has been sent so far, which may take several waits. A flood of clients can
 // only keep this going for a second.
 pub fn Callers.catch_up(edit self) {
@@ -83,7 +87,10 @@ pub fn Callers.receive(edit self) -> Bool {
       :accepted(connection, _) => @accept(connection)
       :data(id, bytes) => @read(id, bytes)
       :read_closed(id) => @hung_up.push(id)
-      :closed(id, _) => @forget(id)
+      :closed(id, _) => {
+        @open_count -= 1
+        @forget(id)
+      }
       :writable(_) => {}
     }
   }
@@ -106,6 +113,7 @@ fn Callers.accept(edit self, take connection: net.Conn) {
   }
 
   if @connections.add(id, connection) {
+    @open_count += 1
     @arrivals[id] = Arrival { sender, deadline: Clock.monotonic() + request_timeout }
   }
 }

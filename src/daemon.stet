@@ -126,6 +126,9 @@ fn Daemon.take_turn(edit self) {
       and after Callers.catch_up returned _ { Daemon.take_requests returned _ }
   }
 
+  // It never sleeps on a request that it hasn't read.
+  claim before Sleeper.start { is_socket_drained() }
+
   // Every turn that's spent awake ends in a decision. One to sleep is carried out, unless the
   // warning was still running when the turn began.
   claim old @phase is :sleeping(_) or policy.decide called

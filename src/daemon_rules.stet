@@ -36,6 +36,13 @@ spec fn has_sleep_ended() -> Bool {
   after Sleeper.start returned _ { Sleeper.outcome returned some(_) }
 }
 
+// The latest look at the socket found nothing, and no client was left queuing for a connection.
+spec fn is_socket_drained() -> Bool {
+  Callers.wait called
+    and after Callers.wait returned _ { Callers.receive returned false }
+    and last Callers.has_room returned true
+}
+
 spec fn is_carried_out(call: Call) -> Bool {
   match call.request {
     :change(change) => last Daemon.make_change(_, made, sender) returned _
