@@ -18,7 +18,7 @@
 - A window is served as soon as it opens, if the machine is awake then. That includes one that's open when it's booked. One that's already over is refused.
 - The gap that's compared with the break-even time runs from the end of the warning to the alarm. A gap of exactly that time is slept.
 - The warning's time starts once it has been logged and sent to the watchers. One who joins later only has the rest of it.
-- When the warning ends, the daemon reads what clients have sent, for at most a second. A change that it hasn't read by then waits until the machine is awake again.
+- When the warning ends, the daemon reads all that clients have sent. The warning runs on until its socket is quiet for 5 ms and one of its 4,096 connections is free, so a flood keeps the machine awake. A change that comes after that waits until the machine is awake again.
 - With no window pending, the machine sleeps with no alarm.
 - Booking adds a window, and never replaces another of its name. An exact repeat of a window or a claim changes nothing.
 - Releasing a claim or canceling a window that isn't there is refused. `done` only releases the claim of the process that it's for.

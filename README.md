@@ -89,7 +89,7 @@ The proofs start at a request that has been read and parsed, and end at the call
 - the alarm is the resume time before the first planned waking, rounded down to the second, and so is early enough for every pending window. There's no alarm just when no window is pending
 - the alarm is at least the break-even time away, by the latest reading of the date
 - the whole warning has run since it was handed to the watchers' sockets, with no objection accepted and no other sleep since
-- the daemon has gone back to its socket after the warning's end, and tried each change and objection that it had read. That this finds everything sent during the warning is only tested.
+- after the warning's end, the daemon has read its socket until it found nothing more, with room for another client, and has tried each change and objection that it read. Turning those bytes into requests is only tested.
 
 **Requests.**
 - A change is only answered `ok` once it has been saved and is in the ledger, with the name, times and process that it asked for. It adds or removes nothing else, so `done` leaves other processes' claims alone. One that's refused leaves the ledger in memory as it was.

@@ -7,7 +7,7 @@ import tasks
 import ./ledger { Pid }
 import ./protocol { Refusal, Request }
 
-// Watchers and calls that wait can't use up the connections, so a new claim can always get in.
+// Watchers and calls that wait can't use up the connections, so they can't keep a claim out.
 const max_connections = 4096
 const max_watchers = 1000
 const max_waiting_calls = 1000
@@ -68,13 +68,16 @@ pub fn Callers.flush(edit self) {
 // With every connection taken, new clients queue at the listener, where `wait` doesn't see them.
 pub fn Callers.has_room(self) -> Bool { @open_count < max_connections }
 
-// Receives all that has been sent so far, which may take several waits. A flood of clients can
-// only keep this going for a second.
-pub fn Callers.catch_up(edit self) {
+// Receives all that has been sent so far, which may take several waits. Returns false if there may
+// be more. It gives up after a second, so that a flood of clients still gets its answers.
+pub fn Callers.catch_up(edit self) -> Bool {
+  claim result or last Callers.receive returned true or last Callers.has_room returned false
+
   deadline = Clock.monotonic() + 1s
-  while Clock.monotonic() < deadline {
+  loop {
     tasks.limit_waits(5ms, () => @wait())
-    if not @receive() { return }
+    if not @receive() { return @has_room() }
+    if Clock.monotonic() >= deadline { return false }
   }
 }
 

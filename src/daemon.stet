@@ -130,12 +130,13 @@ fn Daemon.take_turn(edit self) {
   claim before Sleeper.start { is_socket_drained() }
 
   // Every turn that's spent awake ends in a decision. One to sleep is carried out, unless the
-  // warning was still running when the turn began.
+  // warning was still running when the turn began, or the socket may hold more.
   claim old @phase is :sleeping(_) or policy.decide called
   claim before policy.decide { Daemon.drop_dead returned _ and Daemon.serve_due returned _ }
   claim not policy.decide returned :sleeping(_)
     or @phase is :sleeping(_)
     or (old @phase is :warning(ends) and any Clock.monotonic returned now { now < ends })
+    or Callers.catch_up returned false
 
   _ = @callers.receive()
   if @sleeper.outcome() is some(cause) { @stay_up(cause) }
@@ -143,8 +144,7 @@ fn Daemon.take_turn(edit self) {
   // While the sleep command runs, it's too late to promise anything. Changes wait until it ends.
   if @phase is not :sleeping(_) {
     // A claim that was sent during the warning counts, even if the daemon was slow to read it.
-    is_last_call = @phase is :warning(ends) and Clock.monotonic() >= ends
-    if is_last_call { @callers.catch_up() }
+    is_last_call = @phase is :warning(ends) and Clock.monotonic() >= ends and @callers.catch_up()
 
     @update_ledger()
     @decide(is_last_call)
@@ -341,7 +341,7 @@ fn Daemon.decide(edit self, is_last_call: Bool) {
     :awake(_) => @enter(next)
     :warning(_) => if warning_ends is none { @phase = :warning(@send_warning() + @timing.warning) }
 
-    // If the warning only ran out during this turn, the next turn is the last call.
+    // If the warning only ran out during this turn, or there's more to read, the next turn will do.
     :sleeping(alarm) => if is_last_call { @order_sleep(alarm) }
   }
 }
