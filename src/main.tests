@@ -273,6 +273,27 @@ test "a request that's sent in the warning counts, even if the daemon stalls unt
   })
 }
 
+test "a request that comes in time isn't timed out because the daemon waited for its disk" {
+  with_machine(() => {
+    _ = start_daemon()
+    spawn(70)
+    expect_ok("busy backup --pid 70")
+    wait(10s)
+    main_host().set_disk_fault(:slow(6s))
+    (reply, _) = tasks.all(
+      () => send_raw("busy ", "film 70\n"),
+      () => {
+        wait(500ms)
+        expect_ok("done backup --pid 70")
+      },
+    )
+
+    expect reply == "ok\n"
+    wait(1m)
+    expect alarms() == []
+  })
+}
+
 test "a client that gives up while the machine sleeps leaves no claim" {
   with_machine(() => {
     _ = start_daemon()
