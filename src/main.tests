@@ -41,13 +41,13 @@ fn start_daemon(options: Str = "") -> HostProcess {
 fn status() -> Text { run_command("status").stdout }
 
 // Sends bytes as a client of another's making would, and returns the reply.
-fn send_raw(bytes: [u8], later: [u8] = []) -> Text {
+fn send_raw(bytes: [u8], later: [u8] = [], pause: Duration = 1s) -> Text {
   main_host().run_function(() => {
     {
       connection = net.connect_at("socket")
       connection.add(bytes)
       if not later.is_empty() {
-        _ = tasks.sleep(1s)
+        _ = tasks.sleep(pause)
         connection.add(later)
       }
 
@@ -291,6 +291,45 @@ test "a request that comes in time isn't timed out because the daemon waited for
     expect reply == "ok\n"
     wait(1m)
     expect alarms() == []
+  })
+}
+
+// What keeps the daemon from its socket for a while.
+type Holdup = stopped | saving_release | saving_window
+type SecondsInTime = Int where 0 <= it <= 9
+type SecondsHeldUp = Int where 1 <= it <= 20
+
+test "however the daemon is held up, a claim that's sent within 10 s is accepted" (
+  sent_after: SecondsInTime,
+  held_up_after: SecondsInTime,
+  held_up_for: SecondsHeldUp,
+  holdup: Holdup,
+) {
+  with_machine(() => {
+    daemon = start_daemon()
+    spawn(70)
+    expect_ok("busy backup --pid 70")
+    wait(10s)
+
+    // A save takes two syncs.
+    if holdup is not :stopped { main_host().set_disk_fault(:slow(500ms * held_up_for)) }
+    (reply, _) = tasks.all(
+      () => send_raw("busy ", "film 70\n", pause: 1s * sent_after),
+      () => {
+        wait(1s * held_up_after + 500ms)
+        match holdup {
+          :stopped => {
+            daemon.signal(:stop)
+            wait(1s * held_up_for)
+            daemon.signal(:cont)
+          }
+          :saving_release => expect_ok("done backup --pid 70")
+          :saving_window => expect_ok("wake scrub 11:00 12:00")
+        }
+      },
+    )
+
+    expect reply == "ok\n" and status().contains("claim film by process 70\n")
   })
 }
 
