@@ -98,12 +98,21 @@ pub fn Callers.receive(edit self) -> Bool {
     }
   }
 
-  now = Clock.monotonic()
-  for id in @arrivals.filter_map((id, arrival) => if now >= arrival.deadline { id } else { none }) {
-    @refuse(id, "no request came in time")
-  }
-
   has_news
+}
+
+// Refuses the clients whose time to send a request is up.
+pub fn Callers.refuse_silent(edit self) {
+  now = Clock.monotonic()
+  overdue = @arrivals.filter_map((id, arrival) => if now >= arrival.deadline { id } else { none })
+  if overdue.is_empty() { return }
+
+  // A request may have come in time, while the daemon was busy with something else.
+  @flush()
+  _ = @receive()
+  for id in overdue {
+    if @arrivals.has(id) { @refuse(id, "no request came in time") }
+  }
 }
 
 fn Callers.accept(edit self, take connection: net.Conn) {

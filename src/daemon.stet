@@ -139,6 +139,7 @@ fn Daemon.take_turn(edit self) {
     or Callers.catch_up returned false
 
   _ = @callers.receive()
+  @callers.refuse_silent()
   if @sleeper.outcome() is some(cause) { @stay_up(cause) }
 
   // While the sleep command runs, it's too late to promise anything. Changes wait until it ends.
