@@ -142,10 +142,14 @@ fn Callers.read(edit self, id: CallId, bytes: [u8]) {
   @arrivals.swap_remove(id)
 }
 
+// Such a client has most likely been interrupted, and would never know of a claim made later.
+pub fn Callers.refuse_hung_up(edit self) {
+  for id in replace(edit @hung_up, []) { @refuse(id, "the client hung up before its answer") }
+}
+
 // Refuses the calls that couldn't be answered at once and mustn't go on waiting.
 pub fn Callers.trim(edit self) {
-  // Such a client has most likely been interrupted, and would never know of a claim made later.
-  for id in replace(edit @hung_up, []) { @refuse(id, "the client hung up before its answer") }
+  @refuse_hung_up()
   while @calls.size > max_waiting_calls {
     @refuse(@calls[@calls.size - 1].id, "too many clients are waiting")
   }

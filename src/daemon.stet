@@ -120,9 +120,13 @@ fn Daemon.take_turn(edit self) {
   claim keeps(old @ledger, @ledger) and keeps_accepted(@ledger)
 
   // The last call: once the warning is over, it reads the socket and acts on that before it sleeps.
-  claim before Callers.catch_up { old @phase is :warning(ends) and has_come(ends) }
+  claim before Callers.catch_up {
+    Sleeper.outcome returned some(_) or (old @phase is :warning(ends) and has_come(ends))
+  }
+
   claim before Sleeper.start {
-    Callers.catch_up returned _
+    Sleeper.outcome never returned some(_)
+      and Callers.catch_up returned _
       and after Callers.catch_up returned _ { Daemon.take_requests returned _ }
   }
 
@@ -140,7 +144,12 @@ fn Daemon.take_turn(edit self) {
 
   _ = @callers.receive()
   @callers.refuse_silent()
-  if @sleeper.outcome() is some(cause) { @stay_up(cause) }
+  if @sleeper.outcome() is some(cause) {
+    // The daemon was frozen too, so it may not have seen which clients gave up meanwhile.
+    _ = @callers.catch_up()
+    @callers.refuse_hung_up()
+    @stay_up(cause)
+  }
 
   // While the sleep command runs, it's too late to promise anything. Changes wait until it ends.
   if @phase is not :sleeping(_) {
