@@ -401,6 +401,19 @@ test "a chore waits through a sleep, and then keeps the machine awake until it d
   })
 }
 
+test "a chore that's canceled doesn't run, even if its process has a claim of that name" {
+  with_machine(() => {
+    _ = start_daemon()
+    spawn(sender)
+    expect_ok("busy scrub --pid {sender}")
+    waiting = start_command("run --between 11:00 12:00 scrub")
+    wait(1s)
+    expect_ok("cancel scrub")
+    expect waiting.wait_for_exit(1s) == 1
+    expect waiting.stderr() == "bedtime: the chore scrub was canceled\n"
+  })
+}
+
 test "a short gap is spent awake, and status says why" {
   with_machine(() => {
     _ = start_daemon()
