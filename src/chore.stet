@@ -22,6 +22,13 @@ pub fn run(socket: Path, name: Name, window: Span?, program: cli.Setting, argume
     }
   }
 
+  // A chore never starts before its window has opened.
+  claim before exec.replace {
+    if window is some(span) {
+      last Clock.now returned date and date.micros() >= span.from * 1_000_000
+    }
+  }
+
   if window is some(span) {
     client.ask(socket, :change(:chore(name, span)))
     wait_for_claim(socket, name)
