@@ -4,7 +4,7 @@ import exec
 import tasks
 import ./client { Unreachable }
 import ./ledger { Name }
-import ./protocol { Span }
+import ./protocol { Refusal, Span }
 
 pub data CannotRun { message: Text }
 
@@ -32,6 +32,11 @@ pub fn run(socket: Path, name: Name, window: Span?, program: cli.Setting, argume
   if window is some(span) {
     client.ask(socket, :change(:chore(name, span)))
     wait_for_claim(socket, name)
+
+    // If the chore was canceled, an older claim of this process's can pass for it.
+    if Clock.now() < span.window().from {
+      fail Refusal { message: "the chore {name} was canceled" }
+    }
   } else {
     client.ask(socket, :change(:busy(name, :sender)))
   }
