@@ -414,6 +414,23 @@ test "a chore that's canceled doesn't run, even if its process has a claim of th
   })
 }
 
+// What `run` exits with when it tries to start its program, since this machine doesn't have it.
+const got_to_start = 127
+
+test "a run that's waiting for a sleep to end carries on through a restart" {
+  with_machine(() => {
+    first = start_daemon()
+    spawn(sender)
+    wait(16s)
+    waiting = start_command("run scrub")
+    wait(1s)
+    first.signal(:kill)
+    _ = start_daemon()
+    expect waiting.wait_for_exit(5s) == got_to_start
+    expect status().contains("claim scrub by process {sender}\n")
+  })
+}
+
 test "a short gap is spent awake, and status says why" {
   with_machine(() => {
     _ = start_daemon()
