@@ -431,6 +431,34 @@ test "a run that's waiting for a sleep to end carries on through a restart" {
   })
 }
 
+type SecondsInCycle = Int where 0 <= it <= 40
+
+test "once a run has reached the daemon, no restart stops it from starting its program" (
+  is_chore: Bool,
+  starts_after: SecondsInCycle,
+  killed_after: SecondsInCycle,
+  down_for: SecondsInCycle,
+) {
+  with_machine(() => {
+    first = start_daemon()
+    spawn(sender)
+    main_host().set_disk_fault(:slow(1s))
+    wait(1s * starts_after)
+    waiting = start_command(if is_chore { "run --between +30s +1h scrub" } else { "run scrub" })
+    wait(1s * killed_after + 200ms)
+    first.signal(:kill)
+    wait(1s * down_for + 2s)
+    _ = start_daemon()
+    expect waiting.wait_for_exit(1m) == got_to_start
+  })
+}
+
+test "a run fails if there's no daemon when it starts" {
+  with_machine(() => {
+    expect run_command(each("run scrub", "run --between now +1h scrub")).exit_code == 3
+  })
+}
+
 test "a short gap is spent awake, and status says why" {
   with_machine(() => {
     _ = start_daemon()
