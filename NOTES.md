@@ -27,7 +27,7 @@
 - While the sleep command runs, `status` and `watch` work, `object` is refused, and changes wait until it ends. A change whose client hangs up meanwhile is withdrawn.
 - A sleep command that fails is tried again after the linger time and a new warning. One that runs out of time, or outlives the daemon, is killed with all that it started.
 - A change that can't be saved is refused, and calls off the warning. A damaged state file stops the daemon from starting.
-- A reboot drops all claims and chores, since their processes are gone. A waiting `run` carries on through a restart of the daemon, but fails if there's no daemon when it starts.
+- A reboot drops all claims and chores, since their processes are gone. Once a `run` has connected, it waits through any restart of the daemon, however long that takes. It fails if there's no daemon when it starts.
 - The end of a window, given as a time of day, is the first such time from its start. When the clocks change, a time that comes twice means the first, and one that's skipped means the moment of the change.
 - Times are whole seconds, in the years 1970 to 9999. The daemon prints them in its own time zone.
 - The quotas are 10,000 claims, 10,000 windows, 1,000 watchers and 1,000 waiting clients. A pending chore counts as both a window and a claim, and an exact repeat needs no room. A name has at most 200 bytes, and a request 1,024, which have to arrive within 10 s. A watcher that stops reading is cut off.

@@ -4,7 +4,7 @@ import exec
 import tasks
 import ./client { Unreachable }
 import ./ledger { Name }
-import ./protocol { Refusal, Span }
+import ./protocol { Refusal, Request, Span }
 
 pub data CannotRun { message: Text }
 
@@ -30,15 +30,15 @@ pub fn run(socket: Path, name: Name, window: Span?, program: cli.Setting, argume
   }
 
   if window is some(span) {
-    client.ask(socket, :change(:chore(name, span)))
-    wait_for_claim(socket, name)
+    ask_through_restarts(socket, :change(:chore(name, span)))
+    ask_through_restarts(socket, :wait(name), was_reached: true)
 
     // If the chore was canceled, an older claim of this process's can pass for it.
     if Clock.now() < span.window().from {
       fail Refusal { message: "the chore {name} was canceled" }
     }
   } else {
-    client.ask(socket, :change(:busy(name, :sender)))
+    ask_through_restarts(socket, :change(:busy(name, :sender)))
   }
 
   command = exec.any_program(program.setting(), arguments)
@@ -46,11 +46,13 @@ pub fn run(socket: Path, name: Name, window: Span?, program: cli.Setting, argume
   fail CannotRun { message: "can't run {program.text()}: {reason}" }
 }
 
-// The daemon has saved the chore, so if it goes away, its next run can be asked instead.
-fn wait_for_claim(socket: Path, name: Name) {
+// Once a daemon has been reached, its next run is asked if it goes away. A repeat does no harm.
+fn ask_through_restarts(socket: Path, request: Request, was_reached: Bool = false) {
+  var is_waiting = was_reached
   loop {
-    client.ask(socket, :wait(name)) catch Unreachable(problem) {
-      if tasks.sleep(1s) is not :woke { fail problem }
+    client.ask(socket, request) catch Unreachable(problem) {
+      if problem.was_connected { is_waiting = true }
+      if not is_waiting or tasks.sleep(1s) is not :woke { fail problem }
       continue
     }
 

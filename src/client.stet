@@ -6,18 +6,21 @@ import system
 import ./protocol { Refusal, Request }
 
 // The daemon isn't there, or went away before it answered.
-pub data Unreachable { why: Text }
+pub data Unreachable { why: Text, was_connected: Bool }
 
 // Sends a request, and prints the reply's lines before its `ok`. There's no time limit, since the
 // machine may sleep before the answer comes.
 pub fn ask(socket: Path, request: Request) {
-  exchange(socket, request) catch error.Error(e) {
-    fail Unreachable { why: "{socket.display()}: {e}" }
+  connection = net.connect_at(socket) catch e {
+    fail Unreachable { why: "{socket.display()}: {e}", was_connected: false }
+  }
+
+  exchange(connection, request) catch error.Error(e) {
+    fail Unreachable { why: "{socket.display()}: {e}", was_connected: true }
   }
 }
 
-fn exchange(socket: Path, request: Request) {
-  connection = net.connect_at(socket)
+fn exchange(connection: net.Conn, request: Request) {
   connection.add(request.line())
   var lines = streams.LineReader.new(system.no_limit)
   while connection.next_line(edit lines) {
@@ -27,5 +30,5 @@ fn exchange(socket: Path, request: Request) {
     Console.print(line)
   }
 
-  fail Unreachable { why: "it closed the connection" }
+  fail Unreachable { why: "it closed the connection", was_connected: true }
 }

@@ -16,6 +16,9 @@ const boot_id_file = "/proc/sys/kernel/random/boot_id"
 // The process that the simulated kernel gives as every request's sender.
 const sender = 2
 
+// What `run` exits with when it tries to start its program, since this machine doesn't have it.
+const got_to_start = 127
+
 fn with_machine(scene: fn()) {
   scenarios.run(
     main,
@@ -413,9 +416,6 @@ test "a chore that's canceled doesn't run, even if its process has a claim of th
     expect waiting.stderr() == "bedtime: the chore scrub was canceled\n"
   })
 }
-
-// What `run` exits with when it tries to start its program, since this machine doesn't have it.
-const got_to_start = 127
 
 test "a run that's waiting for a sleep to end carries on through a restart" {
   with_machine(() => {
