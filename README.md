@@ -89,7 +89,7 @@ The proofs start at a request that has been read and parsed, and end at the call
 - the alarm is the resume time before the first planned waking, rounded down to the second, and so is early enough for every pending window. There's no alarm just when no window is pending
 - the alarm is at least the break-even time away, by the latest reading of the date
 - the whole warning has run since it was handed to the watchers' sockets, with no objection accepted and no other sleep since
-- after the warning's end, the daemon has read its socket until it found nothing more, with room for another client, and has tried each change and objection that it read. Turning those bytes into requests is only tested.
+- after the warning's end, the daemon has read its socket until it found nothing more, with room for another client, and has tried each change and objection that it read. Counting the connections, and turning those bytes into requests, are only tested.
 
 **Requests.**
 - A change is only answered `ok` once it has been saved and is in the ledger, with the name, times and process that it asked for. It adds or removes nothing else, so `done` leaves other processes' claims alone. One that's refused leaves the ledger in memory as it was.
@@ -99,11 +99,11 @@ The proofs start at a request that has been read and parsed, and end at the call
 
 **Wakings.** Every pending window contains one of the wakings that the daemon and `status` use, and no plan could do that with fewer. The first comes as soon as all the windows that could share it are open. That the later ones come as early as they could is only tested.
 
-**Staying awake.** The daemon only decides to stay awake for a claim, the linger time, or a gap that's short when measured to the second, and the reason that it records is true. It follows its decision, and doesn't put off the end of a warning. Before it decides, it checks every owner if a check is due, and a check puts the next off by at most half a second. A process counts as dead just if the kernel says that it's missing or has another start time, and then loses its claims and chores. That the loop wakes in time to do these things is only tested.
+**Staying awake.** The daemon only decides to stay awake for a claim, the linger time, or a gap that's short when measured to the second, and the reason that it records is true. It follows its decision, and only lets a warning run past its end while the socket may have more to read. Before it decides, it checks every owner if a check is due, and a check puts the next off by at most half a second. A process counts as dead just if the kernel says that it's missing or has another start time, and then loses its claims and chores. That the loop wakes in time to do these things is only tested.
 
 **Saving.** A save writes the whole ledger and asks for it to be synced, and that text reads back the same. Loading gives what the file holds, or after a reboot just its plain windows. What the disk keeps through a crash is only tested.
 
 ## What's only tested
-The socket, its protocol and its limits on clients, the command line, times of day, what `status` prints, running the sleep command with the alarm as its argument, and telling when it has ended. src/main.tests runs the program on a simulated machine, against a plain model and with crashes and disk faults. The scripts in test/ use real processes and signals, fill every quota, and stall the log as a warning starts. No test suspends a machine.
+The socket, its protocol and its limits on clients, the command line, times of day, what `status` prints, running the sleep command with the alarm as its argument, and telling when it has ended. src/main.tests runs the program on a simulated machine, against a plain model and with crashes and disk faults. The scripts in test/ use real processes and signals, fill every quota and connection, and stall the daemon as a warning starts or ends and during a sleep. No test suspends a machine.
 
-Names, process IDs, times and the options' ranges are checked at run time as they're read, from the state file too.
+Names, process IDs, times and the options' ranges are checked at run time as they're read. So is the state file, except that its times may be of any year.
