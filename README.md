@@ -38,8 +38,8 @@ A time is `now`, `+90m`, `2027-03-01T02:30:00Z`, or a local time of day such as 
 # Back up every night, at a time when the machine is awake anyway if there is one.
 while true; do bedtime run --between 02:00 05:00 restic backup /srv || sleep 60; done
 
-# Stay awake while anyone is logged in.
-bedtime watch | while read -r event _; do
+# Stay awake while anyone is logged in. `watch` exits when the daemon does, so it's started again.
+while true; do bedtime watch; sleep 1; done | while read -r event _; do
   if [ "$event" = warning ] && [ -n "$(who)" ]; then bedtime object login; fi
 done
 ```
