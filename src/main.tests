@@ -587,6 +587,42 @@ test "a request that can't be saved is refused, and calls off the warning" {
   })
 }
 
+test "on a full disk, a claim keeps the machine awake and its release lets it sleep" {
+  with_machine(() => {
+    _ = start_daemon("--linger 2s --warning 1s")
+    spawn(70)
+    main_host().set_disk_fault(:full)
+    expect_ok("busy download --pid 70")
+    wait(10s)
+    expect alarms() == []
+    expect status() == """
+      awake because download is busy
+      unsaved because "state/ledger.json": the disk is full
+      claim download by process 70
+
+      """
+    expect_ok("done download --pid 70")
+    expect status().starts_with("warning")
+    wait(1100ms)
+    expect alarms() == ["none"]
+  })
+}
+
+test "on a full disk, a run starts its program but no window is booked or canceled" {
+  with_machine(() => {
+    _ = start_daemon()
+    spawn(sender)
+    expect_ok("wake keep 11:00 12:00")
+    main_host().set_disk_fault(:full)
+    expect run_command("run clean").exit_code == got_to_start
+    for request in ["wake b +1h +2h", "run --between +1h +2h clean", "cancel keep"] {
+      expect run_command(request).exit_code == 1
+    }
+
+    expect status().count("\nwindow ") == 1 and status().contains("\nwindow keep ")
+  })
+}
+
 test "a damaged state file stops the daemon, and is left as it is" {
   with_machine(() => {
     main_host().write_file("state/ledger.json", `{"boot_id":`)
