@@ -265,6 +265,11 @@ fn Daemon.make_change(edit self, change: Change, sender: Pid?) -> Update {
     changes.resolve failed _ or changes.apply failed _ or Store.save failed _
   }
 
+  // No disk can keep a program from saying that it's busy, or that it's done.
+  claim if fails and change is :busy(_, _) | :done(_, _) {
+    changes.resolve failed _ or changes.apply failed _
+  }
+
   claim before changes.apply(ledger, update, now) {
     ledger == old @ledger and last changes.resolve returned update and last Clock.now returned now
   }

@@ -43,6 +43,8 @@ fn start_daemon(options: Str = "") -> HostProcess {
 
 fn status() -> Text { run_command("status").stdout }
 
+fn is_unsaved() -> Bool { status().contains("\nunsaved because ") }
+
 // Sends bytes as a client of another's making would, and returns the reply.
 fn send_raw(bytes: [u8], later: [u8] = [], pause: Duration = 1s) -> Text {
   main_host().run_function(() => {
@@ -677,6 +679,7 @@ type Step =
   | wake(Job, opens_in: Hours, length: Hours)
   | cancel(Job)
   | restart
+  | fill_or_free_disk
   | idle     // until the warning, if one is to come
   | move_on  // to the next waking if the machine sleeps, or else to the next hour
 
@@ -688,6 +691,8 @@ type Model {
   claims: List<(Job, Worker)> = [],
   windows: List<(Job, Int, Int)> = [],
   alarms: List<Text> = [],
+  is_disk_full: Bool = false,
+  saved_claims: List<(Job, Worker)> = [],
 }
 
 fn at_hour(hour: Int) -> Moment {
@@ -702,7 +707,7 @@ fn first_waking(windows: [(Job, Int, Int)]) -> Int? {
   windows.map(window => window.1).filter(from => from <= first_close).max()
 }
 
-// What `status` should print after its first line.
+// What `status` should print after its first line, and any `unsaved` line.
 fn Model.listing(self) -> List<Text> {
   var lines = @claims.map(((job, pid)) => "claim {job.name} by process {pid}")
   var left = @windows.sorted_by(window => window.1)
@@ -751,7 +756,7 @@ fn Model.move_on(edit self) {
   expect becomes_true(20s, () => not status().starts_with("sleeping"))
 }
 
-test "the daemon agrees with a plain model, through deaths, restarts and sleeps" (steps: Steps) {
+fn compare_with_model(steps: List<Step>) {
   with_machine(() => {
     options = "--break-even 90m --resume-time 45s"
     var daemon = start_daemon(options), model = Model {}
@@ -771,30 +776,58 @@ test "the daemon agrees with a plain model, through deaths, restarts and sleeps"
           spawn(pid, start_time: 2 + number)
           if model.claims.any(held => held.1 == pid) { wait(1600ms) }
           model.claims.retain(held => held.1 != pid)
+          model.saved_claims.retain(held => held.1 != pid)
         }
         :wake(job, opens_in, length) => {
           // This hour has begun, so a window can't end on it.
           from = model.hour + opens_in
           until = max(from + length, model.hour + 1)
-          expect_ok("wake {job.name} {shown(from)} {shown(until)}")
-          model.windows.push_unique((job, from, until))
+          request = "wake {job.name} {shown(from)} {shown(until)}"
+          if model.is_disk_full {
+            expect run_command(request).exit_code == 1
+          } else {
+            expect_ok(request)
+            model.windows.push_unique((job, from, until))
+          }
         }
         :cancel(job) => {
-          exit_code = run_command("cancel {job.name}").exit_code
-          expect exit_code == if model.windows.any(window => window.0 == job) { 0 } else { 1 }
-          model.windows.retain(window => window.0 != job)
+          can_cancel = not model.is_disk_full and model.windows.any(window => window.0 == job)
+          expect run_command("cancel {job.name}").exit_code == if can_cancel { 0 } else { 1 }
+          if can_cancel { model.windows.retain(window => window.0 != job) }
         }
         :restart => {
           daemon.signal(:kill)
           daemon = start_daemon(options)
+          model.claims = model.saved_claims
+        }
+        :fill_or_free_disk => {
+          model.is_disk_full = not model.is_disk_full
+          scenarios.set_disk_fault(if model.is_disk_full { :full } else { :ok }, optional: true)
+          if not model.is_disk_full { expect becomes_true(5s, () => not is_unsaved()) }
         }
         :idle => model.idle()
         :move_on => model.move_on()
       }
 
       model.windows.retain(window => window.1 > model.hour)
-      expect status().lines()[1..].map(line => "{line}") == model.listing()
+      if not model.is_disk_full { model.saved_claims = model.claims }
+      var lines = status().lines()[1..].map(line => "{line}")
+      if model.is_disk_full and is_unsaved() {
+        _ = lines.remove(0)
+      } else {
+        expect model.saved_claims == model.claims
+      }
+
+      expect lines == model.listing()
       expect alarms() == model.alarms
     }
   })
+}
+
+test "the daemon agrees with a plain model, through deaths, restarts and sleeps" (steps: Steps) {
+  compare_with_model(steps)
+}
+
+test "the daemon agrees with a plain model once its disk has filled" (before: Step, after: Steps) {
+  compare_with_model([before, :fill_or_free_disk] + after)
 }
