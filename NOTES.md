@@ -3,20 +3,19 @@
 ## Open questions
 - **Does a window die with the process that asked for it?** SPEC.md drops "claims" from dead processes, and elsewhere uses that word only for being busy. So a plain window outlives whoever booked it, which lets a script book one and exit. A window that a process waits in, to run a chore, goes when that process does.
 - **Should a chore run if its window was missed,** as when the alarm failed or the daemon was down? It runs late, and the log says so. That suits a backup, but not a job that must never run by day.
-- **Should a claim be accepted when it can't be saved?** With the disk full, `busy` and `run` are refused, and the server sleeps after the linger time and a warning. A script that ignores the refusal is then slept on. Holding the claim in memory would keep the server up, but a restart would forget it.
 - **Should a claim cover its process's children?** It doesn't, so `bedtime run` of a program that forks and exits protects nothing. Covering them would let a stray child keep the server up.
 - **Should a sleep command's leftovers be killed when it exits by itself?** They aren't, so that it can restart services. But if it fails and leaves a helper that suspends later, that can happen under a claim.
 - **In the hour that's repeated when the clocks go back, can a window end at the second 02:45?** It can't. Booked at the second 02:10, a window until 02:45 lasts until the next night's, so its waking may be a day late.
 - **May one process have two chores of one name?** Over the socket it may, but `wait` then only answers once both have opened, and the first one's claim keeps the server up meanwhile. The daemon could refuse the second, or `wait` could name its window.
 
 ## Rules that must always hold
-1. The server is never put to sleep while a running program has said that it's busy, even if it only said so during the final warning.
+1. The server is never put to sleep while a running program has said that it's busy, even if it only said so during the final warning, and whether or not the disk works.
 2. Every pending window has a planned waking in it, and the server is never put to sleep without an alarm that's early enough for all of them.
 3. Chores share wakings: no plan with fewer wakings would serve every window.
 4. The server isn't put to sleep for less than the break-even time, and `status` says when that's why it's awake.
 5. Clients get the whole warning before each sleep, and any of them can call it off.
-6. The server does sleep when nothing needs it. A program that has died doesn't keep it awake.
-7. A claim or a window that was accepted isn't forgotten when the daemon restarts.
+6. The server does sleep when nothing needs it, even on a full disk. A program that has died doesn't keep it awake.
+7. A claim or a window that was accepted isn't forgotten when the daemon restarts. The one exception is that a claim or a release may be lost while `status` has an `unsaved` line.
 
 ## Other rules
 - A waking is planned for the first moment at which all of its group's windows are open. Windows that only touch count as overlapping.
@@ -31,7 +30,9 @@
 - `busy` with no `--pid` is refused if its parent is init, since that claim would never end. If a subreaper such as `systemd --user` has adopted it, the claim is that process's.
 - While the sleep command runs, `status` and `watch` work, `object` is refused, and changes wait until it ends. A change whose client hangs up meanwhile is withdrawn.
 - A sleep command that fails is tried again after the linger time and a new warning. One that runs out of time, or outlives the daemon, is killed with all that it started.
-- A change that can't be saved is refused, and calls off the warning. If only the save's last sync failed, a restart before the next save may still find the change made. A damaged state file stops the daemon from starting.
+- A window, a chore or a cancel that can't be saved is refused, calls off the warning and starts the linger time. If only the save's last sync failed, the daemon saves the old ledger again before it answers. If that fails too, `status` says `unsaved`, and a restart meanwhile may find the change made.
+- `unsaved` also shows when a death or a window's opening couldn't be saved. The daemon tries again every second or two, even while the sleep command runs. The log has one line for each run of failures, which watchers aren't sent.
+- A damaged state file stops the daemon from starting.
 - A reboot drops all claims and chores, since their processes are gone. Once a `run` has connected, it waits through any restart of the daemon, however long that takes. It fails if there's no daemon when it starts.
 - The end of a window, given as a time of day, is the first such time from its start. When the clocks change, a time that comes twice means the first, and one that's skipped means the moment of the change.
 - Times are whole seconds, in the years 1970 to 9999. The daemon prints them in its own time zone.

@@ -70,6 +70,11 @@ else
 fi
 ```
 
+### When the disk is full or failing
+`busy`, `done` and a `run` without `--between` still succeed, and take effect at once. The daemon keeps trying to save, and has done so within 5 seconds of running once the disk works again. Until then, the second line of `status` is `unsaved because REASON`, and the log says so once. That alone doesn't keep the machine awake. **Such a claim or release may be lost if the daemon restarts before it's saved.** That's the one exception to the rule that a restart forgets nothing that was accepted.
+
+A `wake`, a chore or a `cancel` that can't be saved is refused, and keeps the machine up for the linger time. So a client that keeps retrying one, as the backup loop above does, keeps it awake.
+
 ## The protocol
 Connect, send one line, and keep your side open until the reply's last line, which is `ok` or `error MESSAGE`. A name is one word, and times are Unix seconds.
 
@@ -92,18 +97,18 @@ The proofs start at a request that has been read and parsed, and end at the call
 - after the warning's end, the daemon has read its socket until it found nothing more, with room for another client, and has tried each change and objection that it read. Counting the connections, and turning those bytes into requests, are only tested.
 
 **Requests.**
-- A change is only answered `ok` once it has been saved and is in the ledger, with the name, times and process that it asked for. It adds or removes nothing else, so `done` leaves other processes' claims alone. One that's refused leaves the ledger in memory as it was.
+- A change is only answered `ok` once it's in the ledger, with the name, times and process that it asked for. A window, a chore or a cancel has been saved by then, and a save has been tried for a claim or a release. It adds or removes nothing else, so `done` leaves other processes' claims alone. One that's refused leaves the ledger in memory as it was.
 - Whenever the daemon decides, it still holds all that it loaded or has accepted since. A claim only goes if it's released or its process is found dead. A window only goes if it's canceled, has opened, or is a chore whose process is found dead. A chore that opens becomes its process's claim.
-- Once its process has been found, a change that can be saved is only refused for a full quota, a window that's over, or having nothing to release or cancel. No request or due chore takes the ledger over a quota. That a running process is found, and that the reply arrives, are only tested.
+- Once its process has been found, a change that can be saved is only refused for a full quota, a window that's over, or having nothing to release or cancel. A claim or a release is never refused for the disk, and doesn't start the linger time. No request or due chore takes the ledger over a quota. That a running process is found, and that the reply arrives, are only tested.
 - `run` only starts its command after the daemon has accepted its claim, or has answered its `wait`. That's only answered `ok` while the process holds the claim. A chore never starts before its window has opened. The client's reading of the answer is only tested.
 
 **Wakings.** Every pending window contains one of the wakings that the daemon and `status` use, and no plan could do that with fewer. The first comes as soon as all the windows that could share it are open. That the later ones come as early as they could is only tested.
 
 **Staying awake.** The daemon only decides to stay awake for a claim, the linger time, or a gap that's short when measured to the second, and the reason that it records is true. It follows its decision, and only lets a warning run past its end while the socket may have more to read. Before it decides, it checks every owner if a check is due, and a check puts the next off by at most half a second. A process counts as dead just if the kernel says that it's missing or has another start time, and then loses its claims and chores. That the loop wakes in time to do these things is only tested.
 
-**Saving.** A save writes the whole ledger and asks for it to be synced, and that text reads back the same. Loading gives what the file holds, or after a reboot just its plain windows. What the disk keeps through a crash is only tested.
+**Saving.** A save writes the whole ledger and asks for it to be synced, and that text reads back the same. Loading gives what the file holds, or after a reboot just its plain windows. Whenever `status` is given no failure to report, the daemon's ledger is the one that it last saved or read, and no save has failed since. Trying again in time, and what the disk keeps through a crash, are only tested.
 
 ## What's only tested
-The socket, its protocol and its limits on clients, the command line, times of day, what `status` prints, running the sleep command with the alarm as its argument, and telling when it has ended. src/main.tests runs the program on a simulated machine, against a plain model and with crashes and disk faults. The scripts in test/ use real processes and signals, fill every quota and connection, and stall the daemon as a warning starts or ends and during a sleep. No test suspends a machine.
+The socket, its protocol and its limits on clients, the command line, times of day, what `status` prints, running the sleep command with the alarm as its argument, and telling when it has ended. src/main.tests runs the program on a simulated machine, against a plain model and with crashes and disk faults. The scripts in test/ use real processes and signals, fill every quota and connection, make every write fail, and stall the daemon as a warning starts or ends and during a sleep. No test suspends a machine.
 
 Names, process IDs, times and the options' ranges are checked at run time as they're read. So is the state file, except that its times may be of any year.

@@ -3,6 +3,7 @@
 part daemon_rules
 
 import cli
+import io
 import system
 import tasks
 import zone
@@ -42,9 +43,12 @@ type Daemon {
   claim if @phase is :sleeping(alarm) { policy.is_safe_to_sleep(@timing, @ledger, alarm) }
   claim every method { @timing == old @timing }
 
+  // The disk holds the ledger, unless the store says that it's unsaved.
+  claim @store.accounts_for(@ledger)
+
 pub fn run(socket: Path, state: Path, options: Options) {
   claim never uses Sleeper.start except [Daemon.order_sleep]
-  claim never uses Store.save except [Daemon.make_change, Daemon.save_progress]
+  claim never uses io.save except [Store.save]
 
   // No sleep is shorter than the owner's break-even time.
   claim before Sleeper.start(_, alarm) { is_worth_sleeping(options.timing, alarm) }
@@ -67,7 +71,7 @@ pub fn run(socket: Path, state: Path, options: Options) {
     keeps_accepted(held) and last Store.load returned loaded and keeps(loaded, held)
   }
 
-  saved = Store.open(state)
+  var saved = Store.open(state)
   ledger = saved.load()
   spec at_start = ledger
   var daemon = Daemon {
@@ -142,6 +146,7 @@ fn Daemon.take_turn(edit self) {
     or (old @phase is :warning(ends) and any Clock.monotonic returned now { now < ends })
     or Callers.catch_up returned false
 
+  @store.retry(@ledger)
   _ = @callers.receive()
   @callers.refuse_silent()
   if @sleeper.outcome() is some(cause) {
@@ -183,10 +188,15 @@ fn Daemon.answer_questions(edit self) {
     }
   }
 
+  // `status` has an `unsaved` line whenever the store has one to give.
+  claim before Reporter.status(_, _, ledger, unsaved) {
+    ledger == old @ledger and unsaved == old @store.unsaved
+  }
+
   chores = @ledger.chores()
   for call in copy @callers.calls {
     match call.request {
-      :status => @callers.answer(call, @reporter.status(@phase, @ledger))
+      :status => @callers.answer(call, @reporter.status(@phase, @ledger, @store.unsaved))
       :watch => @callers.subscribe(call.id, @reporter.phase(@phase))
       :wait(name) => @answer_wait(call, name, chores)
 
@@ -247,7 +257,7 @@ fn Daemon.take_requests(edit self) {
   }
 }
 
-// A change only takes effect once it's saved.
+// A window is only booked or canceled once that's saved. A claim or a release takes effect anyway.
 fn Daemon.make_change(edit self, change: Change, sender: Pid?) -> Update {
   proved require @phase is not :sleeping(_)
   claim @phase is :awake(_) or (@phase == old @phase and is_phase_untouched())
@@ -258,7 +268,11 @@ fn Daemon.make_change(edit self, change: Change, sender: Pid?) -> Update {
     @ledger == old @ledger
   }
 
-  claim if succeeds { last Store.save(_, saved) returned _ and saved == @ledger }
+  claim if succeeds and change is :wake(_, _) | :chore(_, _) | :cancel(_) {
+    last Store.save(_, saved) returned _ and saved == @ledger
+  }
+
+  claim if succeeds { Store.save(ledger: @ledger) called }
 
   // It's only refused for its process, by the ledger's rules at this moment, or by the disk.
   claim if fails {
@@ -270,27 +284,28 @@ fn Daemon.make_change(edit self, change: Change, sender: Pid?) -> Update {
     changes.resolve failed _ or changes.apply failed _
   }
 
+  // A change that's refused for the disk calls off the warning, and no other puts off the sleep.
+  claim Daemon.stay_up called == (fails and Store.save failed _)
+
   claim before changes.apply(ledger, update, now) {
     ledger == old @ledger and last changes.resolve returned update and last Clock.now returned now
   }
 
   update = changes.resolve(change, sender)
   changed = changes.apply(copy @ledger, update, Clock.now())
-  @store.save(changed) catch e {
-    // Somebody wants the machine, and may try again.
-    @stay_up(:save_failed)
-    fail Refusal { message: "the daemon can't save: {e}" }
+  match update {
+    :hold(_) | :release(_, _) => @store.save_when_possible(changed)
+    :book(_) | :cancel(_) => @store.save(changed) catch e {
+      @store.restore(@ledger)
+
+      // Somebody wants the machine, and may try again.
+      @stay_up(:save_failed)
+      fail Refusal { message: "the daemon can't save: {e}" }
+    }
   }
 
   @ledger = changed
   update
-}
-
-// If this fails, a restart only has to drop the same owners, or serve the same windows, again.
-fn Daemon.save_progress(self) {
-  claim before Store.save(_, saved) { saved == @ledger }
-
-  @store.save(@ledger) catch e { Log.line("can't save: {e}") }
 }
 
 fn Daemon.drop_dead(edit self) {
@@ -311,7 +326,7 @@ fn Daemon.drop_dead(edit self) {
   dead = processes.dead_among(@ledger.owners())
   if dead.is_empty() { return }
   @ledger.drop_owners(dead)
-  @save_progress()
+  @store.save_when_possible(@ledger)
 }
 
 fn Daemon.serve_due(edit self) {
@@ -324,11 +339,10 @@ fn Daemon.serve_due(edit self) {
 
   now = Clock.now()
   due = @ledger.serve_due(now)
+  first = due.first() else return
+  @store.save_when_possible(@ledger)
   for booking in due { @announce(@reporter.due(booking, now)) }
-  if due.first() is some(booking) {
-    @save_progress()
-    @stay_up(:window_due(booking.name))
-  }
+  @stay_up(:window_due(first.name))
 }
 
 fn Daemon.decide(edit self, is_last_call: Bool) {

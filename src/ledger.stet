@@ -117,6 +117,7 @@ pub fn Ledger.serve_due(edit self, now: Moment) -> List<Booking> {
   }
 
   claim every held in old @claims { @claims.has(held) }
+  claim if result.size == 0 { self == old self }
 
   // It makes no other claim, so it keeps to the quota.
   claim every held in @claims {

@@ -559,33 +559,63 @@ test "whatever fails, a window that was accepted is still there" {
   })
 }
 
-test "whatever fails, clients that act together lose no claim that was accepted" {
+// Whether this daemon has saved all that it has accepted, by its own account.
+fn says_all_is_saved(daemon: HostProcess) -> Bool {
+  if not daemon.stderr().contains("unsaved because") { return true }
+  reply = run_command("status")
+  reply.exit_code == 0 and not reply.stdout.contains("unsaved") and daemon.exit_code() is none
+}
+
+test "whatever fails, clients that act together lose no claim unless it's reported as unsaved" {
   with_machine(() => {
     first = start_daemon()
     for pid in [70, 71] { spawn(pid) }
     for request in ["busy kept --pid 70", "busy film --pid 71"] { expect_ok(request) }
     requests = ["busy film --pid 70", "done film --pid 71", "busy copy --pid 71"]
-    were_accepted = simulate(() => tasks.map_index(3, i => run_command(requests[i]).exit_code == 0))
+    were_saved = simulate(() => {
+      tasks.map_index(3, i => run_command(requests[i]).exit_code == 0 and says_all_is_saved(first))
+    })
 
     first.signal(:kill)
     _ = start_daemon()
     wait(1m)
     held = status()
     expect held.contains("claim kept by process 70\n") and alarms() == []
-    if were_accepted[0] { expect held.contains("claim film by process 70\n") }
-    if were_accepted[1] { expect not held.contains("claim film by process 71\n") }
-    if were_accepted[2] { expect held.contains("claim copy by process 71\n") }
+    if were_saved[0] { expect held.contains("claim film by process 70\n") }
+    if were_saved[1] { expect not held.contains("claim film by process 71\n") }
+    if were_saved[2] { expect held.contains("claim copy by process 71\n") }
   })
 }
 
-test "a request that can't be saved is refused, and calls off the warning" {
+test "a window that can't be saved is refused, and calls off the warning" {
   with_machine(() => {
     _ = start_daemon()
-    spawn(70)
+    spawn(sender)
     wait(12s)
     main_host().set_disk_fault(:full)
-    expect run_command("busy film --pid 70").stderr.starts_with("bedtime: the daemon can't save")
+    request = each("wake film +1h +2h", "run --between +1h +2h film")
+    expect run_command(request).stderr.starts_with("bedtime: the daemon can't save")
     expect status() == "awake because a request couldn't be saved\n"
+  })
+}
+
+test "a cancel that's refused loses no window, whichever sync fails" {
+  with_machine(() => {
+    first = start_daemon()
+    expect_ok("wake keep 11:00 12:00")
+    wait(12s)
+    syncs = each(0, 1)
+    main_host().set_disk_fault(:error_after(syncs))
+    expect run_command("cancel keep").exit_code == 1
+    expect status().starts_with("awake because a request couldn't be saved\n")
+
+    // The second sync comes after the file has been replaced.
+    expect is_unsaved() == (syncs == 1)
+    main_host().set_disk_fault(:ok)
+    wait(5s)
+    first.signal(:kill)
+    _ = start_daemon()
+    expect status().contains("\nwindow keep ")
   })
 }
 
@@ -622,6 +652,40 @@ test "on a full disk, a run starts its program but no window is booked or cancel
     }
 
     expect status().count("\nwindow ") == 1 and status().contains("\nwindow keep ")
+  })
+}
+
+test "an unsaved claim is logged once, and saved unasked when the disk works again" {
+  with_machine(() => {
+    first = start_daemon()
+    spawn(70)
+    main_host().set_disk_fault(each(:full, :error))
+    expect_ok("busy download --pid 70")
+    expect run_command("wake b +1h +2h").exit_code == 1
+    wait(1m)
+    main_host().set_disk_fault(:ok)
+    wait(5s)
+    expect first.stderr().count("unsaved because") == 1
+    if each(true, false) { first.signal(:kill) } else { main_host().power_loss() }
+    spawn(70)
+    _ = start_daemon()
+    expect status() == "awake because download is busy\nclaim download by process 70\n"
+  })
+}
+
+test "a release or a death is saved when the disk works again, even while the sleep command runs" {
+  with_machine(() => {
+    _ = start_daemon()
+    spawn(70)
+    expect_ok("busy download --pid 70")
+    main_host().set_disk_fault(:full)
+    if each(true, false) { expect_ok("done download --pid 70") } else { end_process(70) }
+    wait(16s)
+    expect status().starts_with("sleeping with no alarm\nunsaved because ")
+    main_host().set_disk_fault(:ok)
+    wait(5s)
+    expect status() == "sleeping with no alarm\n"
+    expect main_host().read_file("state/ledger.json")?.contains("download") == false
   })
 }
 

@@ -3,11 +3,13 @@ import time
 import zone { Zone }
 import ./ledger { Booking, Ledger }
 import ./policy { Cause, Phase, Reason, Timing }
+import ./store { Unsaved }
 
 pub data Reporter { timing: Timing, zone: Zone }
 
-pub fn Reporter.status(self, phase: Phase, ledger: Ledger) -> Text {
+pub fn Reporter.status(self, phase: Phase, ledger: Ledger, unsaved: Unsaved?) -> Text {
   var lines = "{@phase(phase)}\n"
+  if unsaved is some(failure) { lines += "unsaved because {failure.reason}\n" }
   for held in ledger.claims { lines += "claim {held.name} by process {held.owner.pid}\n" }
 
   // Each window comes after the waking that it will be served at.

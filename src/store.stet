@@ -11,7 +11,21 @@ Saved is Json { is_saved = true }
 // What's written reads back the same.
 claim every saved: Saved { json.decode_saved<Saved>(json.encode(saved)) == saved }
 
-pub type Store { file: Path, boot_id: Text, lock: io.Lock }
+// How long after a failed save the next is tried.
+const retry_interval = 1s
+
+pub type Store {
+  file: Path,
+  boot_id: Text,
+  lock: io.Lock,
+  pub readonly unsaved: Unsaved? = none,
+
+  // What was last saved or read, or none if a failed save has left that in doubt.
+  on_disk: ProofOnly<Ledger?> = proof_only(none),
+}
+
+// The file may not hold the daemon's ledger.
+pub data Unsaved { reason: Text, next_try: MonotonicTime }
 
 // The daemon won't start on such a file, since it could then sleep through what the file held.
 pub data Damaged { message: Text }
@@ -30,7 +44,20 @@ pub fn Store.open(folder: Path) -> Store {
   }
 }
 
-pub fn Store.load(self) -> Ledger {
+// A restart would load this ledger, or else `unsaved` says why it may not.
+pub spec fn Store.accounts_for(self, ledger: Ledger) -> Bool {
+  @unsaved is not none or @on_disk == ledger
+}
+
+pub fn Store.load(edit self) -> Ledger {
+  claim if succeeds { last Store.read returned result and @accounts_for(result) }
+
+  ledger = @read()
+  @on_disk = proof_only(some(ledger))
+  ledger
+}
+
+fn Store.read(self) -> Ledger {
   // Only a missing file counts as empty. Within one boot, the ledger is just as it was read. After
   // a reboot, it has the plain windows and nothing else.
   claim before io.read(path, _) { path == @file }
@@ -64,7 +91,7 @@ spec fn is_rebooted(was: Ledger, now: Ledger) -> Bool {
   }
 }
 
-pub fn Store.save(self, ledger: Ledger) {
+pub fn Store.save(edit self, ledger: Ledger) {
   // It only succeeds once this ledger has been synced to the disk.
   claim if succeeds {
     any io.save(path, contents, durable) returned _ {
@@ -72,5 +99,35 @@ pub fn Store.save(self, ledger: Ledger) {
     }
   }
 
+  claim if succeeds { @unsaved is none and @on_disk == ledger } else { @on_disk is none }
+
+  @on_disk = proof_only(none)
   io.save(@file, json.encode(Saved { boot_id: @boot_id, ledger }))
+  @on_disk = proof_only(some(ledger))
+  @unsaved = none
+}
+
+// If the disk fails, this leaves the ledger for `retry`.
+pub fn Store.save_when_possible(edit self, ledger: Ledger) {
+  claim Store.save(ledger: ledger) called and @accounts_for(ledger)
+
+  @save(ledger) catch e {
+    if @unsaved is none { Log.line("unsaved because {e}") }
+    @unsaved = Unsaved { reason: "{e}", next_try: Clock.monotonic() + retry_interval }
+  }
+}
+
+pub fn Store.retry(edit self, ledger: Ledger) {
+  if @unsaved is some(unsaved) and Clock.monotonic() >= unsaved.next_try {
+    @save_when_possible(ledger)
+  }
+}
+
+// Puts `ledger` back after a failed save of another. That has still replaced the file, if only its
+// last sync failed.
+pub fn Store.restore(edit self, ledger: Ledger) {
+  claim @accounts_for(ledger)
+
+  is_intact = (@read() == ledger) catch _ { false }
+  if is_intact { @on_disk = proof_only(some(ledger)) } else { @save_when_possible(ledger) }
 }

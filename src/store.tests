@@ -11,6 +11,11 @@ fn open_in_boot(boot_id: Str) -> Store {
   Store.open("state")
 }
 
+fn save_in_boot(boot_id: Str, ledger: Ledger) {
+  var store = open_in_boot(boot_id)
+  store.save(ledger)
+}
+
 test "a restart loads what was saved, and a reboot just its plain windows" (
   claims: List<Claim>,
   windows: List<(ledger.Name, Span, Owner?)>,
@@ -18,7 +23,7 @@ test "a restart loads what was saved, and a reboot just its plain windows" (
   var saved = Ledger.new()
   for held in claims { saved.add_claim(held) }
   for (name, span, owner) in windows { saved.book(Booking { name, window: span.window(), owner }) }
-  open_in_boot("first").save(saved)
+  save_in_boot("first", saved)
   expect open_in_boot("first").load() == saved
 
   rebooted = open_in_boot("second").load()
