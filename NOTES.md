@@ -4,7 +4,6 @@
 - **Does a window die with the process that asked for it?** SPEC.md drops "claims" from dead processes, and elsewhere uses that word only for being busy. So a plain window outlives whoever booked it, which lets a script book one and exit. A window that a process waits in, to run a chore, goes when that process does.
 - **Should a chore run if its window was missed,** as when the alarm failed or the daemon was down? It runs late, and the log says so. That suits a backup, but not a job that must never run by day.
 - **Should a claim cover its process's children?** It doesn't, so `bedtime run` of a program that forks and exits protects nothing. Covering them would let a stray child keep the server up.
-- **Should a sleep command's leftovers be killed when it exits by itself?** They aren't, so that it can restart services. But if it fails and leaves a helper that suspends later, that can happen under a claim.
 - **In the hour that's repeated when the clocks go back, can a window end at the second 02:45?** It can't. Booked at the second 02:10, a window until 02:45 lasts until the next night's, so its waking may be a day late.
 - **May one process have two chores of one name?** Over the socket it may, but `wait` then only answers once both have opened, and the first one's claim keeps the server up meanwhile. The daemon could refuse the second, or `wait` could name its window.
 
@@ -29,7 +28,7 @@
 - A dead process, or a zombie, loses its claims and chores within about a second. One that can't be inspected counts as alive. A claim doesn't cover its process's children.
 - `busy` with no `--pid` is refused if its parent is init, since that claim would never end. If a subreaper such as `systemd --user` has adopted it, the claim is that process's.
 - While the sleep command runs, `status` and `watch` work, `object` is refused, and changes wait until it ends. A change whose client hangs up meanwhile is withdrawn.
-- A sleep command that fails is tried again after the linger time and a new warning. One that runs out of time, or outlives the daemon, is killed with all that it started.
+- A sleep command that fails is tried again after the linger time and a new warning. One that outlives the daemon is killed with all that it started.
 - A window, a chore or a cancel that can't be saved is refused, calls off the warning and starts the linger time. If only the save's last sync failed, the daemon saves the old ledger again before it answers. If that fails too, `status` says `unsaved`, and a restart meanwhile may find the change made.
 - `unsaved` also shows when a death or a window's opening couldn't be saved. The daemon tries again every second or two, even while the sleep command runs. The log has one line for each run of failures, which watchers aren't sent.
 - A damaged state file stops the daemon from starting.

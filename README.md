@@ -70,6 +70,14 @@ else
 fi
 ```
 
+### When the sleep command fails
+If it exits with an error, dies of a signal or runs out of time, all that it started is killed before the daemon accepts another change, so that no helper can suspend the machine under a later claim. That includes a process that has left its group or session. What it leaves behind when it exits with 0 runs on, even if a later one fails. The daemon runs it under `bedtime supervise` for this, which isn't for use by hand.
+
+These leftovers can't be reached:
+- work that the command handed to another service, as with `systemctl`, `systemd-run` or `at`
+- a process that the daemon's user can't kill, such as one under `sudo`. The daemon waits up to 10 seconds for it, and then logs that it has given up
+- any of them, if you kill the `stet-exec` process that keeps track of them.
+
 ### When the disk is full or failing
 `busy`, `done` and a `run` without `--between` still succeed, and take effect at once. The daemon keeps trying to save, and has done so within 5 seconds of running once the disk works again. Until then, the second line of `status` is `unsaved because REASON`, and the log says so once. That alone doesn't keep the machine awake. **Such a claim or release may be lost if the daemon restarts before it's saved.** That's the one exception to the rule that a restart forgets nothing that was accepted.
 
@@ -87,7 +95,7 @@ Connect, send one line, and keep your side open until the reply's last line, whi
 | `status`, `watch`, `object NAME` | They reply with what the commands print |
 
 ## What's proved
-The proofs start at a request that has been read and parsed, and end at the calls that queue a reply, save the file and start the sleep command. They take the clocks and the kernel at their word, and don't rule out a panic.
+The proofs start at a request that has been read and parsed, and end at the calls that queue a reply, save the file and start the sleep command's supervisor. They take the clocks and the kernel at their word, and don't rule out a panic.
 
 **Whenever the sleep command is started,**
 - the daemon holds no claim, and it accepts no change until the command has ended
@@ -109,6 +117,6 @@ The proofs start at a request that has been read and parsed, and end at the call
 **Saving.** A save writes the whole ledger and asks for it to be synced, and that text reads back the same. Loading gives what the file holds, or after a reboot just its plain windows. Whenever `status` is given no failure to report, the daemon's ledger is the one that it last saved or read, and no save has failed since. Trying again in time, and what the disk keeps through a crash, are only tested.
 
 ## What's only tested
-The socket, its protocol and its limits on clients, the command line, times of day, what `status` prints, running the sleep command with the alarm as its argument, and telling when it has ended. src/main.tests runs the program on a simulated machine, against a plain model and with crashes and disk faults. The scripts in test/ use real processes and signals, fill every quota and connection, make every write fail, and stall the daemon as a warning starts or ends and during a sleep. No test suspends a machine.
+The socket, its protocol and its limits on clients, the command line, times of day, what `status` prints, running the sleep command with the alarm as its argument, telling when it has ended, and killing what it left. src/main.tests runs the program on a simulated machine, against a plain model and with crashes and disk faults. The scripts in test/ use real processes and signals, fill every quota and connection, make every write fail, and stall the daemon as a warning starts or ends and during a sleep. No test suspends a machine.
 
 Names, process IDs, times and the options' ranges are checked at run time as they're read. So is the state file, except that its times may be of any year.

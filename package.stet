@@ -2,7 +2,7 @@ stet 55 sha384:26ddffcae810c9e652173bd82c143449b901fbec22662ef3d37be99e9c436ea6b
 
 // All that this program may access. $1 is the program that `bedtime run` is given.
 limits src/main.stet
-  may run $--sleep *, $1 *
+  may run $--sleep *, $1 *, /proc/self/exe supervise *
   may read /etc/localtime, /usr/share/zoneinfo, /proc/sys/kernel/random/boot_id
   may edit $--state, /var/lib/bedtime
   may connect to $--socket, $BEDTIME_SOCKET, /run/bedtime/socket

@@ -10,6 +10,7 @@ import ./daemon
 import ./ledger { Name, Pid }
 import ./policy { Timing }
 import ./protocol { Refusal, Span, Whose }
+import ./sleeper
 import ./times
 
 // Puts a home server to sleep whenever it isn't useful.
@@ -29,6 +30,7 @@ type Action =
   | watch  // print each event as it happens, including the warning
   | object(name: Name)  // call off the warning, and stay up for the linger time
   | run(program: cli.Setting, arguments: cli.Rest, Run)  // run a command under a claim
+  | supervise(Supervise)  // run the sleep command once, which is only for serve to do
 
 data Run {
   name: Name?,             // the claim's name, if not the program's
@@ -47,6 +49,11 @@ data Serve {
   resume_time: NotNegative = 30s,  // how long before a waking to set the alarm
   linger: NotNegative = 2m,  // how long to stay up after a waking or an objection
   sleep_timeout: Positive = 5m,  // how long the sleep command may take, not counting the sleep
+}
+
+data Supervise {
+  sleep: cli.Setting,  // the sleep command
+  alarm: Int?,         // the alarm's Unix time
 }
 
 type Positive = Duration where it > 0s, "must be more than 0s"
@@ -98,6 +105,7 @@ fn perform(bedtime: Bedtime) {
       window = if options.between is some((from, until)) { read_span(from, until) } else { none }
       chore.run(socket, name, window, program, arguments.texts())
     }
+    :supervise(options) => sleeper.supervise(options.sleep, options.alarm)
   }
 }
 

@@ -25,6 +25,7 @@ fn with_machine(scene: fn()) {
     autostart: false,
     settings: ["BEDTIME_SOCKET=socket"],
     files: [(boot_id_file, "first\n")],
+    other_programs: _ => main(),
     () => {
       Exec.register("suspend", Script { steps: [:sleep(20s)] })
       scene()
