@@ -31,3 +31,17 @@ test "nonsense is refused" {
 
   expect read("9999-12-31T22:00:00Z", "01:00") fails Refusal { .. }
 }
+
+test "a window that ends in the repeated hour ends at the next showing of that time" {
+  (from, until) = each(
+    ("00:10", "10-31 00:45"),
+    ("00:50", "10-31 01:45"),
+    ("01:10", "10-31 01:45"),
+    ("01:50", "11-01 01:45"),
+  )
+  expect read("2027-10-31T{from}:00Z", "02:45") == "10-31 {from}:00 to {until}:00"
+}
+
+test "a start that comes twice means the first, so a nightly job doesn't run again" {
+  expect read("02:30", "05:00", now: "2027-10-31T01:10:00Z") == "11-01 01:30:00 to 11-01 04:00:00"
+}
