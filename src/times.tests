@@ -45,3 +45,39 @@ test "a window that ends in the repeated hour ends at the next showing of that t
 test "a start that comes twice means the first, so a nightly job doesn't run again" {
   expect read("02:30", "05:00", now: "2027-10-31T01:10:00Z") == "11-01 01:30:00 to 11-01 04:00:00"
 }
+
+// Clocks that change by an hour or by half of one, and at midnight or across it.
+table Place | rule: Str {
+  berlin    | "CET-1CEST,M3.5.0,M10.5.0/3"
+  lord_howe | "<+1030>-10:30<+11>-11,M10.1.0,M4.1.0"
+  havana    | "CST5CDT,M3.2.0/0,M11.1.0/1"
+  nuuk      | "<-02>2<-01>,M3.5.0/-1,M10.5.0/0"
+  st_johns  | "NST3:30NDT,M3.2.0/0:01,M11.1.0/0:01"
+}
+
+// Watches the clock a minute at a time, until it shows this time or jumps forward over it.
+fn watch_clock_for(wanted: time.TimeOfDay, start: Moment, local: Zone) -> Moment {
+  var moment = start
+  loop {
+    jump = local.offset_at(moment).seconds - local.offset_at(moment - 1s).seconds
+    for skipped in 0..=max(jump / 60, 0) {
+      if local.to_local(moment).plus(-1m * skipped)?.time == wanted { return moment }
+    }
+
+    moment += 1m
+  }
+}
+
+test "around any change of the clocks, a window ends when they first reach its time of day" {
+  local = zone.parse_posix(each(Place.all).rule) else panic("it's a valid rule")
+  after = time.parse(each("2027-01-01T00:00:00Z", "2027-07-01T00:00:00Z")) else panic("it's a time")
+  change = local.next_change(after) else panic("the clocks change twice a year")
+  for start_step in -5..=5 {
+    for end_step in -5..=5 {
+      start = change + 15m * start_step
+      wall = local.to_local(change).plus(15m * end_step) else panic("it's in 2027")
+      window = span(time.format(start), "{wall.time}", start, local).window()
+      expect window.until == watch_clock_for(wall.time, start, local)
+    }
+  }
+}
