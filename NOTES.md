@@ -4,7 +4,6 @@
 - **Does a window die with the process that asked for it?** SPEC.md drops "claims" from dead processes, and elsewhere uses that word only for being busy. So a plain window outlives whoever booked it, which lets a script book one and exit. A window that a process waits in, to run a chore, goes when that process does.
 - **Should a chore run if its window was missed,** as when the alarm failed or the daemon was down? It runs late, and the log says so. That suits a backup, but not a job that must never run by day.
 - **Should a claim cover its process's children?** It doesn't, so `bedtime run` of a program that forks and exits protects nothing. Covering them would let a stray child keep the server up.
-- **In the hour that's repeated when the clocks go back, can a window end at the second 02:45?** It can't. Booked at the second 02:10, a window until 02:45 lasts until the next night's, so its waking may be a day late.
 - **May one process have two chores of one name?** Over the socket it may, but `wait` then only answers once both have opened, and the first one's claim keeps the server up meanwhile. The daemon could refuse the second, or `wait` could name its window.
 
 ## Rules that must always hold
@@ -33,6 +32,6 @@
 - `unsaved` also shows when a death or a window's opening couldn't be saved. The daemon tries again every second or two, even while the sleep command runs. The log has one line for each run of failures, which watchers aren't sent.
 - A damaged state file stops the daemon from starting.
 - A reboot drops all claims and chores, since their processes are gone. Once a `run` has connected, it waits through any restart of the daemon, however long that takes. It fails if there's no daemon when it starts.
-- The end of a window, given as a time of day, is the first such time from its start. When the clocks change, a time that comes twice means the first, and one that's skipped means the moment of the change.
+- The end of a window, given as a time of day, is the first moment from its start on at which the clock shows that time, even if that's the second showing after the clocks go back. A start that comes twice means the first, and a time that's skipped means the moment of the change.
 - Times are whole seconds, in the years 1970 to 9999. The daemon prints them in its own time zone.
 - The quotas are 10,000 claims, 10,000 windows, 1,000 watchers and 1,000 waiting clients. A pending chore counts as both a window and a claim, and an exact repeat needs no room. A name has at most 200 bytes, and a request 1,024, which have to arrive within 10 s. A watcher that stops reading is cut off.
