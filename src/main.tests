@@ -420,6 +420,25 @@ test "a chore that's canceled doesn't run, even if its process has a claim of th
   })
 }
 
+test "a second chore of one name is refused, so it can't hold up the first" {
+  with_machine(() => {
+    _ = start_daemon()
+    spawn(sender)
+    sooner = "{unix_time("09:00:02")} {unix_time("09:00:04")}"
+    later = "{unix_time("09:00:09")} {unix_time("09:00:11")}"
+    for _ in 0..2 { expect send_raw("chore a {sooner}\n") == "ok\n" }
+    expect send_raw("chore a {later}\n") == "error this process already has a chore named a\n"
+    for request in ["chore b {later}", "wake a {later}", "wait a"] {
+      expect send_raw("{request}\n") == "ok\n"
+    }
+
+    expect main_host().run_function(() => Clock.now()).round_down(1s) == at_hour(9) + 2s
+
+    // The name is free again once its chore has opened.
+    expect send_raw("chore a {later}\n") == "ok\n"
+  })
+}
+
 test "a run that's waiting for a sleep to end carries on through a restart" {
   with_machine(() => {
     first = start_daemon()
