@@ -57,6 +57,14 @@ pub fn apply(take ledger: Ledger, update: Update, now: Moment) -> Ledger {
   claim fails == is_refused(old ledger, update, now)
   claim if succeeds and is_within_quotas(old ledger) { is_within_quotas(result) }
 
+  // `wait` only gives a name, so no chore is added that could be taken for another.
+  claim if succeeds {
+    every added in result.bookings {
+      (old ledger).bookings.has(added)
+        or every other in result.bookings { other == added or not are_namesakes(added, other) }
+    }
+  }
+
   match update {
     :hold(held) => if not ledger.claims.has(held) {
       check_room_for_claim(ledger)
@@ -109,6 +117,11 @@ spec fn is_refused(ledger: Ledger, update: Update, now: Moment) -> Bool {
         and (ledger.bookings.size >= 10_000 or (booking.owner is not none and are_claims_full)))
     :cancel(name) => not any booking in ledger.bookings { booking.name == name }
   }
+}
+
+// They're chores of one process, with one name.
+spec fn are_namesakes(a: Booking, b: Booking) -> Bool {
+  a.owner is not none and a.owner == b.owner and a.name == b.name
 }
 
 spec fn is_within_quotas(ledger: Ledger) -> Bool {
