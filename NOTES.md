@@ -4,7 +4,6 @@
 - **Does a window die with the process that asked for it?** SPEC.md drops "claims" from dead processes, and elsewhere uses that word only for being busy. So a plain window outlives whoever booked it, which lets a script book one and exit. A window that a process waits in, to run a chore, goes when that process does.
 - **Should a chore run if its window was missed,** as when the alarm failed or the daemon was down? It runs late, and the log says so. That suits a backup, but not a job that must never run by day.
 - **Should a claim cover its process's children?** It doesn't, so `bedtime run` of a program that forks and exits protects nothing. Covering them would let a stray child keep the server up.
-- **May one process have two chores of one name?** Over the socket it may, but `wait` then only answers once both have opened, and the first one's claim keeps the server up meanwhile. The daemon could refuse the second, or `wait` could name its window.
 
 ## Rules that must always hold
 1. The server is never put to sleep while a running program has said that it's busy, even if it only said so during the final warning, and whether or not the disk works.
@@ -23,6 +22,7 @@
 - When the warning ends, the daemon reads all that clients have sent. The warning runs on until its socket is quiet for 5 ms and one of its 4,096 connections is free, so a flood keeps the machine awake. A change that comes after that waits until the machine is awake again.
 - With no window pending, the machine sleeps with no alarm.
 - Booking adds a window, and never replaces another of its name. An exact repeat of a window or a claim changes nothing.
+- A state file that holds two chores of one name for one process still loads with both, and `wait` then answers once both have opened.
 - Releasing a claim or canceling a window that isn't there is refused. `done` only releases the claim of the process that it's for.
 - A dead process, or a zombie, loses its claims and chores within about a second. One that can't be inspected counts as alive. A claim doesn't cover its process's children.
 - `busy` with no `--pid` is refused if its parent is init, since that claim would never end. If a subreaper such as `systemd --user` has adopted it, the claim is that process's.

@@ -90,8 +90,8 @@ Connect, send one line, and keep your side open until the reply's last line, whi
 |-|-|
 | `busy NAME [PID]`, `done NAME [PID]` | PID may be `parent`, and is the sender by default |
 | `wake NAME FROM UNTIL`, `cancel NAME` | |
-| `chore NAME FROM UNTIL` | A window that becomes the sender's claim when it's due |
-| `wait NAME` | Answers once the sender has no chore of that name pending, with `ok` if it then holds a claim of that name. So give each chore a name that its process isn't using |
+| `chore NAME FROM UNTIL` | A window that becomes the sender's claim when it's due. It's refused if the sender has a chore of that name pending with another window |
+| `wait NAME` | Answers once the sender has no chore of that name pending, with `ok` if it then holds a claim of that name. So give a chore a name that none of its process's claims has |
 | `status`, `watch`, `object NAME` | They reply with what the commands print |
 
 ## What's proved
@@ -107,7 +107,7 @@ The proofs start at a request that has been read and parsed, and end at the call
 **Requests.**
 - A change is only answered `ok` once it's in the ledger, with the name, times and process that it asked for. A window, a chore or a cancel has been saved by then, and a save has been tried for a claim or a release. It adds or removes nothing else, so `done` leaves other processes' claims alone. One that's refused leaves the ledger in memory as it was.
 - Whenever the daemon decides, it still holds all that it loaded or has accepted since. A claim only goes if it's released or its process is found dead. A window only goes if it's canceled, has opened, or is a chore whose process is found dead. A chore that opens becomes its process's claim.
-- Once its process has been found, a change that can be saved is only refused for a full quota, a window that's over, or having nothing to release or cancel. A claim or a release is never refused for the disk, and doesn't start the linger time. No request or due chore takes the ledger over a quota. That a running process is found, and that the reply arrives, are only tested.
+- Once its process has been found, a change that can be saved is only refused for a full quota, a window that's over, a second chore of one name, or having nothing to release or cancel. No chore is added whose process has another of its name pending. A claim or a release is never refused for the disk, and doesn't start the linger time. No request or due chore takes the ledger over a quota. That a running process is found, and that the reply arrives, are only tested.
 - `run` only starts its command after the daemon has accepted its claim, or has answered its `wait`. That's only answered `ok` while the process holds the claim. A chore never starts before its window has opened. The client's reading of the answer is only tested.
 
 **Wakings.** Every pending window contains one of the wakings that the daemon and `status` use, and no plan could do that with fewer. The first comes as soon as all the windows that could share it are open. That the later ones come as early as they could is only tested.

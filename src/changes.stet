@@ -53,7 +53,8 @@ pub spec fn is_asked_for(update: Update, change: Change, sender: Pid?) -> Bool {
 pub fn apply(take ledger: Ledger, update: Update, now: Moment) -> Ledger {
   claim if succeeds { is_updated(old ledger, update, result) }
 
-  // A request is refused just if there's nothing for it to do, or it would go over a quota.
+  // A request is refused just if there's nothing for it to do, it would go over a quota, or it's
+  // for a chore whose name its process is using for another.
   claim fails == is_refused(old ledger, update, now)
   claim if succeeds and is_within_quotas(old ledger) { is_within_quotas(result) }
 
@@ -114,7 +115,9 @@ spec fn is_refused(ledger: Ledger, update: Update, now: Moment) -> Bool {
     }
     :book(booking) => now.micros() - booking.window.until.micros() >= 1_000_000
       or (not ledger.bookings.has(booking)
-        and (ledger.bookings.size >= 10_000 or (booking.owner is not none and are_claims_full)))
+        and (ledger.bookings.size >= 10_000
+          or (booking.owner is not none and are_claims_full)
+          or any other in ledger.bookings { are_namesakes(booking, other) }))
     :cancel(name) => not any booking in ledger.bookings { booking.name == name }
   }
 }
@@ -131,6 +134,10 @@ spec fn is_within_quotas(ledger: Ledger) -> Bool {
 fn book(edit ledger: Ledger, booking: Booking, now: Moment) {
   if booking.window.is_over(now) { fail Refusal { message: "the window is already over" } }
   if ledger.bookings.has(booking) { return }
+  if booking.owner is some(owner) and ledger.has_chore(booking.name, owner) {
+    fail Refusal { message: "this process already has a chore named {booking.name}" }
+  }
+
   if ledger.bookings.size >= quota { fail Refusal { message: "there are too many windows" } }
 
   // A chore can't be refused its claim when it's due, so it takes up that room now.

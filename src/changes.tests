@@ -50,3 +50,14 @@ test "a window can be booked until its last second is over" {
   expect apply(Ledger.new(), update, Moment.from_ms(120_999)) succeeds
   expect apply(Ledger.new(), update, Moment.from_ms(121_000)) fails Refusal { .. }
 }
+
+test "only the same process's chore stands in the way of another of its name" {
+  first = Booking { name: "a", window: span.window(), owner: job }
+  later = Booking { ..first, window: Span { from: 180, until: 240 }.window() }
+  ledger = apply(Ledger.new(), :book(first), Moment.epoch())
+  expect apply(copy ledger, :book(later), Moment.epoch()) fails Refusal { .. }
+
+  heir = Owner { pid: job.pid, start_time: 300 }
+  other = Booking { ..later, owner: each(some(shell), some(heir), none) }
+  expect apply(ledger, :book(other), Moment.epoch()).bookings == [first, other]
+}

@@ -60,6 +60,10 @@ pub fn Ledger.book(edit self, added: Booking) {
   @bookings.push_unique(added)
 }
 
+pub fn Ledger.has_chore(self, name: Str, owner: Owner) -> Bool {
+  @bookings.any(booking => booking.name == name and booking.owner == owner)
+}
+
 // The name and process of each pending chore.
 pub fn Ledger.chores(self) -> Set<(Name, Pid)> {
   Set.of(@bookings.filter_map(booking => booking.owner.map(owner => (booking.name, owner.pid))))

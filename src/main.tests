@@ -439,6 +439,25 @@ test "a second chore of one name is refused, so it can't hold up the first" {
   })
 }
 
+test "a state file that holds two chores of one name still loads, with both" {
+  with_machine(() => {
+    spawn(sender)
+    main_host().write_file(
+      "state/ledger.json",
+      """
+        \{"boot_id":"first","ledger":\{"claims":[],"bookings":[
+          \{"name":"a","window":\{"from":"2027-03-01T11:00:00Z","until":"2027-03-01T12:00:00Z"},
+            "owner":\{"pid":{sender},"start_time":1}},
+          \{"name":"a","window":\{"from":"2027-03-01T13:00:00Z","until":"2027-03-01T14:00:00Z"},
+            "owner":\{"pid":{sender},"start_time":1}}]}}
+        """,
+    )
+    _ = start_daemon()
+    expect send_raw("chore a {unix_time("13:00:00")} {unix_time("14:00:00")}\n") == "ok\n"
+    expect status().count("\nwindow a ") == 2
+  })
+}
+
 test "a run that's waiting for a sleep to end carries on through a restart" {
   with_machine(() => {
     first = start_daemon()
