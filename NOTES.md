@@ -1,9 +1,7 @@
 # Notes
 
 ## Open questions
-- **Does a window die with the process that asked for it?** SPEC.md drops "claims" from dead processes, and elsewhere uses that word only for being busy. So a plain window outlives whoever booked it, which lets a script book one and exit. A window that a process waits in, to run a chore, goes when that process does.
-- **Should a chore run if its window was missed,** as when the alarm failed or the daemon was down? It runs late, and the log says so. That suits a backup, but not a job that must never run by day.
-- **Should a claim cover its process's children?** It doesn't, so `bedtime run` of a program that forks and exits protects nothing. Covering them would let a stray child keep the server up.
+None.
 
 ## Rules that must always hold
 1. The server is never put to sleep while a running program has said that it's busy, even if it only said so during the final warning, and whether or not the disk works.
@@ -17,6 +15,8 @@
 ## Other rules
 - A waking is planned for the first moment at which all of its group's windows are open. Windows that only touch count as overlapping.
 - A window is served as soon as it opens, if the machine is awake then. That includes one that's open when it's booked. One that's already over is refused.
+- A plain window outlives whoever booked it. A chore goes when its process does.
+- A chore whose window was missed, as when the alarm failed or the daemon was down, runs late, and the log says so.
 - The gap that's compared with the break-even time runs from the end of the warning to the alarm. A gap of exactly that time is slept.
 - The warning's time starts once it has been logged and sent to the watchers. One who joins later only has the rest of it.
 - When the warning ends, the daemon reads all that clients have sent. The warning runs on until its socket is quiet for 5 ms and one of its 4,096 connections is free, so a flood keeps the machine awake. A change that comes after that waits until the machine is awake again.
@@ -24,7 +24,7 @@
 - Booking adds a window, and never replaces another of its name. An exact repeat of a window or a claim changes nothing.
 - A state file that holds two chores of one name for one process still loads with both, and `wait` then answers once both have opened.
 - Releasing a claim or canceling a window that isn't there is refused. `done` only releases the claim of the process that it's for.
-- A dead process, or a zombie, loses its claims and chores within about a second. One that can't be inspected counts as alive. A claim doesn't cover its process's children.
+- A dead process, or a zombie, loses its claims and chores within about a second. One that can't be inspected counts as alive. A claim doesn't cover its process's children, so `run` of a program that forks and exits protects nothing.
 - `busy` with no `--pid` is refused if its parent is init, since that claim would never end. If a subreaper such as `systemd --user` has adopted it, the claim is that process's.
 - While the sleep command runs, `status` and `watch` work, `object` is refused, and changes wait until it ends. A change whose client hangs up meanwhile is withdrawn.
 - A sleep command that fails is tried again after the linger time and a new warning. One that outlives the daemon is killed with all that it started.
