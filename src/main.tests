@@ -650,9 +650,11 @@ test "a cancel that's refused loses no window, whichever sync fails" {
 
     // The second sync comes after the file has been replaced.
     expect is_unsaved() == (syncs == 1)
+    has_time_to_save = each(true, false)
+    if not has_time_to_save { first.signal(:kill) }
     main_host().set_disk_fault(:ok)
     wait(5s)
-    first.signal(:kill)
+    if has_time_to_save { main_host().power_loss() }
     _ = start_daemon()
     expect status().contains("\nwindow keep ")
   })
