@@ -28,7 +28,7 @@ None.
 - `busy` with no `--pid` is refused if its parent is init, since that claim would never end. If a subreaper such as `systemd --user` has adopted it, the claim is that process's.
 - While the sleep command runs, `status` and `watch` work, `object` is refused, and changes wait until it ends. A change whose client hangs up meanwhile is withdrawn.
 - A sleep command that fails is tried again after the linger time and a new warning. One that outlives the daemon is killed with all that it started.
-- A window, a chore or a cancel that can't be saved is refused, calls off the warning and starts the linger time. If only the save's last sync failed, the daemon saves the old ledger again before it answers. If that fails too, `status` says `unsaved`, and a restart meanwhile may find the change made.
+- A window, a chore or a cancel that can't be saved is refused, calls off the warning and starts the linger time. If only the save's last sync failed, the daemon puts the old file back before it answers, from a hard link named ledger.json.previous. `status` says `unsaved` until that's synced. Meanwhile a power cut may bring the change back, and so may a restart if the link couldn't be made or renamed.
 - `unsaved` also shows when a death or a window's opening couldn't be saved. The daemon tries again every second or two, even while the sleep command runs. The log has one line for each run of failures, which watchers aren't sent.
 - A damaged state file stops the daemon from starting.
 - A reboot drops all claims and chores, since their processes are gone. Once a `run` has connected, it waits through any restart of the daemon, however long that takes. It fails if there's no daemon when it starts.

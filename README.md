@@ -114,7 +114,7 @@ The proofs start at a request that has been read and parsed, and end at the call
 
 **Staying awake.** The daemon only decides to stay awake for a claim, the linger time, or a gap that's short when measured to the second, and the reason that it records is true. It follows its decision, and only lets a warning run past its end while the socket may have more to read. Before it decides, it checks every owner if a check is due, and a check puts the next off by at most half a second. A process counts as dead just if the kernel says that it's missing or has another start time, and then loses its claims and chores. That the loop wakes in time to do these things is only tested.
 
-**Saving.** A save writes the whole ledger and asks for it to be synced, and that text reads back the same. Loading gives what the file holds, or after a reboot just its plain windows. Whenever `status` is given no failure to report, the daemon's ledger is the one that it last saved or read, and no save has failed since. Trying again in time, and what the disk keeps through a crash, are only tested.
+**Saving.** A save writes the whole ledger and asks for it to be synced, and that text reads back the same. Loading gives what the file holds, or after a reboot just its plain windows. Whenever `status` is given no failure to report, the daemon's ledger is the one that it last saved or read, and no save has failed since. Trying again in time, undoing a save that half failed, and what the disk keeps through a crash, are only tested.
 
 ## What's only tested
 The socket, its protocol and its limits on clients, the command line, times of day, what `status` prints, running the sleep command with the alarm as its argument, telling when it has ended, and killing what it left. src/main.tests runs the program on a simulated machine, against a plain model and with crashes and disk faults. The scripts in test/ use real processes and signals, fill every quota and connection, make every write fail, and stall the daemon as a warning starts or ends and during a sleep. No test suspends a machine.

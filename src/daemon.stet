@@ -295,9 +295,7 @@ fn Daemon.make_change(edit self, change: Change, sender: Pid?) -> Update {
   changed = changes.apply(copy @ledger, update, Clock.now())
   match update {
     :hold(_) | :release(_, _) => @store.save_when_possible(changed)
-    :book(_) | :cancel(_) => @store.save(changed) catch e {
-      @store.restore(@ledger)
-
+    :book(_) | :cancel(_) => @store.save_or_undo(@ledger, changed) catch e {
       // Somebody wants the machine, and may try again.
       @stay_up(:save_failed)
       fail Refusal { message: "the daemon can't save: {e}" }

@@ -1,4 +1,5 @@
 // Keeps the ledger in a file, so that a restart forgets nothing that was accepted.
+import file_details
 import io
 import json { Json }
 import ./ledger { Booking, Ledger }
@@ -16,6 +17,7 @@ const retry_interval = 1s
 
 pub type Store {
   file: Path,
+  previous: Path,  // A second name for the file as it was, so that a save can be undone.
   boot_id: Text,
   lock: io.Lock,
   pub readonly unsaved: Unsaved? = none,
@@ -40,6 +42,7 @@ pub fn Store.open(folder: Path) -> Store {
   Store {
     lock: io.lock("{folder}/lock", 0s),
     file: "{folder}/ledger.json",
+    previous: "{folder}/ledger.json.previous",
     boot_id: io.read_text("/proc/sys/kernel/random/boot_id").trim(),
   }
 }
@@ -123,11 +126,33 @@ pub fn Store.retry(edit self, ledger: Ledger) {
   }
 }
 
-// Puts `ledger` back after a failed save of another. That has still replaced the file, if only its
-// last sync failed.
-pub fn Store.restore(edit self, ledger: Ledger) {
-  claim @accounts_for(ledger)
+// If this fails, it leaves `ledger` for a restart to find. A save has already replaced the file
+// when its last sync fails, and the disk may take no more writes, so the old file is kept to put
+// back.
+pub fn Store.save_or_undo(edit self, ledger: Ledger, changed: Ledger) {
+  claim @accounts_for(if succeeds { changed } else { ledger })
 
-  is_intact = (@read() == ledger) catch _ { false }
-  if is_intact { @on_disk = proof_only(some(ledger)) } else { @save_when_possible(ledger) }
+  // Not every disk has hard links, and there's no file before the first save.
+  has_previous = {
+    io.remove(@previous, durable: false)
+    file_details.make_hard_link(@file, @previous)
+    true
+  } catch _ {
+    false
+  }
+
+  @save(changed) catch e {
+    is_intact = (@read() == ledger) catch _ { false }
+    if is_intact {
+      @on_disk = proof_only(some(ledger))
+    } else {
+      if has_previous {
+        io.rename(@previous, @file, durable: false) catch _ {}
+      }
+
+      @save_when_possible(ledger)
+    }
+
+    fail e
+  }
 }
