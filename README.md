@@ -81,7 +81,7 @@ These leftovers can't be reached:
 ### When the disk is full or failing
 `busy`, `done` and a `run` without `--between` still succeed, and take effect at once. The daemon keeps trying to save, and has done so within 5 seconds of running once the disk works again. Until then, the second line of `status` is `unsaved because REASON`, and the log says so once. That alone doesn't keep the machine awake. **Such a claim or release may be lost if the daemon restarts before it's saved.** That's the one exception to the rule that a restart forgets nothing that was accepted.
 
-A `wake`, a chore or a `cancel` that can't be saved is refused, and keeps the machine up for the linger time. So a client that keeps retrying one, as the backup loop above does, keeps it awake.
+A `wake`, a chore or a `cancel` that can't be saved is refused, and keeps the machine up for the linger time. So a client that keeps retrying one, as the backup loop above does, keeps it awake. If the disk fails at the very end of such a save and the power is then cut before it recovers, the refused change may still take effect.
 
 ## The protocol
 Connect, send one line, and keep your side open until the reply's last line, which is `ok` or `error MESSAGE`. A name is one word, and times are Unix seconds.
