@@ -5,12 +5,15 @@ None.
 
 ## Rules that must always hold
 1. The server is never put to sleep while a running program has said that it's busy, even if it only said so during the final warning, and whether or not the disk works.
-2. Every pending window has a planned waking in it, and the server is never put to sleep without an alarm that's early enough for all of them.
-3. Chores share wakings: no plan with fewer wakings would serve every window.
+2. Every pending window has a planned waking in it, and the server is never put to sleep without an alarm that's early enough for all of them. Each schedule's next occurrence is a pending window.
+3. Chores share wakings: no plan with fewer wakings would serve every pending window and occurrence.
 4. The server isn't put to sleep for less than the break-even time, and `status` says when that's why it's awake.
 5. Clients get the whole warning before each sleep, and any of them can call it off.
-6. The server does sleep when nothing needs it, even on a full disk. A program that has died doesn't keep it awake.
-7. A claim or a window that was accepted isn't forgotten when the daemon restarts. The one exception is that a claim or a release may be lost while `status` has an `unsaved` line.
+6. The server does sleep when nothing needs it, even on a full disk. A program that has died doesn't keep it awake, and nor does a `run --on` that's waiting.
+7. A claim, a window or a schedule that was accepted isn't forgotten when the daemon restarts. The one exception is that a claim or a release may be lost while `status` has an `unsaved` line.
+8. The server is never put to sleep during an occurrence that's `--throughout`, even after a reboot.
+9. Each occurrence opens once and starts one job at most. The exceptions are a restart while `status` has an `unsaved` line, and a date that's set to over two days before the latest occurrence's start.
+10. No restart or reboot loses an occurrence that's on offer.
 
 ## Other rules
 - A waking is planned for the first moment at which all of its group's windows are open. Windows that only touch count as overlapping.
@@ -23,15 +26,21 @@ None.
 - With no window pending, the machine sleeps with no alarm.
 - Booking adds a window, and never replaces another of its name. An exact repeat of a window or a claim changes nothing.
 - A state file that holds two chores of one name for one process still loads with both, and `wait` then answers once both have opened.
-- Releasing a claim or canceling a window that isn't there is refused. `done` only releases the claim of the process that it's for.
+- Releasing a claim that isn't there is refused, and so is canceling a name that has no window or schedule. `done` only releases the claim of the process that it's for.
 - A dead process, or a zombie, loses its claims and chores within about a second. One that can't be inspected counts as alive. A claim doesn't cover its process's children, so `run` of a program that forks and exits protects nothing.
 - `busy` with no `--pid` is refused if its parent is init, since that claim would never end. If a subreaper such as `systemd --user` has adopted it, the claim is that process's.
 - While the sleep command runs, `status` and `watch` work, `object` is refused, and changes wait until it ends. A change whose client hangs up meanwhile is withdrawn.
 - A sleep command that fails is tried again after the linger time and a new warning. One that outlives the daemon is killed with all that it started.
-- A window, a chore or a cancel that can't be saved is refused, calls off the warning and starts the linger time. If only the save's last sync failed, the daemon puts the old file back before it answers, from a hard link named ledger.json.previous. `status` says `unsaved` until that's synced. Meanwhile a power cut may bring the change back, and so may a restart if the link couldn't be made or renamed.
-- `unsaved` also shows when a death or a window's opening couldn't be saved. The daemon tries again every second or two, even while the sleep command runs. The log has one line for each run of failures, which watchers aren't sent.
+- A window, a chore, a schedule or a cancel that can't be saved is refused, even if it's an exact repeat. That calls off the warning and starts the linger time. If only the save's last sync failed, the daemon puts the old file back before it answers, from a hard link named ledger.json.previous. `status` says `unsaved` until that's synced. Meanwhile a power cut may bring the change back, and so may a restart if the link couldn't be made or renamed.
+- `unsaved` also shows when a death, an opening or the taking of an occurrence couldn't be saved. The daemon tries again every second or two, even while the sleep command runs. The log has one line for each run of failures, which watchers aren't sent.
 - A damaged state file stops the daemon from starting.
 - A reboot drops all claims and chores, since their processes are gone. Once a `run` has connected, it waits through any restart of the daemon, however long that takes. It fails if there's no daemon when it starts.
 - The end of a window, given as a time of day, is the first moment from its start on at which the clock shows that time, even if that's the second showing after the clocks go back. A start that comes twice means the first, and a time that's skipped means the moment of the change.
+- A schedule's days are in lower case, and one that's given twice counts once. A fraction of a second is refused. If FROM and UNTIL are the same, an occurrence is that one moment.
+- A schedule has one occurrence for each of its days on the local calendar. If the daemon restarts in another zone, the times follow that zone, and a day that has had its occurrence doesn't get another.
+- An occurrence that's `--throughout` is only `late` if its end has passed. Once it has opened, it keeps the machine awake until that end, even if the date is set back to before its start. If several end together, `status` names the first by name.
+- A schedule that hasn't opened yet goes on from the new date however little the date is set back. Setting the date back never withdraws an offer, but replacing the schedule does.
+- Of the clients that wait for an occurrence, the one that has waited longest takes it. A `cancel` ends their wait even if the name is booked again at once, but doesn't touch a job that has started.
+- Taking an occurrence needs room for a claim. If there's none it's refused, and the occurrence stays on offer.
 - Times are whole seconds, in the years 1970 to 9999. The daemon prints them in its own time zone.
-- The quotas are 10,000 claims, 10,000 windows, 1,000 watchers and 1,000 waiting clients. A pending chore counts as both a window and a claim, and an exact repeat needs no room. A name has at most 200 bytes, and a request 1,024, which have to arrive within 10 s. A watcher that stops reading is cut off.
+- The quotas are 10,000 claims, 10,000 windows, 1,000 schedules, 1,000 watchers and 1,000 waiting clients. A pending chore counts as both a window and a claim, and an occurrence counts as neither. An exact repeat, or a schedule's replacement, needs no room. A name has at most 200 bytes, and a request 1,024, which have to arrive within 10 s. A watcher that stops reading is cut off.
