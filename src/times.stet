@@ -1,6 +1,7 @@
 // Reads the ends of a window as a person writes them.
 import time
 import zone { LocalTime, Zone }
+import ./plan { Window }
 import ./protocol { Refusal, Span }
 
 type Edge = start | end
@@ -24,15 +25,32 @@ fn moment(text: Str, edge: Edge, now: Moment, not_before: Moment, local: Zone) -
     message: "\"{text}\" isn't a time. Write now, +90m, 02:30 or 2027-03-01T02:30:00Z",
   }
 
+  next_showing(time_of_day, edge, not_before, local)
+    else fail Refusal { message: protocol.out_of_range }
+}
+
+// The window that starts at `from` on this date, and ends at the next `until`. It's none if it
+// would end after the year 9999.
+pub fn window_on(
+  date: time.Date,
+  from: time.TimeOfDay,
+  until: time.TimeOfDay,
+  local: Zone,
+) -> Window? {
+  start = moments_of(LocalTime { date, time: from }, :start, local)[0]
+  Window { from: start, until: try next_showing(until, :end, not_before: start, local) }
+}
+
+fn next_showing(wanted: time.TimeOfDay, edge: Edge, not_before: Moment, local: Zone) -> Moment? {
   // When the clocks change across midnight, a time of the day before may still be to come.
   today = local.to_local(not_before).date
   var date = today.plus_days(-1) else today
   loop {
-    for found in moments_of(LocalTime { date, time: time_of_day }, edge, local) {
+    for found in moments_of(LocalTime { date, time: wanted }, edge, local) {
       if found.seconds() >= not_before.seconds() { return found }
     }
 
-    date = date.plus_days(1) else fail Refusal { message: protocol.out_of_range }
+    date = try date.plus_days(1)
   }
 }
 

@@ -1,3 +1,5 @@
+import ./helpers { Place, watch_clock_for }
+
 // Reads a window in Berlin's time zone, and gives its ends in UTC.
 fn read(from: Str, until: Str, now: Str = "2027-01-07T11:00:00.4Z") -> Text {
   berlin = zone.parse_posix("CET-1CEST,M3.5.0,M10.5.0/3") else panic("it's a valid rule")
@@ -44,28 +46,6 @@ test "a window that ends in the repeated hour ends at the next showing of that t
 
 test "a start that comes twice means the first, so a nightly job doesn't run again" {
   expect read("02:30", "05:00", now: "2027-10-31T01:10:00Z") == "11-01 01:30:00 to 11-01 04:00:00"
-}
-
-// Clocks that change by an hour or by half of one, and at midnight or across it.
-table Place | rule: Str {
-  berlin    | "CET-1CEST,M3.5.0,M10.5.0/3"
-  lord_howe | "<+1030>-10:30<+11>-11,M10.1.0,M4.1.0"
-  havana    | "CST5CDT,M3.2.0/0,M11.1.0/1"
-  nuuk      | "<-02>2<-01>,M3.5.0/-1,M10.5.0/0"
-  st_johns  | "NST3:30NDT,M3.2.0/0:01,M11.1.0/0:01"
-}
-
-// Watches the clock a minute at a time, until it shows this time or jumps forward over it.
-fn watch_clock_for(wanted: time.TimeOfDay, start: Moment, local: Zone) -> Moment {
-  var moment = start
-  loop {
-    jump = local.offset_at(moment).seconds - local.offset_at(moment - 1s).seconds
-    for skipped in 0..=max(jump / 60, 0) {
-      if local.to_local(moment).plus(-1m * skipped)?.time == wanted { return moment }
-    }
-
-    moment += 1m
-  }
 }
 
 test "around any change of the clocks, a window ends when they first reach its time of day" {

@@ -1,0 +1,31 @@
+// What the tests of times and schedules share.
+import time
+import zone { Zone }
+
+// Clocks that change by an hour or by half of one, and at midnight or across it.
+pub table Place | rule: Str {
+  berlin        | "CET-1CEST,M3.5.0,M10.5.0/3"
+  lord_howe     | "<+1030>-10:30<+11>-11,M10.1.0,M4.1.0"
+  havana        | "CST5CDT,M3.2.0/0,M11.1.0/1"
+  nuuk          | "<-02>2<-01>,M3.5.0/-1,M10.5.0/0"
+  st_johns      | "NST3:30NDT,M3.2.0/0:01,M11.1.0/0:01"
+}
+
+pub fn Place.zone(self) -> Zone { zone.parse_posix(@rule) else panic("it's a valid rule") }
+
+pub fn berlin() -> Zone { Place.berlin.zone() }
+
+pub fn moment_at(timestamp: Str) -> Moment { time.parse(timestamp) else panic("it's a timestamp") }
+
+// Watches the clock a minute at a time, until it shows this time or jumps forward over it.
+pub fn watch_clock_for(wanted: time.TimeOfDay, start: Moment, local: Zone) -> Moment {
+  var moment = start
+  loop {
+    jump = local.offset_at(moment).seconds - local.offset_at(moment - 1s).seconds
+    for skipped in 0..=max(jump / 60, 0) {
+      if local.to_local(moment).plus(-1m * skipped)?.time == wanted { return moment }
+    }
+
+    moment += 1m
+  }
+}
