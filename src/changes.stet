@@ -1,13 +1,22 @@
 // Carries out the requests that edit the ledger.
+import zone { Zone }
 import ./ledger { Booking, Claim, Ledger, Name, Pid }
 import ./processes
 import ./protocol { Change, Refusal, Whose }
+import ./recurrence { Recurrence }
+import ./schedule { Schedule }
 
 // The most claims, and the most windows, that clients may have between them.
 const quota = 10_000
+const schedule_quota = 1000
 
 // A change, once the process that it's for has been looked up.
-pub type Update = hold(Claim) | release(Name, Pid) | book(Booking) | cancel(Name)
+pub type Update =
+  | hold(Claim)
+  | release(Name, Pid)
+  | book(Booking)
+  | schedule(Name, Recurrence)
+  | cancel(Name)
 
 // Fails with a Refusal if there's no such process.
 pub fn resolve(change: Change, sender: Pid?) -> Update {
@@ -21,6 +30,7 @@ pub fn resolve(change: Change, sender: Pid?) -> Update {
     :chore(name, span) => {
       :book(Booking { name, window: span.window(), owner: processes.owner(:sender, sender) })
     }
+    :schedule(name, recurrence) => :schedule(name, recurrence)
     :cancel(name) => :cancel(name)
   }
 }
@@ -45,12 +55,13 @@ pub spec fn is_asked_for(update: Update, change: Change, sender: Pid?) -> Bool {
       and booking.owner is some(owner)
       and sender == owner.pid
       and processes.was_running(owner)
+    :schedule(name, recurrence) => update == :schedule(name, recurrence)
     :cancel(name) => update == :cancel(name)
   }
 }
 
 // Returns the ledger as the update leaves it, or fails with a Refusal.
-pub fn apply(take ledger: Ledger, update: Update, now: Moment) -> Ledger {
+pub fn apply(take ledger: Ledger, update: Update, now: Moment, local: Zone) -> Ledger {
   claim if succeeds { is_updated(old ledger, update, result) }
 
   // A request is refused just if there's nothing for it to do, it would go over a quota, or it's
@@ -79,8 +90,16 @@ pub fn apply(take ledger: Ledger, update: Update, now: Moment) -> Ledger {
       ledger.release(name, pid)
     }
     :book(booking) => book(edit ledger, booking, now)
+    :schedule(name, recurrence) => if not ledger.has_schedule(name, recurrence) {
+      if ledger.schedules.count(each => each.name != name) >= schedule_quota {
+        fail Refusal { message: "there are too many schedules" }
+      }
+
+      ledger.put_schedule(Schedule.new(name, recurrence, now, local))
+    }
     :cancel(name) => {
-      if not ledger.bookings.any(booking => booking.name == name) {
+      if not ledger.bookings.any(booking => booking.name == name)
+          and not ledger.schedules.any(each => each.name == name) {
         fail Refusal { message: "no window named {name} is pending" }
       }
 
@@ -99,11 +118,27 @@ pub spec fn is_updated(was: Ledger, update: Update, now: Ledger) -> Bool {
       == (update == :hold(held)
         or (was.claims.has(held) and update != :release(held.name, held.owner.pid)))
   })
-    and every booking: Booking {
+    and (every booking: Booking {
       now.bookings.has(booking)
         == (update == :book(booking)
           or (was.bookings.has(booking) and update != :cancel(booking.name)))
-    }
+    })
+    and are_schedules_updated(was, update, now)
+}
+
+// An exact repeat changes nothing, and any other schedule starts afresh as the only one of its
+// name.
+spec fn are_schedules_updated(was: Ledger, update: Update, now: Ledger) -> Bool {
+  match update {
+    :schedule(name, recurrence) if not was.has_schedule(name, recurrence) => now.schedules.last()
+        is some(added)
+      and added.name == name
+      and added.recurrence == recurrence
+      and added.progress is :unopened(_)
+      and now.schedules == was.schedules.filter(each => each.name != name) + [added]
+    :cancel(name) => now.schedules == was.schedules.filter(each => each.name != name)
+    else => now.schedules == was.schedules
+  }
 }
 
 spec fn is_refused(ledger: Ledger, update: Update, now: Moment) -> Bool {
@@ -118,7 +153,10 @@ spec fn is_refused(ledger: Ledger, update: Update, now: Moment) -> Bool {
         and (ledger.bookings.size >= 10_000
           or (booking.owner is not none and are_claims_full)
           or any other in ledger.bookings { are_namesakes(booking, other) }))
-    :cancel(name) => not any booking in ledger.bookings { booking.name == name }
+    :schedule(name, recurrence) => not ledger.has_schedule(name, recurrence)
+      and ledger.schedules.count(each => each.name != name) >= 1000
+    :cancel(name) => (every booking in ledger.bookings { booking.name != name })
+      and every each in ledger.schedules { each.name != name }
   }
 }
 
@@ -128,7 +166,9 @@ spec fn are_namesakes(a: Booking, b: Booking) -> Bool {
 }
 
 spec fn is_within_quotas(ledger: Ledger) -> Bool {
-  ledger.claims_to_be() <= 10_000 and ledger.bookings.size <= 10_000
+  ledger.claims_to_be() <= 10_000
+    and ledger.bookings.size <= 10_000
+    and ledger.schedules.size <= 1000
 }
 
 fn book(edit ledger: Ledger, booking: Booking, now: Moment) {

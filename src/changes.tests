@@ -47,17 +47,30 @@ test "a claim that could never be dropped is refused" {
 
 test "a window can be booked until its last second is over" {
   update = Update.book(Booking { name: "scrub", window: span.window() })
-  expect apply(Ledger.new(), update, Moment.from_ms(120_999)) succeeds
-  expect apply(Ledger.new(), update, Moment.from_ms(121_000)) fails Refusal { .. }
+  expect apply(Ledger.new(), update, Moment.from_ms(120_999), Zone.new_utc()) succeeds
+  expect apply(Ledger.new(), update, Moment.from_ms(121_000), Zone.new_utc()) fails Refusal { .. }
 }
 
 test "only the same process's chore stands in the way of another of its name" {
   first = Booking { name: "a", window: span.window(), owner: job }
   later = Booking { ..first, window: Span { from: 180, until: 240 }.window() }
-  ledger = apply(Ledger.new(), :book(first), Moment.epoch())
-  expect apply(copy ledger, :book(later), Moment.epoch()) fails Refusal { .. }
+  ledger = apply(Ledger.new(), :book(first), Moment.epoch(), Zone.new_utc())
+  expect apply(copy ledger, :book(later), Moment.epoch(), Zone.new_utc()) fails Refusal { .. }
 
   heir = Owner { pid: job.pid, start_time: 300 }
   other = Booking { ..later, owner: each(some(shell), some(heir), none) }
-  expect apply(ledger, :book(other), Moment.epoch()).bookings == [first, other]
+  expect apply(ledger, :book(other), Moment.epoch(), Zone.new_utc()).bookings == [first, other]
+}
+
+fn with_schedule(take ledger: Ledger, name: Name, days: Str = "daily") -> Ledger {
+  recurrence = Recurrence.parse(days, "02:00", "05:00", is_throughout: false)
+  apply(ledger, :schedule(name, recurrence), Moment.epoch(), Zone.new_utc())
+}
+
+test "there's room for 1,000 schedules, and a repeat or a replacement needs none" {
+  var ledger = Ledger.new()
+  for number in 0..1000 { ledger = with_schedule(ledger, "job{number}") }
+  expect with_schedule(copy ledger, "extra") fails Refusal { .. }
+  expect with_schedule(copy ledger, "job7") == ledger
+  expect with_schedule(ledger, "job7", "sun").schedules.size == 1000
 }

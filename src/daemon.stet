@@ -13,6 +13,7 @@ import ./ledger { Booking, Claim, Ledger, Name, Pid }
 import ./policy { Cause, Linger, Now, Phase, Timing }
 import ./processes
 import ./protocol { Change, Refusal }
+import ./recurrence { Recurrence }
 import ./report { Reporter }
 import ./sleeper { Sleeper }
 import ./store { Store }
@@ -140,7 +141,12 @@ fn Daemon.take_turn(edit self) {
   // Every turn that's spent awake ends in a decision. One to sleep is carried out, unless the
   // warning was still running when the turn began, or the socket may hold more.
   claim old @phase is :sleeping(_) or policy.decide called
-  claim before policy.decide { Daemon.drop_dead returned _ and Daemon.serve_due returned _ }
+  claim before policy.decide {
+    Daemon.drop_dead returned _
+      and Daemon.serve_due returned _
+      and Daemon.advance_schedules returned _
+  }
+
   claim not policy.decide returned :sleeping(_)
     or @phase is :sleeping(_)
     or (old @phase is :warning(ends) and any Clock.monotonic returned now { now < ends })
@@ -227,6 +233,7 @@ fn Daemon.update_ledger(edit self) {
   prove keeps(old @ledger, @ledger)
   prove keeps_accepted(@ledger)
   @serve_due()
+  @advance_schedules()
 }
 
 fn Daemon.take_requests(edit self) {
@@ -257,7 +264,8 @@ fn Daemon.take_requests(edit self) {
   }
 }
 
-// A window is only booked or canceled once that's saved. A claim or a release takes effect anyway.
+// A window or a schedule is only booked or canceled once that's saved. A claim or a release takes
+// effect anyway.
 fn Daemon.make_change(edit self, change: Change, sender: Pid?) -> Update {
   proved require @phase is not :sleeping(_)
   claim @phase is :awake(_) or (@phase == old @phase and is_phase_untouched())
@@ -268,7 +276,7 @@ fn Daemon.make_change(edit self, change: Change, sender: Pid?) -> Update {
     @ledger == old @ledger
   }
 
-  claim if succeeds and change is :wake(_, _) | :chore(_, _) | :cancel(_) {
+  claim if succeeds and change is :wake(_, _) | :chore(_, _) | :schedule(_, _) | :cancel(_) {
     last Store.save(_, saved) returned _ and saved == @ledger
   }
 
@@ -287,15 +295,15 @@ fn Daemon.make_change(edit self, change: Change, sender: Pid?) -> Update {
   // A change that's refused for the disk calls off the warning, and no other puts off the sleep.
   claim Daemon.stay_up called == (fails and Store.save failed _)
 
-  claim before changes.apply(ledger, update, now) {
+  claim before changes.apply(ledger, update, now, _) {
     ledger == old @ledger and last changes.resolve returned update and last Clock.now returned now
   }
 
   update = changes.resolve(change, sender)
-  changed = changes.apply(copy @ledger, update, Clock.now())
+  changed = changes.apply(copy @ledger, update, Clock.now(), @reporter.zone)
   match update {
     :hold(_) | :release(_, _) => @store.save_when_possible(changed)
-    :book(_) | :cancel(_) => @store.save_or_undo(@ledger, changed) catch e {
+    :book(_) | :schedule(_, _) | :cancel(_) => @store.save_or_undo(@ledger, changed) catch e {
       // Somebody wants the machine, and may try again.
       @stay_up(:save_failed)
       fail Refusal { message: "the daemon can't save: {e}" }
@@ -337,8 +345,24 @@ fn Daemon.serve_due(edit self) {
 
   now = Clock.now()
   due = @ledger.serve_due(now)
+  if not due.is_empty() { @store.save_when_possible(@ledger) }
+  @announce_due(due, now)
+}
+
+fn Daemon.advance_schedules(edit self) {
+  proved require @phase is not :sleeping(_)
+  claim @phase is :awake(_) or (@phase == old @phase and is_phase_untouched())
+  claim keeps(old @ledger, @ledger)
+
+  now = Clock.now()
+  before = copy @ledger.schedules
+  due = @ledger.advance_schedules(now, @reporter.zone)
+  if @ledger.schedules != before { @store.save_when_possible(@ledger) }
+  @announce_due(due, now)
+}
+
+fn Daemon.announce_due(edit self, due: [Booking], now: Moment) {
   first = due.first() else return
-  @store.save_when_possible(@ledger)
   for booking in due { @announce(@reporter.due(booking, now)) }
   @stay_up(:window_due(first.name))
 }

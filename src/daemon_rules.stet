@@ -93,13 +93,29 @@ spec fn has_opened(booking: Booking) -> Bool {
   any Clock.now returned date { date >= booking.window.from }
 }
 
+// A schedule only goes if it's canceled, or a different one replaces it.
+spec fn keeps_schedule(ledger: Ledger, name: Name, recurrence: Recurrence) -> Bool {
+  ledger.has_schedule(name, recurrence) or is_withdrawn(name, recurrence)
+}
+
+spec fn is_withdrawn(name: Name, recurrence: Recurrence) -> Bool {
+  Daemon.make_change returned :cancel(name)
+    or any Daemon.make_change returned :schedule(booked, other) {
+      booked == name and other != recurrence
+    }
+}
+
 spec fn keeps(was: Ledger, now: Ledger) -> Bool {
   (every held in was.claims { keeps_claim(now, held) })
-    and every booking in was.bookings { keeps_booking(now, booking) }
+    and (every booking in was.bookings { keeps_booking(now, booking) })
+    and every each in was.schedules { keeps_schedule(now, each.name, each.recurrence) }
 }
 
 // Only what happened after a change was accepted can excuse its loss.
 spec fn keeps_accepted(ledger: Ledger) -> Bool {
   (after Daemon.make_change returned :hold(held) { keeps_claim(ledger, held) })
-    and after Daemon.make_change returned :book(booking) { keeps_booking(ledger, booking) }
+    and (after Daemon.make_change returned :book(booking) { keeps_booking(ledger, booking) })
+    and after Daemon.make_change returned :schedule(name, recurrence) {
+      keeps_schedule(ledger, name, recurrence)
+    }
 }

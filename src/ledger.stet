@@ -1,6 +1,9 @@
-// What the clients have asked for: who is busy, and which windows are pending.
+// What the clients have asked for: who is busy, which windows are pending, and what repeats.
 import json { Json }
+import zone { Zone }
 import ./plan { Window }
+import ./recurrence { Recurrence }
+import ./schedule { Schedule }
 
 pub type Name = Text where is_name(it), "must be one word of at most 200 bytes"
 pub type Pid = Int where 1 <= it <= 0x7fff_ffff
@@ -14,7 +17,11 @@ pub data Claim { name: Name, owner: Owner }
 // A pending window. One that has an owner is a chore, and becomes that owner's claim when it's due.
 pub data Booking { name: Name, window: Window, owner: Owner? = none }
 
-pub type Ledger { pub readonly claims: List<Claim> = [], pub readonly bookings: List<Booking> = [] }
+pub type Ledger {
+  pub readonly claims: List<Claim> = [],
+  pub readonly bookings: List<Booking> = [],
+  pub readonly schedules: List<Schedule> = [],
+}
 
 pub Ledger is Json
 
@@ -82,8 +89,20 @@ pub fn Ledger.cancel(edit self, name: Str) {
   }
 
   claim @claims == old @claims
+  claim @schedules == (old @schedules).filter(each => each.name != name)
 
   @bookings.retain(booking => booking.name != name)
+  @schedules.retain(each => each.name != name)
+}
+
+pub fn Ledger.has_schedule(self, name: Str, recurrence: Recurrence) -> Bool {
+  @schedules.any(each => each.name == name and each.recurrence == recurrence)
+}
+
+// Replaces any schedule of its name.
+pub fn Ledger.put_schedule(edit self, added: Schedule) {
+  @schedules.retain(each => each.name != added.name)
+  @schedules.push(added)
 }
 
 pub fn Ledger.owners(self) -> Set<Owner> {
@@ -147,6 +166,16 @@ pub fn Ledger.serve_due(edit self, now: Moment) -> List<Booking> {
   due
 }
 
+// The same for the schedules. It returns the occurrences that have opened.
+pub fn Ledger.advance_schedules(edit self, now: Moment, local: Zone) -> List<Booking> {
+  var opened = List<Booking>()
+  for edit each in @schedules {
+    if each.advance(now, local) is some(window) { opened.push(Booking { name: each.name, window }) }
+  }
+
+  opened
+}
+
 // The plan that the daemon sleeps by, and that `status` prints.
 pub fn Ledger.wakings(self) -> List<Moment> {
   // Every pending window has a waking in it, and no other plan does that with fewer.
@@ -156,17 +185,25 @@ pub fn Ledger.wakings(self) -> List<Moment> {
   }
 
   claim every waking in result { result[0] <= waking }
-  claim if result.first() is some(first) { @is_first_waking(first) } else { @bookings.size == 0 }
+  claim if result.first() is some(first) { @is_first_waking(first) } else { @is_nothing_pending() }
 
-  plan.wakings(@bookings.map(booking => booking.window))
+  plan.wakings(@bookings.map(booking => booking.window) + @schedules.map(each => each.next.window))
 }
 
+pub spec fn Ledger.is_nothing_pending(self) -> Bool { @bookings.size == 0 and @schedules.size == 0 }
+
 pub spec fn Ledger.is_served_by(self, wakings: [Moment]) -> Bool {
-  every booking in @bookings {
+  (every booking in @bookings {
     any waking in wakings { booking.window.from <= waking <= booking.window.until }
-  }
+  })
+    and every each in @schedules {
+      any waking in wakings { each.next.window.from <= waking <= each.next.window.until }
+    }
 }
 
 pub spec fn Ledger.is_first_waking(self, moment: Moment) -> Bool {
-  plan.is_first_waking(moment, @bookings.map(booking => booking.window))
+  plan.is_first_waking(
+    moment,
+    @bookings.map(booking => booking.window) + @schedules.map(each => each.next.window),
+  )
 }

@@ -10,6 +10,7 @@ import ./daemon
 import ./ledger { Name, Pid }
 import ./policy { Timing }
 import ./protocol { Refusal, Span, Whose }
+import ./recurrence { Recurrence }
 import ./sleeper
 import ./times
 
@@ -26,7 +27,9 @@ type Action =
   | done(name: Name, Holder)  // release that claim
   // be awake sometime between, as in 02:00 05:00 or now +2h
   | wake(name: Name, from: Text, until: Text)
-  | cancel(name: Name)  // drop the windows of that name
+  // book such a window again and again, as in daily 02:00 05:00 or fri,sat 18:00 01:00
+  | every(name: Name, days: Text, from: Text, until: Text)
+  | cancel(name: Name)  // drop the windows and the schedule of that name
   | watch  // print each event as it happens, including the warning
   | object(name: Name)  // call off the warning, and stay up for the linger time
   | run(program: cli.Setting, arguments: cli.Rest, Run)  // run a command under a claim
@@ -43,7 +46,7 @@ data Holder {
 
 data Serve {
   sleep: cli.Setting,  // the sleep command, which is given the alarm's Unix time or "none"
-  state: cli.File?,  // the folder for saved claims and windows, if not /var/lib/bedtime
+  state: cli.File?,  // the folder for saved claims, windows and schedules, if not /var/lib/bedtime
   break_even: Positive = 10m,  // the shortest sleep that's worth taking
   warning: Positive = 30s,  // how long clients have to object
   resume_time: NotNegative = 30s,  // how long before a waking to set the alarm
@@ -97,6 +100,10 @@ fn perform(bedtime: Bedtime) {
     :busy(name, holder) => client.ask(socket, :change(:busy(name, holder.whose())))
     :done(name, holder) => client.ask(socket, :change(:done(name, holder.whose())))
     :wake(name, from, until) => client.ask(socket, :change(:wake(name, read_span(from, until))))
+    :every(name, days, from, until) => {
+      recurrence = Recurrence.parse(days, from, until, is_throughout: false)
+      client.ask(socket, :change(:schedule(name, recurrence)))
+    }
     :cancel(name) => client.ask(socket, :change(:cancel(name)))
     :watch => client.ask(socket, :watch)
     :object(name) => client.ask(socket, :object(name))

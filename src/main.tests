@@ -5,6 +5,7 @@ import tasks
 import time
 import unix
 import zone
+import ./helpers { Place, moment_at }
 import server/scenarios {
   CommandResult, HostProcess, becomes_true, main_host, run_command, start_command, wait,
 }
@@ -769,6 +770,109 @@ test "a watcher learns that the daemon has gone" {
     wait(1s)
     daemon.signal(:term)
     expect watcher.wait_for_exit(1s) == 3
+  })
+}
+
+// The tests of schedules set the date for themselves, and give the daemon its default options.
+// They write a time in 2027 as "01-07T12:00:00", in UTC.
+fn utc(time: Str) -> Moment { moment_at("2027-{time}Z") }
+
+fn machine_date() -> Moment { main_host().run_function(() => Clock.now()) }
+
+fn set_date(time: Str) { main_host().move_clock(utc(time) - machine_date()) }
+
+// Cuts the power, and starts the daemon in a new boot at this time.
+fn boot_at(time: Str, variables: Str = "") -> HostProcess {
+  main_host().power_loss()
+  main_host().write_file(boot_id_file, "{time}\n")
+  set_date(time)
+  spawn(sender)
+  daemon = start_command("{variables} serve --sleep suspend --state state")
+  wait(500ms)
+  daemon
+}
+
+// Waits for the next sleep, checks its alarm, and wakes the machine by it.
+fn expect_sleep_until(alarm: Str) {
+  expect becomes_true(4m, () => status().starts_with("sleeping"))
+  wait(1s)
+  expect alarms().last() == "{utc(alarm).seconds()}"
+  set_date(alarm)
+  wait(35s)
+}
+
+fn openings(daemon: HostProcess) -> List<Text> {
+  daemon.stderr()
+    .lines()
+    .filter(line => line.starts_with("due ") or line.starts_with("late "))
+    .map(line => "{line}")
+}
+
+test "schedules share wakings with windows, and go on through a reboot" {
+  with_machine(() => {
+    _ = boot_at("01-07T12:00:00")
+    expect_ok("every scrub sun 04:00 09:00")
+    expect_ok("every backup daily 02:00 05:00")
+    expect_ok("wake update 2027-01-08T03:00:00Z 2027-01-08T06:00:00Z")
+    expect status() == """
+      awake because the daemon has just started
+      schedule backup daily 02:00 05:00
+      schedule scrub sun 04:00 09:00
+      waking 2027-01-08T03:00:00+00:00
+      window backup from 2027-01-08T02:00:00+00:00 until 2027-01-08T05:00:00+00:00
+      window update from 2027-01-08T03:00:00+00:00 until 2027-01-08T06:00:00+00:00
+      waking 2027-01-10T04:00:00+00:00
+      window scrub from 2027-01-10T04:00:00+00:00 until 2027-01-10T09:00:00+00:00
+
+      """
+    expect_sleep_until("01-08T02:59:30")
+    daemon = boot_at("01-08T03:01:00")
+    for alarm in ["01-09T01:59:30", "01-10T03:59:30", "01-11T01:59:30"] {
+      expect_sleep_until(alarm)
+    }
+
+    expect openings(daemon) == [
+      "due backup from 2027-01-09T02:00:00+00:00 until 2027-01-09T05:00:00+00:00",
+      "due backup from 2027-01-10T02:00:00+00:00 until 2027-01-10T05:00:00+00:00",
+      "due scrub from 2027-01-10T04:00:00+00:00 until 2027-01-10T09:00:00+00:00",
+      "due backup from 2027-01-11T02:00:00+00:00 until 2027-01-11T05:00:00+00:00",
+    ]
+  })
+}
+
+test "a repeat of a schedule changes nothing, another starts afresh, and a cancel drops it" {
+  with_machine(() => {
+    daemon = boot_at("01-07T03:00:00")
+    expect_ok("every backup thu,mon 02:00 05:00")
+    expect_ok("every backup mon,thu 02:00:00 05:00")
+    expect openings(daemon).size == 1
+    expect_ok("every backup mon,thu 02:00 05:00:01")
+    expect openings(daemon).size == 2 and status().count("\nschedule ") == 1
+    expect_ok("wake backup 11:00 12:00")
+    expect_ok("cancel backup")
+    expect status().lines().size == 1 and run_command("cancel backup").exit_code == 1
+  })
+}
+
+test "a schedule that makes no sense is refused" {
+  with_machine(() => {
+    _ = start_daemon()
+    words = each("weekly 02:00 05:00", "mon,,tue 02:00 05:00", "daily now +1h", "daily 24:00 01:00")
+    expect run_command("every x {words}").exit_code == 1
+    expect send_raw("every x {words}\n").starts_with("error ") and status().lines().size == 1
+  })
+}
+
+test "a schedule keeps to the daemon's zone as its clocks change" {
+  with_machine(() => {
+    in_berlin = "TZ={Place.berlin.rule}"
+    _ = boot_at("03-27T12:00:00", in_berlin)
+    expect_ok("every x daily 02:30 02:45")
+    expect status().ends_with("x from 2027-03-28T03:00:00+02:00 until 2027-03-28T03:00:00+02:00\n")
+    daemon = boot_at("10-31T00:30:00", in_berlin)
+    expect openings(daemon)
+      == ["due x from 2027-10-31T02:30:00+02:00 until 2027-10-31T02:45:00+02:00"]
+    expect_sleep_until("11-01T01:29:30")
   })
 }
 

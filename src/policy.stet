@@ -91,9 +91,13 @@ pub fn decide(
 
 // Nobody is busy, and the alarm leaves time to wake before any window closes.
 pub spec fn is_safe_to_sleep(timing: Timing, ledger: Ledger, alarm: Moment?) -> Bool {
-  ledger.claims.size == 0 and every booking in ledger.bookings {
-    alarm is some(at) and at.micros() + timing.resume_time.micros() <= booking.window.until.micros()
-  }
+  ledger.claims.size == 0
+    and (every booking in ledger.bookings { is_up_by(timing, alarm, booking.window.until) })
+    and every each in ledger.schedules { is_up_by(timing, alarm, each.next.window.until) }
+}
+
+spec fn is_up_by(timing: Timing, alarm: Moment?, deadline: Moment) -> Bool {
+  alarm is some(at) and at.micros() + timing.resume_time.micros() <= deadline.micros()
 }
 
 // The alarm isn't early, which would cost an extra waking. It's the resume time before the first
@@ -104,7 +108,7 @@ pub spec fn is_for_first_waking(timing: Timing, ledger: Ledger, alarm: Moment?) 
       and at.micros() % 1_000_000 == 0
       and 0 <= waking.micros() - timing.resume_time.micros() - at.micros() < 1_000_000
   } else {
-    ledger.bookings.size == 0
+    ledger.is_nothing_pending()
   }
 }
 

@@ -2,6 +2,7 @@
 // `error` and a message. The reply to `watch` goes on for as long as the client listens.
 import ./ledger { Name, Pid }
 import ./plan { Window }
+import ./recurrence { Recurrence }
 
 pub const max_request_bytes = 1024
 
@@ -13,6 +14,7 @@ pub type Change =
   | done(Name, Whose)
   | wake(Name, Span)
   | chore(Name, Span)
+  | schedule(Name, Recurrence)
   | cancel(Name)
 
 // The daemon finds the sender and its parent itself, so those are right even for a client in a
@@ -60,6 +62,14 @@ pub fn Request.parse(line: [u8]) -> Request {
     ["done", name, whose] => :change(:done(parse_name(name), parse_whose(whose)))
     ["wake", name, from, until] => :change(:wake(parse_name(name), parse_span(from, until)))
     ["chore", name, from, until] => :change(:chore(parse_name(name), parse_span(from, until)))
+    ["every", name, days, from, until] => {
+      :change(
+        :schedule(parse_name(name), Recurrence.parse(days, from, until, is_throughout: false))
+      )
+    }
+    ["every", name, days, from, until, "throughout"] => {
+      :change(:schedule(parse_name(name), Recurrence.parse(days, from, until, is_throughout: true)))
+    }
     ["cancel", name] => :change(:cancel(parse_name(name)))
     else => fail Refusal { message: "unknown request, or the wrong number of words" }
   }
@@ -91,6 +101,7 @@ pub fn Request.line(self) -> Text {
     :change(:done(name, whose)) => "done {name}{whose.suffix()}\n"
     :change(:wake(name, span)) => "wake {name} {span.from} {span.until}\n"
     :change(:chore(name, span)) => "chore {name} {span.from} {span.until}\n"
+    :change(:schedule(name, recurrence)) => "every {name} {recurrence.words()}\n"
     :change(:cancel(name)) => "cancel {name}\n"
   }
 }

@@ -9,7 +9,9 @@ const day_names: [Str; 7] = ["mon", "tue", "wed", "thu", "fri", "sat", "sun"]
 
 // Whether each day of the week is included, from Monday on.
 pub type Days = [Bool; 7] where it.has(true)
-pub type ClockTime = TimeOfDay where it.ms == 0
+
+// A time of day, as the seconds that the clock shows since midnight.
+pub type ClockTime = Int where 0 <= it < 86_400
 
 pub data Recurrence { days: Days, from: ClockTime, until: ClockTime, is_throughout: Bool }
 
@@ -43,9 +45,13 @@ fn parse_days(text: Str) -> Days {
 }
 
 fn parse_time(text: Str) -> ClockTime {
-  if not text.has('.') and TimeOfDay.parse(text) is some(parsed) { return parsed }
+  if not text.has('.') and TimeOfDay.parse(text) is some(parsed) { return clock_time(parsed) }
   fail Refusal { message: "a schedule's times have to be times of day, such as 02:30 or 02:30:15" }
 }
+
+fn clock_time(shown: TimeOfDay) -> ClockTime { shown.ms_since_midnight() / 1000 }
+
+fn time_of_day(seconds: ClockTime) -> TimeOfDay { TimeOfDay.from_ms_since_midnight(seconds * 1000) }
 
 // As `status` prints it, and as it's sent.
 pub fn Recurrence.words(self) -> Text {
@@ -59,7 +65,8 @@ pub fn Recurrence.words(self) -> Text {
   "{days} {time_word(@from)} {time_word(@until)}{ending}"
 }
 
-fn time_word(shown: ClockTime) -> Text {
+fn time_word(seconds: ClockTime) -> Text {
+  shown = time_of_day(seconds)
   minute = "{shown.hour.zero_pad(2)}:{shown.minute.zero_pad(2)}"
   if shown.second == 0 { minute } else { "{minute}:{shown.second.zero_pad(2)}" }
 }
@@ -67,7 +74,8 @@ fn time_word(shown: ClockTime) -> Text {
 pub fn Recurrence.on(self, date: Date, local: Zone) -> Occurrence {
   claim result.date == date
 
-  window = times.window_on(date, @from, @until, local) else panic("Linux's clock ends in 2262")
+  window = times.window_on(date, time_of_day(@from), time_of_day(@until), local)
+    else panic("Linux's clock ends in 2262")
   Occurrence { date, window }
 }
 

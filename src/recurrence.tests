@@ -51,10 +51,10 @@ fn watch_for_occurrences(recurrence: Recurrence, start: Moment, local: Zone) -> 
   var moment = start - 48h
   while moment < start + 24h * 20 {
     wall = local.to_local(moment)
-    if (wall.date, wall.time) >= (date, recurrence.from) {
+    if (wall.date, wall.time) >= (date, time_of_day(recurrence.from)) {
       weekday = zone.format("%a", date.start_of_day()).lower_ascii()
       if recurrence.words().contains(weekday) or recurrence.words().starts_with("daily") {
-        until = watch_clock_for(recurrence.until, moment, local)
+        until = watch_clock_for(time_of_day(recurrence.until), moment, local)
         found.push(Occurrence { date, window: Window { from: moment, until } })
       }
 
@@ -82,8 +82,8 @@ test "around any change of the clocks, occurrences are those seen by watching th
   wall = local.to_local(change).time
   recurrence = Recurrence {
     days,
-    from: wall.plus(15m * from),
-    until: wall.plus(15m * until),
+    from: clock_time(wall.plus(15m * from)),
+    until: clock_time(wall.plus(15m * until)),
     is_throughout: false,
   }
 

@@ -12,8 +12,15 @@ pub fn Reporter.status(self, phase: Phase, ledger: Ledger, unsaved: Unsaved?) ->
   if unsaved is some(failure) { lines += "unsaved because {failure.reason}\n" }
   for held in ledger.claims { lines += "claim {held.name} by process {held.owner.pid}\n" }
 
+  var pending = copy ledger.bookings
+  for each in ledger.schedules.sorted_by(it => it.name[..]) {
+    lines += "schedule {each.name} {each.recurrence.words()}\n"
+    pending.push(Booking { name: each.name, window: each.next.window })
+  }
+
   // Each window comes after the waking that it will be served at.
-  var bookings = ledger.bookings.sorted_by(booking => booking.window.from)[..]
+  pending.sort_by(booking => booking.window.from)
+  var bookings = pending[..]
   for waking in ledger.wakings() {
     lines += "waking {@date(waking)}\n"
     served = bookings.partition_point(booking => booking.window.from <= waking)

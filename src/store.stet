@@ -62,7 +62,7 @@ pub fn Store.load(edit self) -> Ledger {
 
 fn Store.read(self) -> Ledger {
   // Only a missing file counts as empty. Within one boot, the ledger is just as it was read. After
-  // a reboot, it has the plain windows and nothing else.
+  // a reboot, it has the plain windows and the schedules, and nothing else.
   claim before io.read(path, _) { path == @file }
   claim before json.decode_saved<Saved>(source) {
     last io.read returned contents and source == contents
@@ -89,7 +89,7 @@ fn Store.read(self) -> Ledger {
 }
 
 spec fn is_rebooted(was: Ledger, now: Ledger) -> Bool {
-  now.claims.size == 0 and every booking: Booking {
+  now.claims.size == 0 and now.schedules == was.schedules and every booking: Booking {
     now.bookings.has(booking) == (was.bookings.has(booking) and booking.owner is none)
   }
 }
