@@ -54,6 +54,9 @@ pub fn run(socket: Path, state: Path, options: Options) {
   // No sleep is shorter than the owner's break-even time.
   claim before Sleeper.start(_, alarm) { is_worth_sleeping(options.timing, alarm) }
 
+  // No sleep starts during an occurrence that's `throughout`.
+  claim before Sleeper.start { is_between_occurrences() }
+
   // The whole warning has run, and hasn't been called off or used for an earlier sleep.
   claim before Sleeper.start {
     last Daemon.send_warning returned sent
@@ -101,6 +104,7 @@ pub fn run(socket: Path, state: Path, options: Options) {
 fn Daemon.take_turn(edit self) {
   // One turn's share of the claims on `run`. It only sleeps on a warning from an earlier turn.
   claim before Sleeper.start(_, alarm) { is_worth_sleeping(old @timing, alarm) }
+  claim before Sleeper.start { is_between_occurrences() }
   claim before Sleeper.start {
     old @phase is :warning(ends) and has_come(ends) and is_phase_untouched()
   }

@@ -8,6 +8,13 @@ spec fn is_worth_sleeping(timing: Timing, alarm: Moment?) -> Bool {
   }
 }
 
+// By the latest reading of the date, and the ledger that the daemon has just decided by.
+spec fn is_between_occurrences() -> Bool {
+  last policy.decide(_, held, _, _, _) returned _
+    and last Clock.now returned date
+    and policy.is_clear_of_occurrences(held, date)
+}
+
 // The steady clock never goes back, so any reading will do.
 spec fn has_come(time: MonotonicTime) -> Bool {
   any Clock.monotonic returned now { now >= time }

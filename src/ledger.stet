@@ -187,7 +187,9 @@ pub fn Ledger.wakings(self) -> List<Moment> {
   claim every waking in result { result[0] <= waking }
   claim if result.first() is some(first) { @is_first_waking(first) } else { @is_nothing_pending() }
 
-  plan.wakings(@bookings.map(booking => booking.window) + @schedules.map(each => each.next.window))
+  plan.wakings(
+    @bookings.map(booking => booking.window) + @schedules.map(each => each.window_to_plan())
+  )
 }
 
 pub spec fn Ledger.is_nothing_pending(self) -> Bool { @bookings.size == 0 and @schedules.size == 0 }
@@ -197,13 +199,13 @@ pub spec fn Ledger.is_served_by(self, wakings: [Moment]) -> Bool {
     any waking in wakings { booking.window.from <= waking <= booking.window.until }
   })
     and every each in @schedules {
-      any waking in wakings { each.next.window.from <= waking <= each.next.window.until }
+      any waking in wakings { each.next.window.from <= waking <= each.deadline() }
     }
 }
 
 pub spec fn Ledger.is_first_waking(self, moment: Moment) -> Bool {
   plan.is_first_waking(
     moment,
-    @bookings.map(booking => booking.window) + @schedules.map(each => each.next.window),
+    @bookings.map(booking => booking.window) + @schedules.map(each => each.window_to_plan()),
   )
 }

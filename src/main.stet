@@ -28,7 +28,7 @@ type Action =
   // be awake sometime between, as in 02:00 05:00 or now +2h
   | wake(name: Name, from: Text, until: Text)
   // book such a window again and again, as in daily 02:00 05:00 or fri,sat 18:00 01:00
-  | every(name: Name, days: Text, from: Text, until: Text)
+  | every(name: Name, days: Text, from: Text, until: Text, Every)
   | cancel(name: Name)  // drop the windows and the schedule of that name
   | watch  // print each event as it happens, including the warning
   | object(name: Name)  // call off the warning, and stay up for the linger time
@@ -38,6 +38,10 @@ type Action =
 data Run {
   name: Name?,             // the claim's name, if not the program's
   between: (Text, Text)?,  // first wait for the machine to be awake in this window
+}
+
+data Every {
+  throughout: Bool,  // stay awake for all of each occurrence
 }
 
 data Holder {
@@ -100,8 +104,8 @@ fn perform(bedtime: Bedtime) {
     :busy(name, holder) => client.ask(socket, :change(:busy(name, holder.whose())))
     :done(name, holder) => client.ask(socket, :change(:done(name, holder.whose())))
     :wake(name, from, until) => client.ask(socket, :change(:wake(name, read_span(from, until))))
-    :every(name, days, from, until) => {
-      recurrence = Recurrence.parse(days, from, until, is_throughout: false)
+    :every(name, days, from, until, options) => {
+      recurrence = Recurrence.parse(days, from, until, options.throughout)
       client.ask(socket, :change(:schedule(name, recurrence)))
     }
     :cancel(name) => client.ask(socket, :change(:cancel(name)))

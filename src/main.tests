@@ -876,6 +876,91 @@ test "a schedule keeps to the daemon's zone as its clocks change" {
   })
 }
 
+test "a throughout schedule keeps the machine awake to its end, even after a reboot" {
+  with_machine(() => {
+    _ = boot_at("01-09T00:30:00")
+    expect_ok("every films sat,fri 18:00 01:00 --throughout")
+    before = status()
+    expect before.starts_with("""
+      awake because films is scheduled until 2027-01-09T01:00:00+00:00
+      schedule films fri,sat 18:00 01:00 throughout
+
+      """)
+    daemon = boot_at("01-09T00:40:00")
+    expect status() == before and openings(daemon) == []
+    wait(utc("01-09T00:59:59.9") - machine_date())
+    expect status() == before
+    wait(200ms)
+    expect status().starts_with("warning") and alarms() == []
+    expect_sleep_until("01-09T17:59:30")
+    set_date("01-10T00:59:00")
+    expect_sleep_until("01-15T17:59:30")
+  })
+}
+
+test "canceling a throughout schedule starts the warning at once" {
+  with_machine(() => {
+    _ = boot_at("01-09T00:47:00")
+    expect_ok("every films sat,fri 18:00 01:00 --throughout")
+    wait(3m)
+    expect_ok("cancel films")
+    expect status() == "warning of sleep, with 30s to object\n"
+    wait(31s)
+    expect alarms() == ["none"]
+  })
+}
+
+test "a throughout occurrence is planned as its first moment alone" {
+  with_machine(() => {
+    _ = boot_at("01-07T12:00:00")
+    expect_ok("every films daily 18:00 23:00 --throughout")
+    expect_ok("wake a 16:00 20:00")
+    a = "window a from 2027-01-07T16:00:00+00:00 until 2027-01-07T20:00:00+00:00"
+    b = "window b from 2027-01-07T19:00:00+00:00 until 2027-01-07T23:30:00+00:00"
+    c = "window c from 2027-01-07T15:00:00+00:00 until 2027-01-07T17:00:00+00:00"
+    films = "window films from 2027-01-07T18:00:00+00:00 until 2027-01-07T23:00:00+00:00"
+    [at_16, at_18, at_19] =
+      [16, 18, 19].map(hour => "waking 2027-01-07T{hour}:00:00+00:00") else panic("there are three")
+    expect status().lines()[2..] == [at_18, a, films]
+    expect_ok("wake b 19:00 23:30")
+    expect status().lines()[2..] == [at_18, a, films, at_19, b]
+    if each(true, false) {
+      expect_ok("wake c 15:00 17:00")
+      expect status().lines()[2..] == [at_16, c, a, at_18, films, at_19, b]
+      expect_sleep_until("01-07T15:59:30")
+    }
+
+    expect_sleep_until("01-07T17:59:30")
+    slept = alarms()
+    for time in ["18:10", "18:58", "22:55"] {
+      set_date("01-07T{time}:00")
+      wait(290s)
+      expect status().starts_with("awake because films is scheduled") and alarms() == slept
+    }
+
+    expect_sleep_until("01-08T17:59:30")
+  })
+}
+
+test "status names a claim first, and then the throughout occurrence that ends last" {
+  with_machine(() => {
+    _ = boot_at("01-07T19:00:00")
+    for (name, until) in [("a", "22:00"), ("c", "23:00"), ("b", "23:00")] {
+      expect_ok("every {name} daily 18:00 {until} --throughout")
+    }
+
+    expect_ok("every z daily 18:00 23:30")
+    expect_ok("busy film --pid {sender}")
+    expect status().starts_with("awake because film is busy\nclaim film by process 2\nschedule a ")
+    expect_ok("done film --pid {sender}")
+
+    // There's no alarm for an occurrence that has opened, so it has to hold if the date goes back.
+    if each(true, false) { set_date("01-07T17:00:00") }
+    wait(3m)
+    expect status().starts_with("awake because b is scheduled until 2027-01-07T23:00:00+00:00\n")
+  })
+}
+
 // With so few of each, generated steps often meet the same name, process or hour.
 type Job = film | scrub
 type Worker = Int where 70 <= it <= 71

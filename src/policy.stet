@@ -1,5 +1,6 @@
 // Decides whether the machine stays awake, gives its warning, or sleeps.
 import ./ledger { Ledger, Name }
+import ./schedule { Schedule }
 
 pub data Timing {
   // The shortest sleep that's worth taking.
@@ -29,7 +30,11 @@ pub type Phase =
   | warning(ends: MonotonicTime)
   | sleeping(alarm: Moment?)  // The sleep command is running.
 
-pub type Reason = busy(first: Name) | lingering(Cause) | short_gap(waking: Moment)
+pub type Reason =
+  | busy(first: Name)
+  | scheduled(name: Name, until: Moment)
+  | lingering(Cause)
+  | short_gap(waking: Moment)
 
 // Returns the phase to be in now. `warning_ends` is none unless a warning is under way.
 pub fn decide(
@@ -44,6 +49,21 @@ pub fn decide(
   claim if result is :sleeping(alarm) { is_safe_to_sleep(timing, ledger, alarm) }
 
   claim if result is :sleeping(alarm) { is_for_first_waking(timing, ledger, alarm) }
+
+  // So does an occurrence that's `throughout`. The reason names the one that ends last.
+  claim if result is :sleeping(_) { is_clear_of_occurrences(ledger, now.date) }
+  claim (result is :awake(:scheduled(_, _)))
+    == (ledger.claims.size == 0 and any each in ledger.schedules { stays_up_after(each, now.date) })
+  claim if result is :awake(:scheduled(name, until)) {
+    now.date < until
+      and (any each in ledger.schedules {
+        each.name == name
+          and each.recurrence.is_throughout
+          and each.progress is :opened(latest)
+          and latest.window.until == until
+      })
+      and every each in ledger.schedules { not stays_up_after(each, until) }
+  }
 
   // No sleep is shorter than the break-even time.
   claim if result is :sleeping(some(alarm)) {
@@ -74,6 +94,10 @@ pub fn decide(
   claim if result is :warning(_) and warning_ends is some(ends) { now.steady < ends }
 
   if ledger.claims.first() is some(held) { return :awake(:busy(held.name)) }
+  if last_to_end(ledger.schedules, now.date) is some((name, until)) {
+    return :awake(:scheduled(name, until))
+  }
+
   if now.steady < linger.ends { return :awake(:lingering(linger.cause)) }
 
   ends = warning_ends else now.steady + timing.warning
@@ -89,11 +113,33 @@ pub fn decide(
   if warning_ends is not none and now.steady >= ends { :sleeping(alarm) } else { :warning(ends) }
 }
 
+// Of the schedules that keep the machine awake now. A tie goes to the first by name.
+fn last_to_end(schedules: [Schedule], now: Moment) -> (Name, Moment)? {
+  ends = schedules.filter_map(each => each.keeps_awake_until(now).map(until => (each.name, until)))
+  ends.min_by(((name, until)) => (-until.micros(), name[..]))
+}
+
+spec fn stays_up_after(given: Schedule, date: Moment) -> Bool {
+  given.recurrence.is_throughout
+    and given.progress is :opened(latest)
+    and date < latest.window.until
+}
+
+// Of each schedule that's `throughout`, the latest occurrence has ended and the next is yet to
+// start.
+pub spec fn is_clear_of_occurrences(ledger: Ledger, date: Moment) -> Bool {
+  every each in ledger.schedules {
+    if each.recurrence.is_throughout {
+      not stays_up_after(each, date) and date < each.next.window.from
+    }
+  }
+}
+
 // Nobody is busy, and the alarm leaves time to wake before any window closes.
 pub spec fn is_safe_to_sleep(timing: Timing, ledger: Ledger, alarm: Moment?) -> Bool {
   ledger.claims.size == 0
     and (every booking in ledger.bookings { is_up_by(timing, alarm, booking.window.until) })
-    and every each in ledger.schedules { is_up_by(timing, alarm, each.next.window.until) }
+    and every each in ledger.schedules { is_up_by(timing, alarm, each.deadline()) }
 }
 
 spec fn is_up_by(timing: Timing, alarm: Moment?, deadline: Moment) -> Bool {

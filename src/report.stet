@@ -57,6 +57,7 @@ pub fn Reporter.warning(self) -> Text {
 fn Reporter.reason(self, reason: Reason) -> Text {
   match reason {
     :busy(name) => "{name} is busy"
+    :scheduled(name, until) => "{name} is scheduled until {@date(until)}"
     :lingering(cause) => describe(cause)
     :short_gap(waking) => {
       break_even = length(@timing.break_even)

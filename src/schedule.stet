@@ -20,6 +20,24 @@ pub fn Schedule.new(name: Name, recurrence: Recurrence, now: Moment, local: Zone
   }
 }
 
+// What the plan has to serve of the next occurrence.
+pub fn Schedule.window_to_plan(self) -> Window {
+  if not @recurrence.is_throughout { return @next.window }
+  Window { from: @next.window.from, until: @next.window.from }
+}
+
+// The machine has to be up by then for the next occurrence.
+pub spec fn Schedule.deadline(self) -> Moment {
+  if @recurrence.is_throughout { @next.window.from } else { @next.window.until }
+}
+
+// This doesn't ask whether the latest occurrence has started. If the date has been set back since
+// it opened, no alarm would be set for it again.
+pub fn Schedule.keeps_awake_until(self, now: Moment) -> Moment? {
+  :opened(latest) = @progress else return none
+  if @recurrence.is_throughout and now < latest.window.until { latest.window.until } else { none }
+}
+
 // Returns the occurrence that opens at `now`, if one does. Any that were missed before it never do.
 pub fn Schedule.advance(edit self, now: Moment, local: Zone) -> Window? {
   claim @name == old @name and @recurrence == old @recurrence
