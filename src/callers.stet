@@ -142,6 +142,8 @@ fn Callers.read(edit self, id: CallId, bytes: [u8]) {
   @arrivals.swap_remove(id)
 }
 
+pub fn Callers.has_hung_up(self, id: CallId) -> Bool { @hung_up.has(id) }
+
 // Such a client has most likely been interrupted, and would never know of a claim made later.
 pub fn Callers.refuse_hung_up(edit self) {
   for id in replace(edit @hung_up, []) { @refuse(id, "the client hung up before its answer") }

@@ -1,6 +1,6 @@
 // Carries out the requests that edit the ledger.
 import zone { Zone }
-import ./ledger { Booking, Claim, Ledger, Name, Pid }
+import ./ledger { Booking, Claim, Ledger, Name, Pid, Receipt }
 import ./processes
 import ./protocol { Change, Refusal, Whose }
 import ./recurrence { Recurrence }
@@ -16,6 +16,7 @@ pub type Update =
   | release(Name, Pid)
   | book(Booking)
   | schedule(Name, Recurrence)
+  | job(Receipt)
   | cancel(Name)
 
 // Fails with a Refusal if there's no such process.
@@ -31,6 +32,8 @@ pub fn resolve(change: Change, sender: Pid?) -> Update {
       :book(Booking { name, window: span.window(), owner: processes.owner(:sender, sender) })
     }
     :schedule(name, recurrence) => :schedule(name, recurrence)
+    :job(name, key) =>
+      :job(Receipt { held: Claim { name, owner: processes.owner(:sender, sender) }, key })
     :cancel(name) => :cancel(name)
   }
 }
@@ -56,6 +59,11 @@ pub spec fn is_asked_for(update: Update, change: Change, sender: Pid?) -> Bool {
       and sender == owner.pid
       and processes.was_running(owner)
     :schedule(name, recurrence) => update == :schedule(name, recurrence)
+    :job(name, key) => update is :job(receipt)
+      and receipt.held.name == name
+      and receipt.key == key
+      and sender == receipt.held.owner.pid
+      and processes.was_running(receipt.held.owner)
     :cancel(name) => update == :cancel(name)
   }
 }
@@ -78,10 +86,7 @@ pub fn apply(take ledger: Ledger, update: Update, now: Moment, local: Zone) -> L
   }
 
   match update {
-    :hold(held) => if not ledger.claims.has(held) {
-      check_room_for_claim(ledger)
-      ledger.add_claim(held)
-    }
+    :hold(held) => hold(edit ledger, held)
     :release(name, pid) => {
       if not ledger.has_claim(name, pid) {
         fail Refusal { message: "process {pid} has no claim named {name}" }
@@ -97,6 +102,7 @@ pub fn apply(take ledger: Ledger, update: Update, now: Moment, local: Zone) -> L
 
       ledger.put_schedule(Schedule.new(name, recurrence, now, local))
     }
+    :job(receipt) => start_job(edit ledger, receipt)
     :cancel(name) => {
       if not ledger.bookings.any(booking => booking.name == name)
           and not ledger.schedules.any(each => each.name == name) {
@@ -116,6 +122,7 @@ pub spec fn is_updated(was: Ledger, update: Update, now: Ledger) -> Bool {
   (every held: Claim {
     now.claims.has(held)
       == (update == :hold(held)
+        or (update is :job(receipt) and receipt.held == held)
         or (was.claims.has(held) and update != :release(held.name, held.owner.pid)))
   })
     and (every booking: Booking {
@@ -124,6 +131,13 @@ pub spec fn is_updated(was: Ledger, update: Update, now: Ledger) -> Bool {
           or (was.bookings.has(booking) and update != :cancel(booking.name)))
     })
     and are_schedules_updated(was, update, now)
+    and every receipt: Receipt {
+      now.receipts.has(receipt)
+        == (update == :job(receipt)
+          or (was.receipts.has(receipt)
+            and update != :release(receipt.held.name, receipt.held.owner.pid)
+            and not (update is :job(later) and later.held == receipt.held)))
+    }
 }
 
 // An exact repeat changes nothing, and any other schedule starts afresh as the only one of its
@@ -135,7 +149,14 @@ spec fn are_schedules_updated(was: Ledger, update: Update, now: Ledger) -> Bool 
       and added.name == name
       and added.recurrence == recurrence
       and added.progress is :unopened(_)
+      and not added.is_on_offer
       and now.schedules == was.schedules.filter(each => each.name != name) + [added]
+    :job(receipt) if not was.receipts.has(receipt) => now.schedules.size == was.schedules.size
+      and every i in 0..was.schedules.size {
+        had = was.schedules[i]
+        now.schedules[i]
+          == Schedule { ..had, is_on_offer: had.is_on_offer and had.name != receipt.held.name }
+      }
     :cancel(name) => now.schedules == was.schedules.filter(each => each.name != name)
     else => now.schedules == was.schedules
   }
@@ -155,6 +176,9 @@ spec fn is_refused(ledger: Ledger, update: Update, now: Moment) -> Bool {
           or any other in ledger.bookings { are_namesakes(booking, other) }))
     :schedule(name, recurrence) => not ledger.has_schedule(name, recurrence)
       and ledger.schedules.count(each => each.name != name) >= 1000
+    :job(receipt) => (are_claims_full and not ledger.claims.has(receipt.held))
+      or not (ledger.receipts.has(receipt)
+        or any each in ledger.schedules { each.name == receipt.held.name and each.is_on_offer })
     :cancel(name) => (every booking in ledger.bookings { booking.name != name })
       and every each in ledger.schedules { each.name != name }
   }
@@ -169,6 +193,27 @@ spec fn is_within_quotas(ledger: Ledger) -> Bool {
   ledger.claims_to_be() <= 10_000
     and ledger.bookings.size <= 10_000
     and ledger.schedules.size <= 1000
+}
+
+fn hold(edit ledger: Ledger, held: Claim) {
+  if ledger.claims.has(held) { return }
+  check_room_for_claim(ledger)
+  ledger.add_claim(held)
+}
+
+// The offer goes and the claim comes in one change, so there's no sleep or restart between them.
+fn start_job(edit ledger: Ledger, receipt: Receipt) {
+  name = receipt.held.name
+  if not ledger.receipts.has(receipt) {
+    if not ledger.schedules.any(each => each.name == name and each.is_on_offer) {
+      fail Refusal { message: "no schedule named {name} has an occurrence to take" }
+    }
+
+    ledger.take_offer(name)
+  }
+
+  hold(edit ledger, receipt.held)
+  ledger.put_receipt(receipt)
 }
 
 fn book(edit ledger: Ledger, booking: Booking, now: Moment) {

@@ -74,3 +74,21 @@ test "there's room for 1,000 schedules, and a repeat or a replacement needs none
   expect with_schedule(copy ledger, "job7") == ledger
   expect with_schedule(ledger, "job7", "sun").schedules.size == 1000
 }
+
+test "a job needs room for its claim, and its receipt goes when that claim does" {
+  var ledger = with_schedule(Ledger.new(), "backup")
+  _ = ledger.advance_schedules(Moment.epoch() + 2h, Zone.new_utc())
+  update = resolve(:job("backup", "key"), job.pid)
+  var taken = apply(copy ledger, update, Moment.epoch(), Zone.new_utc())
+  expect apply(copy taken, update, Moment.epoch(), Zone.new_utc()) == taken
+  if each(true, false) {
+    taken.release("backup", job.pid)
+  } else {
+    taken.drop_owners(Set.of([job]))
+  }
+
+  expect apply(taken, update, Moment.epoch(), Zone.new_utc()) fails Refusal { .. }
+
+  for number in 0..10_000 { ledger.add_claim(Claim { name: "{number}", owner: shell }) }
+  expect apply(ledger, update, Moment.epoch(), Zone.new_utc()) fails Refusal { .. }
+}

@@ -210,7 +210,7 @@ fn Daemon.answer_questions(edit self) {
       :watch => @callers.subscribe(call.id, @reporter.phase(@phase))
       :wait(name) => @answer_wait(call, name, chores)
 
-      // These are only left if the sleep command is running.
+      // These are only left if the sleep command is running, or a job is waiting for an offer.
       :object(_) => @callers.refuse(call.id, "it's too late, as the machine is going to sleep")
       :change(_) => {}
     }
@@ -238,6 +238,7 @@ fn Daemon.update_ledger(edit self) {
   prove keeps_accepted(@ledger)
   @serve_due()
   @advance_schedules()
+  @start_jobs()
 }
 
 fn Daemon.take_requests(edit self) {
@@ -249,13 +250,15 @@ fn Daemon.take_requests(edit self) {
   claim every call in old @callers.calls { was_tried(call) }
   claim @phase is :awake(_) or Daemon.stay_up never called
 
-  for at, call in copy @callers.calls {
+  calls = copy @callers.calls
+  for at, call in calls {
     invariant every earlier in (old @callers.calls)[..at] { was_tried(earlier) }
 
     // A later request in the same turn only undoes an earlier one by naming it.
     invariant keeps(old @ledger, @ledger) and keeps_accepted(@ledger)
 
     match call.request {
+      :change(:job(_, _)) => continue  // These come after any occurrence that's due has opened.
       :change(change) => _ = @make_change(change, call.sender) catch Refusal(refusal) {
         @callers.refuse(call.id, refusal.message)
         continue
@@ -265,6 +268,41 @@ fn Daemon.take_requests(edit self) {
     }
 
     @callers.answer(call)
+    if call.request is :change(:cancel(name)) { @refuse_jobs(name, calls[..at]) }
+  }
+}
+
+// This can't be left to `start_jobs`, since the name may be booked again in the same turn.
+fn Daemon.refuse_jobs(edit self, canceled: Name, calls: [Call]) {
+  for call in calls {
+    if call.request is :change(:job(name, _)) and name == canceled {
+      @callers.refuse(call.id, "the schedule {name} was canceled")
+    }
+  }
+}
+
+// Gives each offer to the client that has waited longest for it, and leaves the others unanswered.
+fn Daemon.start_jobs(edit self) {
+  proved require @phase is not :sleeping(_)
+  claim @phase is :awake(_) or (@phase == old @phase and is_phase_untouched())
+  claim keeps(old @ledger, @ledger) and keeps_accepted(@ledger)
+
+  var with_no_offer = @ledger.names_with_no_offer()
+  started = @ledger.jobs()
+  for call in copy @callers.calls {
+    invariant keeps(old @ledger, @ledger) and keeps_accepted(@ledger)
+
+    :change(:job(name, key)) = call.request else continue
+    is_repeat = call.sender is some(pid) and started.has((name, pid, key))
+    if (with_no_offer.has(name) and not is_repeat) or @callers.has_hung_up(call.id) { continue }
+
+    _ = @make_change(:job(name, key), call.sender) catch Refusal(refusal) {
+      @callers.refuse(call.id, refusal.message)
+      continue
+    }
+
+    @callers.answer(call)
+    if not is_repeat { with_no_offer.add(name) }
   }
 }
 
@@ -291,8 +329,8 @@ fn Daemon.make_change(edit self, change: Change, sender: Pid?) -> Update {
     changes.resolve failed _ or changes.apply failed _ or Store.save failed _
   }
 
-  // No disk can keep a program from saying that it's busy, or that it's done.
-  claim if fails and change is :busy(_, _) | :done(_, _) {
+  // No disk can keep a program from saying that it's busy or done, or from taking an occurrence.
+  claim if fails and change is :busy(_, _) | :done(_, _) | :job(_, _) {
     changes.resolve failed _ or changes.apply failed _
   }
 
@@ -306,7 +344,7 @@ fn Daemon.make_change(edit self, change: Change, sender: Pid?) -> Update {
   update = changes.resolve(change, sender)
   changed = changes.apply(copy @ledger, update, Clock.now(), @reporter.zone)
   match update {
-    :hold(_) | :release(_, _) => @store.save_when_possible(changed)
+    :hold(_) | :release(_, _) | :job(_) => @store.save_when_possible(changed)
     :book(_) | :schedule(_, _) | :cancel(_) => @store.save_or_undo(@ledger, changed) catch e {
       // Somebody wants the machine, and may try again.
       @stay_up(:save_failed)

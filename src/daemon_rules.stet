@@ -62,6 +62,7 @@ spec fn is_carried_out(call: Call) -> Bool {
 
 spec fn was_tried(call: Call) -> Bool {
   match call.request {
+    :change(:job(_, _)) => true  // It may have to wait for an offer.
     :change(change) => Daemon.make_change(change: change, sender: call.sender) called
     :object(name) => Daemon.stay_up(cause: :objection(name)) called
     :status | :watch | :wait(_) => true
@@ -105,6 +106,15 @@ spec fn keeps_schedule(ledger: Ledger, name: Name, recurrence: Recurrence) -> Bo
   ledger.has_schedule(name, recurrence) or is_withdrawn(name, recurrence)
 }
 
+// An offer only goes with its schedule, or if a job takes it.
+spec fn keeps_offer(ledger: Ledger, name: Name, recurrence: Recurrence) -> Bool {
+  (any each in ledger.schedules {
+    each.name == name and each.recurrence == recurrence and each.is_on_offer
+  })
+    or is_withdrawn(name, recurrence)
+    or any Daemon.make_change returned :job(receipt) { receipt.held.name == name }
+}
+
 spec fn is_withdrawn(name: Name, recurrence: Recurrence) -> Bool {
   Daemon.make_change returned :cancel(name)
     or any Daemon.make_change returned :schedule(booked, other) {
@@ -115,12 +125,16 @@ spec fn is_withdrawn(name: Name, recurrence: Recurrence) -> Bool {
 spec fn keeps(was: Ledger, now: Ledger) -> Bool {
   (every held in was.claims { keeps_claim(now, held) })
     and (every booking in was.bookings { keeps_booking(now, booking) })
-    and every each in was.schedules { keeps_schedule(now, each.name, each.recurrence) }
+    and every each in was.schedules {
+      keeps_schedule(now, each.name, each.recurrence)
+        and (not each.is_on_offer or keeps_offer(now, each.name, each.recurrence))
+    }
 }
 
 // Only what happened after a change was accepted can excuse its loss.
 spec fn keeps_accepted(ledger: Ledger) -> Bool {
   (after Daemon.make_change returned :hold(held) { keeps_claim(ledger, held) })
+    and (after Daemon.make_change returned :job(receipt) { keeps_claim(ledger, receipt.held) })
     and (after Daemon.make_change returned :book(booking) { keeps_booking(ledger, booking) })
     and after Daemon.make_change returned :schedule(name, recurrence) {
       keeps_schedule(ledger, name, recurrence)

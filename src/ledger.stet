@@ -17,10 +17,15 @@ pub data Claim { name: Name, owner: Owner }
 // A pending window. One that has an owner is a chore, and becomes that owner's claim when it's due.
 pub data Booking { name: Name, window: Window, owner: Owner? = none }
 
+// Records which request took an occurrence, for as long as the claim that it made is held. If its
+// answer is lost in a restart, the key tells a repeat of it from a request for the next occurrence.
+pub data Receipt { held: Claim, key: Name }
+
 pub type Ledger {
   pub readonly claims: List<Claim> = [],
   pub readonly bookings: List<Booking> = [],
   pub readonly schedules: List<Schedule> = [],
+  pub readonly receipts: List<Receipt> = [],
 }
 
 pub Ledger is Json
@@ -55,6 +60,7 @@ pub fn Ledger.release(edit self, name: Str, pid: Pid) {
   claim @bookings == old @bookings
 
   @claims.retain(held => held.name != name or held.owner.pid != pid)
+  @receipts.retain(receipt => receipt.held.name != name or receipt.held.owner.pid != pid)
 }
 
 pub fn Ledger.book(edit self, added: Booking) {
@@ -105,6 +111,29 @@ pub fn Ledger.put_schedule(edit self, added: Schedule) {
   @schedules.push(added)
 }
 
+pub fn Ledger.take_offer(edit self, name: Str) {
+  @schedules = @schedules.map(each => if each.name == name {
+    Schedule { ..each, is_on_offer: false }
+  } else {
+    each
+  })
+}
+
+// Replaces any earlier receipt for the same claim.
+pub fn Ledger.put_receipt(edit self, added: Receipt) {
+  @receipts.retain(receipt => receipt.held != added.held)
+  @receipts.push(added)
+}
+
+pub fn Ledger.names_with_no_offer(self) -> Set<Name> {
+  Set.of(@schedules.filter(each => not each.is_on_offer).map(each => each.name))
+}
+
+// The name, process and key of each receipt.
+pub fn Ledger.jobs(self) -> Set<(Name, Pid, Name)> {
+  Set.of(@receipts.map(receipt => (receipt.held.name, receipt.held.owner.pid, receipt.key)))
+}
+
 pub fn Ledger.owners(self) -> Set<Owner> {
   claim every held in @claims { result.has(held.owner) }
   claim every booking in @bookings {
@@ -126,6 +155,7 @@ pub fn Ledger.drop_owners(edit self, dead: Set<Owner>) {
   }
 
   @claims.retain(held => not dead.has(held.owner))
+  @receipts.retain(receipt => not dead.has(receipt.held.owner))
   @bookings.retain(booking => not (booking.owner is some(owner) and dead.has(owner)))
 }
 

@@ -961,6 +961,33 @@ test "status names a claim first, and then the throughout occurrence that ends l
   })
 }
 
+test "over the socket, an occurrence is taken once, and only a repeat of that request succeeds" {
+  with_machine(() => {
+    first = boot_at("01-08T03:00:00")
+    expect send_raw("take backup 1\n").starts_with("error no schedule named backup")
+    expect send_raw("every backup daily 02:00 05:00\n") == "ok\n"
+    expect send_raw("take backup 1\n") == "ok\n"
+    first.signal(:kill)
+    _ = start_daemon()
+    expect status().starts_with("awake because backup is busy\nclaim backup by process 2\nsch")
+
+    // The process's claim doesn't pass for the next occurrence, nor the repeat for taking that.
+    (reply, _) = tasks.all(
+      () => (send_raw("take backup 2\n"), machine_date() >= utc("01-09T02:00:00")),
+      () => {
+        wait(5s)
+        expect send_raw("take backup 1\n") == "ok\n"
+        set_date("01-09T02:00:00")
+      },
+    )
+
+    expect reply == ("ok\n", true) and status().count("\nclaim ") == 1
+    set_date("01-10T02:00:00")
+    for key in [2, 3] { expect send_raw("take backup {key}\n") == "ok\n" }
+    expect machine_date() < utc("01-10T02:00:01")
+  })
+}
+
 // With so few of each, generated steps often meet the same name, process or hour.
 type Job = film | scrub
 type Worker = Int where 70 <= it <= 71

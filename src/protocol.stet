@@ -15,6 +15,7 @@ pub type Change =
   | wake(Name, Span)
   | chore(Name, Span)
   | schedule(Name, Recurrence)
+  | job(Name, key: Name)  // This takes an occurrence, and waits if none is on offer.
   | cancel(Name)
 
 // The daemon finds the sender and its parent itself, so those are right even for a client in a
@@ -70,6 +71,7 @@ pub fn Request.parse(line: [u8]) -> Request {
     ["every", name, days, from, until, "throughout"] => {
       :change(:schedule(parse_name(name), Recurrence.parse(days, from, until, is_throughout: true)))
     }
+    ["take", name, key] => :change(:job(parse_name(name), parse_name(key)))
     ["cancel", name] => :change(:cancel(parse_name(name)))
     else => fail Refusal { message: "unknown request, or the wrong number of words" }
   }
@@ -102,6 +104,7 @@ pub fn Request.line(self) -> Text {
     :change(:wake(name, span)) => "wake {name} {span.from} {span.until}\n"
     :change(:chore(name, span)) => "chore {name} {span.from} {span.until}\n"
     :change(:schedule(name, recurrence)) => "every {name} {recurrence.words()}\n"
+    :change(:job(name, key)) => "take {name} {key}\n"
     :change(:cancel(name)) => "cancel {name}\n"
   }
 }

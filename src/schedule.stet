@@ -7,7 +7,13 @@ import ./recurrence { Occurrence, Recurrence }
 // If the date is set to more than this before the latest occurrence, the schedule goes on from it.
 const longest_setback = 48h
 
-pub data Schedule { name: Name, recurrence: Recurrence, progress: Progress, next: Occurrence }
+pub data Schedule {
+  name: Name,
+  recurrence: Recurrence,
+  progress: Progress,
+  next: Occurrence,
+  is_on_offer: Bool = false,  // The last occurrence to have opened hasn't been taken.
+}
 
 pub type Progress = unopened(since: Moment) | opened(latest: Occurrence)
 
@@ -41,6 +47,8 @@ pub fn Schedule.keeps_awake_until(self, now: Moment) -> Moment? {
 // Returns the occurrence that opens at `now`, if one does. Any that were missed before it never do.
 pub fn Schedule.advance(edit self, now: Moment, local: Zone) -> Window? {
   claim @name == old @name and @recurrence == old @recurrence
+
+  claim @is_on_offer == (result is not none or old @is_on_offer)
 
   // Nothing opens early, and nothing that's due is left waiting.
   claim if result is some(window) {
@@ -77,5 +85,6 @@ pub fn Schedule.advance(edit self, now: Moment, local: Zone) -> Window? {
   opened = @recurrence.last_started(@next, now, local)
   @progress = :opened(opened)
   @next = @recurrence.after(opened.date, local)
+  @is_on_offer = true
   opened.window
 }
