@@ -1,44 +1,53 @@
-// `bedtime run`: runs a command under a busy claim, now or in a window.
+// `bedtime run`: runs a command under a busy claim, now, in a window or on a schedule.
 import cli
+import clock
 import exec
 import tasks
 import ./client { Unreachable }
 import ./ledger { Name }
 import ./protocol { Refusal, Request, Span }
 
+pub type When = at_once | between(Span) | on_schedule
+
 pub data CannotRun { message: Text }
 
 // Only returns by failing. The command takes this process's place, and so its claim. There's no
 // wrapper whose death could drop the claim while the command goes on.
-pub fn run(socket: Path, name: Name, window: Span?, program: cli.Setting, arguments: [Text]) {
+pub fn run(socket: Path, name: Name, when: When, program: cli.Setting, arguments: [Text]) {
   // The command only starts once the daemon has said that this process holds the claim.
   claim before exec.replace {
-    if window is some(span) {
-      client.ask(request: :change(:chore(name, span))) returned _
+    match when {
+      :at_once => client.ask(request: :change(:busy(name, :sender))) returned _
+      :between(span) => client.ask(request: :change(:chore(name, span))) returned _
         and last client.ask(_, request) returned _
         and request == :wait(name)
-    } else {
-      client.ask(request: :change(:busy(name, :sender))) returned _
+      :on_schedule => last client.ask(_, request) returned _
+        and request is :change(:job(taken, _))
+        and taken == name
     }
   }
 
   // A chore never starts before its window has opened.
   claim before exec.replace {
-    if window is some(span) {
+    if when is :between(span) {
       last Clock.now returned date and date.micros() >= span.from * 1_000_000
     }
   }
 
-  if window is some(span) {
-    ask_through_restarts(socket, :change(:chore(name, span)))
-    ask_through_restarts(socket, :wait(name), was_reached: true)
+  match when {
+    :at_once => ask_through_restarts(socket, :change(:busy(name, :sender)))
+    :between(span) => {
+      ask_through_restarts(socket, :change(:chore(name, span)))
+      ask_through_restarts(socket, :wait(name), was_reached: true)
 
-    // If the chore was canceled, an older claim of this process's can pass for it.
-    if Clock.now() < span.window().from {
-      fail Refusal { message: "the chore {name} was canceled" }
+      // If the chore was canceled, an older claim of this process's can pass for it.
+      if Clock.now() < span.window().from {
+        fail Refusal { message: "the chore {name} was canceled" }
+      }
     }
-  } else {
-    ask_through_restarts(socket, :change(:busy(name, :sender)))
+
+    // The process ID won't do as a key, since a job may end by becoming another `run`.
+    :on_schedule => ask_through_restarts(socket, :change(:job(name, "{clock.random_id(1 << 62)}")))
   }
 
   command = exec.any_program(program.setting(), arguments)

@@ -38,7 +38,8 @@ type Action =
 data Run {
   name: Name?,             // the claim's name, if not the program's
   between: (Text, Text)?,  // first wait for the machine to be awake in this window
-}
+  on: Name?,               // first take an occurrence of this schedule, which also names the claim
+} where on is none or (name is none and between is none), "--on can't go with --between or --name"
 
 data Every {
   throughout: Bool,  // stay awake for all of each occurrence
@@ -67,7 +68,7 @@ type Positive = Duration where it > 0s, "must be more than 0s"
 type NotNegative = Duration where it >= 0s, "can't be negative"
 
 Bedtime is cli.Cli { command as "COMMAND" }
-Run is cli.Cli { between as "--between FROM UNTIL" }
+Run is cli.Cli { between as "--between FROM UNTIL", on as "--on NAME" }
 Serve is cli.Cli { sleep as "--sleep PROGRAM", state as "--state FOLDER" }
 
 fn Holder.whose(self) -> Whose {
@@ -82,6 +83,11 @@ fn name_after(program: Str) -> Name {
 
 fn read_span(from: Str, until: Str) -> Span {
   times.span(from, until, Clock.now(), zone.local(system.time_zone()))
+}
+
+fn Run.when(self) -> chore.When {
+  if @between is some((from, until)) { return :between(read_span(from, until)) }
+  if @on is none { :at_once } else { :on_schedule }
 }
 
 fn serve(socket: Path, options: Serve) {
@@ -112,9 +118,8 @@ fn perform(bedtime: Bedtime) {
     :watch => client.ask(socket, :watch)
     :object(name) => client.ask(socket, :object(name))
     :run(program, arguments, options) => {
-      name = options.name else name_after(program.text())
-      window = if options.between is some((from, until)) { read_span(from, until) } else { none }
-      chore.run(socket, name, window, program, arguments.texts())
+      name = options.on else options.name else name_after(program.text())
+      chore.run(socket, name, options.when(), program, arguments.texts())
     }
     :supervise(options) => sleeper.supervise(options.sleep, options.alarm)
   }

@@ -988,6 +988,195 @@ test "over the socket, an occurrence is taken once, and only a repeat of that re
   })
 }
 
+// Starts a `run --on backup`, and gives it time to reach the daemon.
+fn start_job() -> HostProcess {
+  job = start_command("run --on backup restic")
+  wait(100ms)
+  job
+}
+
+fn has_failed(job: HostProcess) -> Bool { job.exit_code() is some(code) and code != got_to_start }
+
+fn has_started(job: HostProcess) -> Bool {
+  expect not has_failed(job)
+  job.exit_code() is not none
+}
+
+// Every client here is the process `sender`, so this stands for the job's exit.
+fn end_job() { expect_ok("done backup --pid {sender}") }
+
+test "a night's job runs once, whatever the reboots and however many wait" {
+  loops = each(1, 2)
+  with_machine(() => {
+    _ = boot_at("01-07T12:00:00")
+    expect_ok("every backup daily 02:00 05:00")
+    _ = boot_at("01-08T02:10:00")
+    expect_ok("every backup daily 02:00 05:00")
+    var jobs = tasks.map_index(loops, _ => start_job())
+    expect jobs.count(job => has_started(job)) == 1
+    expect status().starts_with("awake because backup is busy\nclaim backup by process 2\n")
+    end_job()
+    jobs = jobs.filter(job => not has_started(job)) + [start_job()]
+    if each(true, false) {
+      _ = boot_at("01-08T02:11:00")
+      expect_ok("every backup daily 02:00 05:00")
+      jobs = List.filled_by(loops, _ => start_job())
+    }
+
+    for night, job in jobs {
+      expect jobs.count(it => has_started(it)) == night
+      expect_sleep_until("01-{(9 + night).zero_pad(2)}T01:59:30")
+      expect has_started(job) and jobs.count(it => has_started(it)) == night + 1
+      end_job()
+    }
+  })
+}
+
+test "the latest missed occurrence opens late, and stays on offer until it's taken" {
+  with_machine(() => {
+    _ = boot_at("01-07T12:00:00")
+    expect_ok("every backup daily 02:00 05:00")
+    daemon = boot_at("01-10T08:00:00")
+    expect openings(daemon)
+      == ["late backup from 2027-01-10T02:00:00+00:00 until 2027-01-10T05:00:00+00:00"]
+    if each(true, false) { wait(1m) } else { expect openings(boot_at("01-10T08:01:00")) == [] }
+    expect has_started(start_job())
+    end_job()
+    second = start_job()
+    expect becomes_true(4m, () => status().starts_with("sleeping")) and not has_started(second)
+    expect_sleep_until("01-11T01:59:30")
+    expect has_started(second)
+  })
+}
+
+test "setting the date back an hour doesn't offer an occurrence again" {
+  with_machine(() => {
+    daemon = boot_at("10-31T00:30:00", "TZ={Place.berlin.rule}")
+    expect_ok("every backup daily 02:30 02:45")
+    expect has_started(start_job())
+    end_job()
+    second = start_job()
+    for time in ["10-30T23:30:00", "10-31T00:30:00", "10-31T01:30:00"] {
+      set_date(time)
+      wait(5s)
+    }
+
+    expect not has_started(second) and openings(daemon).size == 1
+  })
+}
+
+test "a run needs a schedule to be on, and can't also have a window or a name" {
+  with_machine(() => {
+    _ = boot_at("01-07T12:00:00")
+    expect run_command("run --on nothing true").exit_code == 1
+    expect run_command("run --on backup {each("--between now +1h", "--name other")} true").exit_code
+      == 2
+  })
+}
+
+test "a waiting run outlasts a replacement and a restart" {
+  with_machine(() => {
+    first = boot_at("01-07T12:00:00")
+    expect_ok("every backup daily 02:00 05:00")
+    job = start_job()
+    expect_ok("every backup daily 03:00 05:00")
+    first.signal(:kill)
+    set_date("01-08T02:59:50")
+    _ = start_daemon()
+    wait(9s)
+    expect not has_started(job)
+    wait(1s)
+    expect has_started(job)
+  })
+}
+
+test "a cancel ends a run's wait, even if the name is booked again in the same turn" {
+  with_machine(() => {
+    _ = boot_at("01-07T12:00:00")
+    expect_ok("every backup daily 02:00 05:00")
+    job = start_job()
+    if each(true, false) { wait(155s) }
+    _ = start_command("cancel backup")
+    wait(100ms)
+    if each(true, false) { _ = start_command("every backup daily 12:00 13:00") }
+    expect job.wait_for_exit(30s) == 1
+      and job.stderr() == "bedtime: the schedule backup was canceled\n"
+  })
+}
+
+test "a run that gives up leaves the occurrence for the next, even if its process lives on" {
+  with_machine(() => {
+    _ = boot_at("01-07T12:00:00")
+    expect_ok("every backup daily 02:00 05:00")
+    (quitter, patient) = (start_job(), start_job())
+
+    // The daemon learns of the hang-up and of the opening together.
+    set_date("01-08T02:00:00")
+    quitter.signal(:kill)
+    expect patient.wait_for_exit(2s) == got_to_start
+  })
+}
+
+test "on a full disk no schedule is booked or canceled, but occurrences open and are taken" {
+  with_machine(() => {
+    _ = boot_at("01-07T12:00:00")
+    expect_ok("every backup daily 02:00 05:00")
+    job = start_job()
+    wait(130s)
+    main_host().set_disk_fault(:full)
+    for request in ["every scrub sun 04:00 09:00", "cancel backup"] {
+      expect run_command(request).exit_code == 1
+      expect status().starts_with("awake because a request couldn't be saved\nschedule backup ")
+    }
+
+    expect status().count("\nschedule ") == 1 and not has_started(job)
+    expect_sleep_until("01-08T01:59:30")
+    expect has_started(job) and is_unsaved()
+    end_job()
+    second = start_job()
+    expect_sleep_until("01-09T01:59:30")
+    expect has_started(second)
+  })
+}
+
+test "wherever in its saves the daemon is killed, an occurrence starts exactly one job" {
+  with_machine(() => {
+    first = boot_at("01-08T01:59:58")
+    expect_ok("every backup daily 02:00 05:00")
+    jobs = tasks.map_index(3, _ => start_job())
+    main_host().set_disk_fault(:slow(1s))
+    wait(1s + 500ms * each(0..12))
+    first.signal(:kill)
+    _ = start_daemon()
+    wait(30s)
+    expect jobs.count(job => has_started(job)) == 1
+  })
+}
+
+test "whatever fails, runs that act together start one job unless it's reported as unsaved" {
+  with_machine(() => {
+    first = start_daemon()
+    spawn(sender)
+    expect_ok("every backup daily 08:00 10:00")
+
+    // A jump of the date may bring another occurrence, and so rightly another job.
+    (jobs, was_saved) = simulate(except: [:clock_jump], () => {
+      started = tasks.map_index(2, _ => start_job())
+      wait(2s)
+      (started, not first.stderr().contains("unsaved because"))
+    })
+
+    first.signal(:kill)
+    spawn(sender)
+    _ = start_daemon()
+    all = jobs + [start_job()]
+    wait(5s)
+    count = all.count(job => job.exit_code() == got_to_start)
+    if was_saved { expect count <= 1 }
+    if not jobs.any(job => has_failed(job)) { expect count >= 1 }
+  })
+}
+
 // With so few of each, generated steps often meet the same name, process or hour.
 type Job = film | scrub
 type Worker = Int where 70 <= it <= 71
