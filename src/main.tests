@@ -1182,13 +1182,19 @@ type Job = film | scrub
 type Worker = Int where 70 <= it <= 71
 type Hours = Int where 0 <= it <= 3
 
+// It starts from 08:00 to 11:00, on each day or each Monday. The first day is a Monday.
+data Pattern { is_weekly: Bool, after_eight: Hours, length: Hours, is_throughout: Bool }
+
 type Step =
   | busy(Job, Worker)
   | done(Job, Worker)
   | die(Worker)
   | wake(Job, opens_in: Hours, length: Hours)
+  | every(Job, Pattern)
+  | run_on(Job)
   | cancel(Job)
   | restart
+  | restart_two_days_later
   | fill_or_free_disk
   | idle     // until the warning, if one is to come
   | move_on  // to the next waking if the machine sleeps, or else to the next hour
@@ -1203,6 +1209,69 @@ type Model {
   alarms: List<Text> = [],
   is_disk_full: Bool = false,
   saved_claims: List<(Job, Worker)> = [],
+  schedules: List<Repeating> = [],
+  saved_schedules: List<Repeating> = [],
+  waiting: List<Job> = [],
+  exits: List<(Job, Int)> = [],  // of each `run --on` that has ended
+}
+
+data Repeating {
+  job: Job,
+  pattern: Pattern,
+  next: Int,
+  stays_until: Int = 0,
+  is_on_offer: Bool = false,
+}
+
+fn Pattern.period(self) -> Int {
+  if @is_weekly { 7 * 24 } else { 24 }
+}
+
+fn Pattern.words(self, flag: Str) -> Text {
+  times = [0, @length].map(hours => "{(8 + @after_eight + hours).zero_pad(2)}:00").join(" ")
+  "{if @is_weekly { "mon" } else { "daily" }} {times}{if @is_throughout { flag } else { "" }}"
+}
+
+fn Model.book(edit self, job: Job, pattern: Pattern) {
+  if @schedules.any(it => it.job == job and it.pattern == pattern) { return }
+  var next = 8 + pattern.after_eight
+  while next + pattern.length <= @hour { next += pattern.period() }
+  @schedules.retain(it => it.job != job)
+  @schedules.push(Repeating { job, pattern, next })
+  @schedules.sort_by(it => it.job.name)
+}
+
+// Opens what's due, and returns the jobs that start.
+fn Model.start_jobs(edit self) -> List<Job> {
+  var started = List<Job>()
+  for edit it in @schedules {
+    while it.next <= @hour {
+      it.is_on_offer = true
+      if it.pattern.is_throughout { it.stays_until = it.next + it.pattern.length }
+      it.next += it.pattern.period()
+    }
+
+    if it.is_on_offer and @waiting.find(it.job) is some(at) {
+      it.is_on_offer = false
+      started.push(@waiting.remove(at))
+      @exits.push((it.job, got_to_start))
+    }
+  }
+
+  for job in @waiting {
+    if not @schedules.any(it => it.job == job) { @exits.push((job, 1)) }
+  }
+
+  @waiting.retain(job => @schedules.any(it => it.job == job))
+  started
+}
+
+// Each pending window, and the last hour at which a waking would serve it.
+fn Model.pending(self) -> List<(Job, Int, Int, Int)> {
+  @windows.map(((job, from, until)) => (job, from, until, until)) + @schedules.map(it => {
+    until = it.next + it.pattern.length
+    (it.job, it.next, until, if it.pattern.is_throughout { it.next } else { until })
+  })
 }
 
 fn at_hour(hour: Int) -> Moment {
@@ -1212,18 +1281,22 @@ fn at_hour(hour: Int) -> Moment {
 fn shown(hour: Int) -> Text { zone.format("%Y-%m-%dT%H:%M:%S+00:00", at_hour(hour)) }
 
 // When all are open that can share a waking with the window that closes first.
-fn first_waking(windows: [(Job, Int, Int)]) -> Int? {
-  first_close = try windows.map(window => window.2).min()
+fn first_waking(windows: [(Job, Int, Int, Int)]) -> Int? {
+  first_close = try windows.map(window => window.3).min()
   windows.map(window => window.1).filter(from => from <= first_close).max()
 }
 
 // What `status` should print after its first line, and any `unsaved` line.
 fn Model.listing(self) -> List<Text> {
   var lines = @claims.map(((job, pid)) => "claim {job.name} by process {pid}")
-  var left = @windows.sorted_by(window => window.1)
+  for it in @schedules {
+    lines.push("schedule {it.job.name} {it.pattern.words(" throughout")}")
+  }
+
+  var left = @pending().sorted_by(window => window.1)
   while first_waking(left) is some(waking) {
     lines.push("waking {shown(waking)}")
-    for (job, from, until) in left.filter(window => window.1 <= waking) {
+    for (job, from, until, _) in left.filter(window => window.1 <= waking) {
       lines.push("window {job.name} from {shown(from)} until {shown(until)}")
     }
 
@@ -1236,7 +1309,11 @@ fn Model.listing(self) -> List<Text> {
 // The break-even time is 90 minutes, so a waking in the next hour is too soon to sleep for.
 fn Model.reason_to_stay_up(self) -> Text? {
   if @claims.first() is some((job, _)) { return "{job.name} is busy" }
-  waking = try first_waking(@windows)
+  if @schedules.min_by(it => -it.stays_until) is some(last) and last.stays_until > @hour {
+    return "{last.job.name} is scheduled until {shown(last.stays_until)}"
+  }
+
+  waking = try first_waking(@pending())
   if waking > @hour + 1 { return none }
   "a sleep before the waking at {shown(waking)} would be under the break-even time of 1h30m0s"
 }
@@ -1254,7 +1331,7 @@ fn Model.move_on(edit self) {
   @idle()
   if @reason_to_stay_up() is none {
     expect becomes_true(6s, () => status().starts_with("sleeping"))
-    waking = first_waking(@windows)
+    waking = first_waking(@pending())
     @alarms.push(if waking is some(hour) { "{at_hour(hour).seconds() - 45}" } else { "none" })
     @hour = waking else @hour + 1
   } else {
@@ -1270,7 +1347,9 @@ fn compare_with_model(steps: List<Step>) {
   with_machine(() => {
     options = "--break-even 90m --resume-time 45s"
     var daemon = start_daemon(options), model = Model {}
-    for pid in [70, 71] { spawn(pid) }
+    var runs = List<(Job, HostProcess)>()
+    for pid in [sender, 70, 71] { spawn(pid) }
+    wait(500ms)  // An occurrence that ends at 09:00 is over by now.
     for number, step in steps + [:move_on] {
       match step {
         :busy(job, pid) => {
@@ -1300,15 +1379,34 @@ fn compare_with_model(steps: List<Step>) {
             model.windows.push_unique((job, from, until))
           }
         }
-        :cancel(job) => {
-          can_cancel = not model.is_disk_full and model.windows.any(window => window.0 == job)
-          expect run_command("cancel {job.name}").exit_code == if can_cancel { 0 } else { 1 }
-          if can_cancel { model.windows.retain(window => window.0 != job) }
+        :every(job, pattern) => {
+          exit_code = run_command("every {job.name} {pattern.words(" --throughout")}").exit_code
+          expect exit_code == if model.is_disk_full { 1 } else { 0 }
+          if not model.is_disk_full { model.book(job, pattern) }
         }
-        :restart => {
+        :run_on(job) => {
+          runs.push((job, start_command("run --on {job.name} restic")))
+          model.waiting.push(job)
+        }
+        :cancel(job) => {
+          can_cancel = not model.is_disk_full and model.pending().any(window => window.0 == job)
+          expect run_command("cancel {job.name}").exit_code == if can_cancel { 0 } else { 1 }
+          if can_cancel {
+            model.windows.retain(window => window.0 != job)
+            model.schedules.retain(it => it.job != job)
+          }
+        }
+        :restart | :restart_two_days_later => {
           daemon.signal(:kill)
+          if step is :restart_two_days_later {
+            main_host().move_clock(49h)
+            model.hour += 49
+          }
+
           daemon = start_daemon(options)
+          if not model.waiting.is_empty() { wait(1s) }
           model.claims = model.saved_claims
+          model.schedules = model.saved_schedules
         }
         :fill_or_free_disk => {
           model.is_disk_full = not model.is_disk_full
@@ -1320,12 +1418,21 @@ fn compare_with_model(steps: List<Step>) {
       }
 
       model.windows.retain(window => window.1 > model.hour)
-      if not model.is_disk_full { model.saved_claims = model.claims }
+      wait(100ms)
+      for job in model.start_jobs() { expect_ok("done {job.name} --pid {sender}") }
+      exits = runs.filter_map(((job, run)) => run.exit_code().map(code => (job.name, code)))
+      expect exits.sorted() == model.exits.map(((job, code)) => (job.name, code)).sorted()
+
+      if not model.is_disk_full {
+        model.saved_claims = model.claims
+        model.saved_schedules = model.schedules
+      }
+
       var lines = status().lines()[1..].map(line => "{line}")
       if model.is_disk_full and is_unsaved() {
         _ = lines.remove(0)
       } else {
-        expect model.saved_claims == model.claims
+        expect model.saved_claims == model.claims and model.saved_schedules == model.schedules
       }
 
       expect lines == model.listing()
@@ -1340,4 +1447,14 @@ test "the daemon agrees with a plain model, through deaths, restarts and sleeps"
 
 test "the daemon agrees with a plain model once its disk has filled" (before: Step, after: Steps) {
   compare_with_model([before, :fill_or_free_disk] + after)
+}
+
+test "the daemon agrees with a plain model when jobs wait for two schedules" (
+  film: Pattern,
+  scrub: Pattern,
+  steps: Steps,
+) {
+  compare_with_model(
+    [:every(:film, film), :every(:scrub, scrub), :run_on(:film), :run_on(:film)] + steps
+  )
 }
