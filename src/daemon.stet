@@ -395,6 +395,8 @@ fn Daemon.advance_schedules(edit self) {
   proved require @phase is not :sleeping(_)
   claim @phase is :awake(_) or (@phase == old @phase and is_phase_untouched())
   claim keeps(old @ledger, @ledger)
+  claim Ledger.advance_schedules called
+  claim before Ledger.advance_schedules(_, date, _) { last Clock.now returned date }
 
   now = Clock.now()
   before = copy @ledger.schedules

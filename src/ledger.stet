@@ -145,6 +145,7 @@ pub fn Ledger.owners(self) -> Set<Owner> {
 
 pub fn Ledger.drop_owners(edit self, dead: Set<Owner>) {
   // All that the dead had goes, and nothing else does.
+  claim @schedules == old @schedules
   claim every held: Claim {
     @claims.has(held) == ((old @claims).has(held) and not dead.has(held.owner))
   }
@@ -171,6 +172,7 @@ pub fn Ledger.serve_due(edit self, now: Moment) -> List<Booking> {
 
   claim every held in old @claims { @claims.has(held) }
   claim if result.size == 0 { self == old self }
+  claim @schedules == old @schedules
 
   // It makes no other claim, so it keeps to the quota.
   claim every held in @claims {
@@ -198,6 +200,11 @@ pub fn Ledger.serve_due(edit self, now: Moment) -> List<Booking> {
 
 // The same for the schedules. It returns the occurrences that have opened.
 pub fn Ledger.advance_schedules(edit self, now: Moment, local: Zone) -> List<Booking> {
+  // No day's occurrence is offered a second time, or after a later one.
+  claim @schedules.size == (old @schedules).size and every i in 0..@schedules.size {
+    @schedules[i].offers_nothing_twice((old @schedules)[i], now)
+  }
+
   var opened = List<Booking>()
   for edit each in @schedules {
     if each.advance(now, local) is some(window) { opened.push(Booking { name: each.name, window }) }

@@ -88,3 +88,13 @@ pub fn Schedule.advance(edit self, now: Moment, local: Zone) -> Window? {
   @is_on_offer = true
   opened.window
 }
+
+// Unless the date is over two days before the latest start, a new offer is of a later day.
+pub spec fn Schedule.offers_nothing_twice(self, was: Schedule, now: Moment) -> Bool {
+  if was.progress is :opened(earlier)
+      and earlier.window.from.micros() - now.micros() <= 2 * 86_400_000_000 {
+    @progress is :opened(latest)
+      and (latest.date.day_number() > earlier.date.day_number()
+        or (latest.date == earlier.date and @is_on_offer == was.is_on_offer))
+  }
+}
