@@ -1,6 +1,6 @@
 # Closet Server Bedtime
 
-`bedtime` is a Linux daemon that puts a home server to sleep whenever it isn't useful. Programs tell it that they're busy, or that they need the machine awake sometime in a window. It gathers the windows into as few wakings as it can, gives a last warning, and then runs your sleep command.
+`bedtime` is a Linux daemon that puts a home server to sleep whenever it isn't useful. Programs tell it that they're busy, or that they need the machine awake sometime in a window, once or on a schedule. It gathers the windows into as few wakings as it can, gives a last warning, and then runs your sleep command.
 
 Build it with `stet release -o out/bedtime`, and put out/ on your PATH.
 
@@ -25,10 +25,12 @@ kill $!
 |-|-|
 | `run PROGRAM ...` | Runs a command, and keeps the machine awake until it exits |
 | `run --between FROM UNTIL PROGRAM ...` | The same, but first waits for the machine to be awake in that window |
+| `run --on NAME PROGRAM ...` | The same, but first takes an occurrence of that schedule, and waits if none is on offer |
 | `busy NAME`, `done NAME` | Makes and releases a claim for the calling shell, or for `--pid PID`. It's also dropped when that process dies |
 | `wake NAME FROM UNTIL` | Books a window, which outlives its caller and a reboot |
-| `cancel NAME` | Drops every window of that name |
-| `status` | Says why the machine is awake, and lists the claims, wakings and windows |
+| `every NAME DAYS FROM UNTIL [--throughout]` | Books a schedule, which does too |
+| `cancel NAME` | Drops every window of that name, and its schedule |
+| `status` | Says why the machine is awake, and lists the claims, schedules, wakings and windows |
 | `watch` | Prints a line for each event, which begins with `awake`, `warning`, `sleeping`, `due` or `late` |
 | `object NAME` | Calls off the warning, and keeps the machine up for the linger time |
 
@@ -36,13 +38,29 @@ A time is `now`, `+90m`, `2027-03-01T02:30:00Z`, or a local time of day such as 
 
 ```sh
 # Back up every night, at a time when the machine is awake anyway if there is one.
-while true; do bedtime run --between 02:00 05:00 restic backup /srv || sleep 60; done
+# Run this at each boot, once the daemon is up. A night that was missed is made up at once.
+bedtime every backup daily 02:00 05:00
+while true; do bedtime run --on backup restic backup /srv || sleep 60; done
+
+# Stay awake for films at the weekend.
+bedtime every films fri,sat 18:00 01:00 --throughout
 
 # Stay awake while anyone is logged in. `watch` exits when the daemon does, so it's started again.
 while true; do bedtime watch; sleep 1; done | while read -r event _; do
   if [ "$event" = warning ] && [ -n "$(who)" ]; then bedtime object login; fi
 done
 ```
+
+## Schedules
+DAYS is `daily`, or a list from `mon` to `sun`, such as `fri,sat`. FROM and UNTIL are times of day in the daemon's zone, such as `02:00` or `02:00:30`. An occurrence starts at FROM on each of those days, and ends at the next UNTIL. The first is the earliest that isn't over, so it may open at once. A name has one schedule: an exact repeat changes nothing, and a different one replaces it and starts afresh. There can be 1,000.
+
+Each schedule's next occurrence is a pending window, and shares wakings with the others. If several were missed, only the latest opens. With `--throughout`, the machine is woken for an occurrence's start and stays awake until its end, even after a reboot.
+
+The latest occurrence to have opened is on offer, even after its end, until it's taken or the next opens. `run --on NAME` takes it, and runs its program under a claim named NAME. It stays taken even if the job fails or a reboot kills it. A `run` that's waiting doesn't keep the machine awake, and outlasts the daemon's restarts and the schedule's replacement. It exits with 1 if there's no such schedule, or it's canceled. `--on` can't go with `--between` or `--name`.
+
+An occurrence opens once and starts one job at most, with two limits:
+- If the date is set to over two days before the latest one's start, the schedule goes on from the new date, so those days come round again.
+- On a full disk, occurrences still open and are taken. A restart while `status` says `unsaved` may repeat that.
 
 ## The daemon
 | Option of `serve` | Default | Meaning |
@@ -53,7 +71,7 @@ done
 | `--resume-time` | 30s | How long before a waking the alarm is set, so that the machine is up in time |
 | `--linger` | 2m | How long it stays up after starting, waking, a window's opening, an objection or a failure |
 | `--sleep-timeout` | 5m | How long the sleep command may run, not counting the sleep itself |
-| `--state` | /var/lib/bedtime | Where claims and windows are saved |
+| `--state` | /var/lib/bedtime | Where claims, windows and schedules are saved |
 
 The socket is `--socket`, `$BEDTIME_SOCKET` or /run/bedtime/socket, and has to be in a folder that only its owner can write to. The daemon's user and group may connect, and are all trusted alike. Under systemd, `RuntimeDirectory=bedtime` and `Group=` see to both.
 
@@ -81,10 +99,10 @@ These leftovers can't be reached:
 ### When the disk is full or failing
 `busy`, `done` and a `run` without `--between` still succeed, and take effect at once. The daemon keeps trying to save, and has done so within 5 seconds of running once the disk works again. Until then, the second line of `status` is `unsaved because REASON`, and the log says so once. That alone doesn't keep the machine awake. **Such a claim or release may be lost if the daemon restarts before it's saved.** That's the one exception to the rule that a restart forgets nothing that was accepted.
 
-A `wake`, a chore or a `cancel` that can't be saved is refused, and keeps the machine up for the linger time. So a client that keeps retrying one, as the backup loop above does, keeps it awake. If the disk fails at the very end of such a save and the power is then cut before it recovers, the refused change may still take effect.
+A `wake`, an `every`, a chore or a `cancel` that can't be saved is refused, and keeps the machine up for the linger time. So a client that keeps retrying one keeps it awake. If the disk fails at the very end of such a save and the power is then cut before it recovers, the refused change may still take effect.
 
 ## The protocol
-Connect, send one line, and keep your side open until the reply's last line, which is `ok` or `error MESSAGE`. A name is one word, and times are Unix seconds.
+Connect, send one line, and keep your side open until the reply's last line, which is `ok` or `error MESSAGE`. A name is one word, and times are Unix seconds, except in `every`.
 
 | Request | Notes |
 |-|-|
@@ -92,31 +110,36 @@ Connect, send one line, and keep your side open until the reply's last line, whi
 | `wake NAME FROM UNTIL`, `cancel NAME` | |
 | `chore NAME FROM UNTIL` | A window that becomes the sender's claim when it's due. It's refused if the sender has a chore of that name pending with another window |
 | `wait NAME` | Answers once the sender has no chore of that name pending, with `ok` if it then holds a claim of that name. So give a chore a name that none of its process's claims has |
+| `every NAME DAYS FROM UNTIL [throughout]` | The days and times are as on the command line |
+| `take NAME KEY` | Answers `ok` once the sender has taken an occurrence and holds a claim named NAME, which `done NAME` releases. It's refused if there's no such schedule, or it's canceled. KEY is any one word, and has to be new for each job. If the daemon goes away before it answers, send the same KEY again: while the sender holds the claim, a repeat is answered `ok` at once and takes nothing more |
 | `status`, `watch`, `object NAME` | They reply with what the commands print |
 
 ## What's proved
-The proofs start at a request that has been read and parsed, and end at the calls that queue a reply, save the file and start the sleep command's supervisor. They take the clocks and the kernel at their word, and don't rule out a panic.
+The proofs start at a request that has been read and parsed, and end at the calls that queue a reply, save the file and start the sleep command's supervisor. In them, a schedule's next occurrence counts as a pending window, which is just its first moment if it's `--throughout`. They take the clocks and the kernel at their word, and don't rule out a panic.
 
 **Whenever the sleep command is started,**
 - the daemon holds no claim, and it accepts no change until the command has ended
 - the alarm is the resume time before the first planned waking, rounded down to the second, and so is early enough for every pending window. There's no alarm just when no window is pending
 - the alarm is at least the break-even time away, by the latest reading of the date
+- by that reading, each `--throughout` schedule's latest occurrence has ended, and its next is yet to start
 - the whole warning has run since it was handed to the watchers' sockets, with no objection accepted and no other sleep since
-- after the warning's end, the daemon has read its socket until it found nothing more, with room for another client, and has tried each change and objection that it read. Counting the connections, and turning those bytes into requests, are only tested.
+- after the warning's end, the daemon has read its socket until it found nothing more, with room for another client, and has tried each change and objection that it read, other than a `take`. Giving offers to those who wait, counting the connections, and turning those bytes into requests, are only tested.
 
 **Requests.**
-- A change is only answered `ok` once it's in the ledger, with the name, times and process that it asked for. A window, a chore or a cancel has been saved by then, and a save has been tried for a claim or a release. It adds or removes nothing else, so `done` leaves other processes' claims alone. One that's refused leaves the ledger in memory as it was.
-- Whenever the daemon decides, it still holds all that it loaded or has accepted since. A claim only goes if it's released or its process is found dead. A window only goes if it's canceled, has opened, or is a chore whose process is found dead. A chore that opens becomes its process's claim.
-- Once its process has been found, a change that can be saved is only refused for a full quota, a window that's over, a second chore of one name, or having nothing to release or cancel. No chore is added whose process has another of its name pending. A claim or a release is never refused for the disk, and doesn't start the linger time. No request or due chore takes the ledger over a quota. That a running process is found, and that the reply arrives, are only tested.
-- `run` only starts its command after the daemon has accepted its claim, or has answered its `wait`. That's only answered `ok` while the process holds the claim. A chore never starts before its window has opened. The client's reading of the answer is only tested.
+- A change is only answered `ok` once it's in the ledger, with the name, times and process that it asked for. A window, a chore, a schedule or a cancel has been saved by then, and a save has been tried for a claim, a release or a `take`. It adds or removes nothing else, so `done` leaves other processes' claims alone. One that's refused leaves the ledger in memory as it was.
+- Whenever the daemon decides, it still holds all that it loaded or has accepted since. A claim only goes if it's released or its process is found dead. A window only goes if it's canceled, has opened, or is a chore whose process is found dead. A chore that opens becomes its process's claim. A schedule only goes if it's canceled or a different one replaces it, and an offer only goes with it or after a `take` of that name.
+- Once its process has been found, a change that can be saved is only refused for a full quota, a window that's over, a second chore of one name, or having nothing to release, take or cancel. No chore is added whose process has another of its name pending. A claim, a release or a `take` is never refused for the disk, and doesn't start the linger time. No request or due chore takes the ledger over a quota. That a running process is found, and that the reply arrives, are only tested.
+- `run` only starts its command after the daemon has accepted its claim or its `take`, or has answered its `wait`. A `wait` is only answered `ok` while the process holds the claim. A chore never starts before its window has opened. The client's reading of the answer is only tested.
+
+**Schedules.** An exact repeat changes nothing, and any other schedule starts with nothing opened or on offer, as the only one of its name. No occurrence opens before its start. An offer only comes as one opens, and that's always for a later day than the last, unless the date has been over two days before the last one's start. A `take` is only answered `ok` if it ends an offer, or repeats the process and key of one that did. Either way, the process then holds the claim. Working out the occurrences' dates and times is only tested. So is the whole that these steps add up to: that an occurrence starts exactly one job, through restarts and with several waiting.
 
 **Wakings.** Every pending window contains one of the wakings that the daemon and `status` use, and no plan could do that with fewer. The first comes as soon as all the windows that could share it are open. That the later ones come as early as they could is only tested.
 
-**Staying awake.** The daemon only decides to stay awake for a claim, the linger time, or a gap that's short when measured to the second, and the reason that it records is true. It follows its decision, and only lets a warning run past its end while the socket may have more to read. Before it decides, it checks every owner if a check is due, and a check puts the next off by at most half a second. A process counts as dead just if the kernel says that it's missing or has another start time, and then loses its claims and chores. That the loop wakes in time to do these things is only tested.
+**Staying awake.** The daemon only decides to stay awake for a claim, a `--throughout` occurrence that has opened and not ended, the linger time, or a gap that's short when measured to the second, and the reason that it records is true. It follows its decision, and only lets a warning run past its end while the socket may have more to read. Before it decides, it checks every owner if a check is due, and a check puts the next off by at most half a second. A process counts as dead just if the kernel says that it's missing or has another start time, and then loses its claims and chores. That the loop wakes in time to do these things is only tested.
 
-**Saving.** A save writes the whole ledger and asks for it to be synced, and that text reads back the same. Loading gives what the file holds, or after a reboot just its plain windows. Whenever `status` is given no failure to report, the daemon's ledger is the one that it last saved or read, and no save has failed since. Trying again in time, undoing a save that half failed, and what the disk keeps through a crash, are only tested.
+**Saving.** A save writes the whole ledger and asks for it to be synced, and that text reads back the same. Loading gives what the file holds, or after a reboot just its plain windows and its schedules, with their offers. Whenever `status` is given no failure to report, the daemon's ledger is the one that it last saved or read, and no save has failed since. Trying again in time, undoing a save that half failed, and what the disk keeps through a crash, are only tested.
 
 ## What's only tested
-The socket, its protocol and its limits on clients, the command line, times of day, what `status` prints, running the sleep command with the alarm as its argument, telling when it has ended, and killing what it left. src/main.tests runs the program on a simulated machine, against a plain model and with crashes and disk faults. The scripts in test/ use real processes and signals, fill every quota and connection, make every write fail, and stall the daemon as a warning starts or ends and during a sleep. No test suspends a machine.
+The socket, its protocol and its limits on clients, the command line, times of day, what `status` prints, running the sleep command with the alarm as its argument, telling when it has ended, and killing what it left. src/main.tests runs the program on a simulated machine, against a plain model and with crashes and disk faults. The scripts in test/ use real processes and signals, fill every quota and connection, run jobs on schedules, make every write fail, and stall the daemon as a warning starts or ends and during a sleep. No test suspends a machine.
 
 Names, process IDs, times and the options' ranges are checked at run time as they're read. So is the state file, except that its times may be of any year.

@@ -6,7 +6,7 @@ import ./protocol { Change, Refusal, Whose }
 import ./recurrence { Recurrence }
 import ./schedule { Schedule }
 
-// The most claims, and the most windows, that clients may have between them.
+// The most claims, windows and schedules that clients may have between them.
 const quota = 10_000
 const schedule_quota = 1000
 
@@ -117,7 +117,7 @@ pub fn apply(take ledger: Ledger, update: Update, now: Moment, local: Zone) -> L
 }
 
 // `now` has what the update adds and all that `was` had, less what the update names for removal.
-// It has nothing else. Claims and windows are compared whole, with their owners.
+// It has nothing else. Claims, windows and receipts are compared whole, with their owners.
 pub spec fn is_updated(was: Ledger, update: Update, now: Ledger) -> Bool {
   (every held: Claim {
     now.claims.has(held)
