@@ -115,7 +115,7 @@ Connect, send one line, and keep your side open until the reply's last line, whi
 | `status`, `watch`, `object NAME` | They reply with what the commands print |
 
 ## What's proved
-The proofs start at a request that has been read and parsed, and end at the calls that queue a reply, save the file and start the sleep command's supervisor. In them, a schedule's next occurrence counts as a pending window, which is just its first moment if it's `--throughout`. They take the clocks and the kernel at their word, and don't rule out a panic.
+The proofs start at a request that has been read and parsed, and end at the calls that queue a reply, save the file and start the sleep command's supervisor. For the alarm and the wakings, a schedule's next occurrence counts as a pending window, which is just its first moment if it's `--throughout`. They take the clocks and the kernel at their word, and don't rule out a panic.
 
 **Whenever the sleep command is started,**
 - the daemon holds no claim, and it accepts no change until the command has ended
@@ -131,7 +131,7 @@ The proofs start at a request that has been read and parsed, and end at the call
 - Once its process has been found, a change that can be saved is only refused for a full quota, a window that's over, a second chore of one name, or having nothing to release, take or cancel. No chore is added whose process has another of its name pending. A claim, a release or a `take` is never refused for the disk, and doesn't start the linger time. No request or due chore takes the ledger over a quota. That a running process is found, and that the reply arrives, are only tested.
 - `run` only starts its command after the daemon has accepted its claim or its `take`, or has answered its `wait`. A `wait` is only answered `ok` while the process holds the claim. A chore never starts before its window has opened. The client's reading of the answer is only tested.
 
-**Schedules.** An exact repeat changes nothing, and any other schedule starts with nothing opened or on offer, as the only one of its name. No occurrence opens before its start. An offer only comes as one opens, and that's always for a later day than the last, unless the date has been over two days before the last one's start. A `take` is only answered `ok` if it ends an offer, or repeats the process and key of one that did. Either way, the process then holds the claim. Working out the occurrences' dates and times is only tested. So is the whole that these steps add up to: that an occurrence starts exactly one job, through restarts and with several waiting.
+**Schedules.** An exact repeat changes nothing, and any other schedule starts with nothing opened or on offer, as the only one of its name. No occurrence opens before its start. An offer only comes as one opens, and that's always for a later day than the last, unless the date has been over two days before the last one's start. A `take` is only answered `ok` if it ends an offer, or the ledger already records its name, process and key as having done so. Either way, the process then holds the claim. Working out the occurrences' dates and times is only tested. So is the whole that these steps add up to: that an occurrence starts exactly one job, through restarts and with several waiting.
 
 **Wakings.** Every pending window contains one of the wakings that the daemon and `status` use, and no plan could do that with fewer. The first comes as soon as all the windows that could share it are open. That the later ones come as early as they could is only tested.
 

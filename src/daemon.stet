@@ -306,8 +306,8 @@ fn Daemon.start_jobs(edit self) {
   }
 }
 
-// A window or a schedule is only booked or canceled once that's saved. A claim or a release takes
-// effect anyway.
+// A window or a schedule is only booked or canceled once that's saved. A claim, a release or a job
+// takes effect anyway.
 fn Daemon.make_change(edit self, change: Change, sender: Pid?) -> Update {
   proved require @phase is not :sleeping(_)
   claim @phase is :awake(_) or (@phase == old @phase and is_phase_untouched())
