@@ -1,12 +1,12 @@
 # Notes
 
 ## Open questions
-None.
+- Should a `--longest-sleep` that leaves no room for the break-even time be a wrong command line? The ticket only refuses zero or less. But under such a limit every sleep would break rule 4 or rule 11, and never sleeping would break rule 6. So `serve` exits with 2 unless the limit is at least a second more than `--break-even`. The second is for the alarm's rounding: 10m from 12:02:30.7 leaves a sleep of 9m59.3s.
 
 ## Rules that must always hold
 1. The server is never put to sleep while a running program has said that it's busy, even if it only said so during the final warning, and whether or not the disk works.
 2. Every pending window has a planned waking in it, and the server is never put to sleep without an alarm that's early enough for all of them. Each schedule's next occurrence is a pending window.
-3. Chores share wakings: no plan with fewer wakings would serve every pending window and occurrence.
+3. Chores share wakings: no plan with fewer wakings would serve every pending window and occurrence. A longest sleep's extra alarms aren't part of the plan.
 4. The server isn't put to sleep for less than the break-even time, and `status` says when that's why it's awake.
 5. Clients get the whole warning before each sleep, and any of them can call it off.
 6. The server does sleep when nothing needs it, even on a full disk. A program that has died doesn't keep it awake, and nor does a `run --on` that's waiting.
@@ -14,6 +14,8 @@ None.
 8. The server is never put to sleep during an occurrence that's `--throughout`, even after a reboot.
 9. Each occurrence opens once and starts one job at most. The exceptions are a restart while `status` has an `unsaved` line, and a date that's set to over two days before the latest occurrence's start.
 10. No restart or reboot loses an occurrence that's on offer.
+11. With a longest sleep, every sleep has an alarm, and that's never further off than the limit.
+12. The limit only brings an alarm forward when it has to, and never puts one off.
 
 ## Other rules
 - A waking is planned for the first moment at which all of its group's windows are open. Windows that only touch count as overlapping.
@@ -23,7 +25,8 @@ None.
 - The gap that's compared with the break-even time runs from the end of the warning to the alarm. A gap of exactly that time is slept.
 - The warning's time starts once it has been logged and sent to the watchers. One who joins later only has the rest of it.
 - When the warning ends, the daemon reads all that clients have sent. The warning runs on until its socket is quiet for 5 ms and one of its 4,096 connections is free, so a flood keeps the machine awake. A change that comes after that waits until the machine is awake again.
-- With no window pending, the machine sleeps with no alarm.
+- With no window pending and no longest sleep, the machine sleeps with no alarm.
+- A longest sleep is counted from the daemon's last reading of the date before it starts the sleep command, so a warning that runs over takes nothing off it.
 - Booking adds a window, and never replaces another of its name. An exact repeat of a window or a claim changes nothing.
 - A state file that holds two chores of one name for one process still loads with both, and `wait` then answers once both have opened.
 - Releasing a claim that isn't there is refused, and so is canceling a name that has no window or schedule. `done` only releases the claim of the process that it's for.
@@ -42,5 +45,5 @@ None.
 - A schedule that hasn't opened yet goes on from the new date however little the date is set back. Setting the date back never withdraws an offer, but replacing the schedule does.
 - Of the clients that wait for an occurrence, the one that has waited longest takes it. A `cancel` ends their wait even if the name is booked again at once, but doesn't touch a job that has started.
 - Taking an occurrence needs room for a claim. If there's none it's refused, and the occurrence stays on offer.
-- Times are whole seconds, in the years 1970 to 9999. The daemon prints them in its own time zone.
+- Times are whole seconds, in the years 1970 to 9999. The daemon prints them in its own time zone. Only a longest sleep of thousands of years gives a later alarm, which is printed as the end of 9999.
 - The quotas are 10,000 claims, 10,000 windows, 1,000 schedules, 1,000 watchers and 1,000 waiting clients. A pending chore counts as both a window and a claim, and an occurrence counts as neither. An exact repeat, or a schedule's replacement, needs no room. A name has at most 200 bytes, and a request 1,024, which have to arrive within 10 s. A watcher that stops reading is cut off.
