@@ -57,7 +57,10 @@ data Serve {
   resume_time: NotNegative = 30s,  // how long before a waking to set the alarm
   linger: NotNegative = 2m,  // how long to stay up after a waking or an objection
   sleep_timeout: Positive = 5m,  // how long the sleep command may take, not counting the sleep
+  longest_sleep: Positive?,  // how long to sleep at a stretch, if there's a limit
 }
+  where policy.allows_sleep(longest_sleep, break_even),
+    "--longest-sleep has to be at least 1s more than --break-even, or no sleep would be worth taking"
 
 data Supervise {
   sleep: cli.Setting,  // the sleep command
@@ -91,8 +94,8 @@ fn Run.when(self) -> chore.When {
 }
 
 fn serve(socket: Path, options: Serve) {
-  Serve { break_even, warning, resume_time, linger, sleep_timeout, .. } = options
-  timing = Timing { break_even, warning, resume_time }
+  Serve { break_even, warning, resume_time, linger, sleep_timeout, longest_sleep, .. } = options
+  timing = Timing { break_even, warning, resume_time, longest_sleep }
   state = options.state?.path() else "/var/lib/bedtime"
   daemon.run(socket, state, daemon.Options {
     timing,

@@ -154,6 +154,32 @@ test "a length of time that makes no sense is refused" {
   })
 }
 
+test "a longest sleep has to be a length of time with room to break even, and is in the help" {
+  with_machine(() => {
+    serve = "serve --sleep suspend --state state"
+    for limit in ["0s", "-1h", "soon"] {
+      expect run_command("{serve} --longest-sleep={limit}").exit_code == 2
+    }
+
+    for limit in ["5m", "10m", "10m0.9s", "1h --break-even 2h"] {
+      refusal = run_command("{serve} --longest-sleep {limit}")
+      expect refusal.exit_code == 2 and refusal.stderr.contains("1s more than --break-even")
+    }
+
+    expect run_command("serve --help").stdout.contains("--longest-sleep")
+  })
+}
+
+test "a longest sleep may be just a second more than the break-even time" {
+  with_machine(() => {
+    _ = start_daemon("--longest-sleep 10m1s")
+    wait(16s)
+
+    // The daemon started just after 09:00:00, and sees its linger time end on the next second.
+    expect alarms() == [unix_time("09:10:17")]
+  })
+}
+
 test "status follows the daemon, even while the sleep command runs" {
   with_machine(() => {
     expect run_command("status") == CommandResult {

@@ -9,7 +9,19 @@ pub data Timing {
   warning: Duration,
   // How long before a waking the alarm is set, so that the machine is up in time.
   resume_time: Duration,
-} where break_even > 0s and warning > 0s and resume_time >= 0s
+  // How far off an alarm may be, if there's a limit.
+  longest_sleep: Duration? = none,
+}
+  where break_even > 0s
+    and warning > 0s
+    and resume_time >= 0s
+    and allows_sleep(longest_sleep, break_even)
+
+// Whether a sleep can keep to the limit and still break even. Rounding its alarm down may cost it
+// nearly a second.
+pub fn allows_sleep(longest_sleep: Duration?, break_even: Duration) -> Bool {
+  if longest_sleep is some(longest) { longest - break_even >= 1s } else { true }
+}
 
 // Windows go by the date. Warnings go by the steady clock, so setting the date can't cut one short.
 pub data Now { date: Moment, steady: MonotonicTime }
@@ -101,13 +113,22 @@ pub fn decide(
   if now.steady < linger.ends { return :awake(:lingering(linger.cause)) }
 
   ends = warning_ends else now.steady + timing.warning
+
+  // The gap is the time that would really be spent asleep.
+  asleep_from = now.date + max(ends - now.steady, 0s)
   var alarm: Moment? = none
   if ledger.wakings().first() is some(waking) {
-    // The gap is the time that would really be spent asleep.
-    asleep_from = now.date + max(ends - now.steady, 0s)
     asleep_until = alarm_for(timing, waking)
     if asleep_until - asleep_from < timing.break_even { return :awake(:short_gap(waking)) }
     alarm = asleep_until
+  }
+
+  if timing.longest_sleep is some(longest) {
+    latest = (asleep_from + longest).round_down(1s)
+
+    // Any limit leaves time to break even, unless a Moment can't reach that far.
+    if latest - asleep_from < timing.break_even { return :awake(:short_gap(latest)) }
+    alarm = if alarm is some(planned) { min(planned, latest) } else { latest }
   }
 
   if warning_ends is not none and now.steady >= ends { :sleeping(alarm) } else { :warning(ends) }

@@ -14,10 +14,16 @@ fn with_window(from: Duration, until: Duration) -> Ledger {
 }
 
 // The phase at `time`, for a daemon that lingers for the first minute.
-fn phase_at(time: Duration, ledger: Ledger, warning_ends: Duration? = none) -> Phase {
+fn phase_at(
+  time: Duration,
+  ledger: Ledger,
+  warning_ends: Duration? = none,
+  longest_sleep: Duration? = none,
+) -> Phase {
   linger = Linger { cause: :started, ends: steady(1m) }
   now = Now { date: date(time), steady: steady(time) }
-  decide(timing, ledger, linger, warning_ends.map(ends => steady(ends)), now)
+  limited = Timing { ..timing, longest_sleep }
+  decide(limited, ledger, linger, warning_ends.map(ends => steady(ends)), now)
 }
 
 test "an idle machine lingers, warns, and sleeps with no alarm" {
@@ -51,4 +57,31 @@ test "the gap is measured again if the warning ran over" {
 
 test "a window that's open or past, and hasn't been served, keeps the machine awake" {
   expect phase_at(each(2h, 9h), with_window(1h, 3h), warning_ends: 90s) is :awake(:short_gap(_))
+}
+
+test "a longest sleep runs from the sleep's real start, and is rounded down to the second" {
+  ledger = each(Ledger.new(), with_window(9h, 10h))
+  for (start, alarm) in [(90s, 6h + 90s), (90.7s, 6h + 90s), (5m, 6h + 5m)] {
+    expect phase_at(start, ledger, warning_ends: 90s, longest_sleep: 6h) == :sleeping(date(alarm))
+  }
+}
+
+test "a longest sleep only replaces an alarm that's later" {
+  latest = 6h + 90s
+  for (planned, alarm) in [(latest - 1s, latest - 1s), (latest, latest), (latest + 1s, latest)] {
+    ledger = with_window(planned + 20s, 9h)
+    expect phase_at(90s, ledger, warning_ends: 90s, longest_sleep: 6h) == :sleeping(date(alarm))
+  }
+}
+
+test "the least limit breaks even wherever in a second the sleep starts" {
+  time = 90s + each(0us, 1us, 999_999us)
+  least = 10m + 1s
+  expect phase_at(time, Ledger.new(), longest_sleep: least) is :warning(_)
+  expect phase_at(time, Ledger.new(), warning_ends: 90s, longest_sleep: least)
+    == :sleeping(date(90s + least))
+}
+
+test "a short gap is spent awake with a longest sleep too" {
+  expect phase_at(60s, with_window(5m, 1h), longest_sleep: 6h) == :awake(:short_gap(date(5m)))
 }
