@@ -185,6 +185,7 @@ fn Daemon.wait(edit self) {
   now = Clock.now()
   var limit = now.round_down(1s) + 1s - now
   if @phase is :warning(ends) { limit = min(limit, ends - Clock.monotonic()) }
+  if @phase is :awake(:lingering(_)) { limit = min(limit, @linger.ends - Clock.monotonic()) }
   tasks.limit_waits(limit, () => {
     tasks.cancel_when_with(edit @sleeper, () => @callers.wait(), (edit sleeper) => sleeper.wait())
   })

@@ -132,6 +132,17 @@ test "by default it lingers for 2 minutes, warns for 30 s, and gives the command
   })
 }
 
+test "the warning comes as the linger time ends, and doesn't wait for a whole second" {
+  with_machine(() => {
+    wait(each(0ms, 300ms))
+    daemon = start_daemon()
+    wait(9450ms)
+    expect not daemon.stderr().contains("warning")
+    wait(100ms)
+    expect daemon.stderr().contains("warning")
+  })
+}
+
 test "a sleep command that fails is reported, and tried again" {
   (script, report) = each(
     (Script { code: 3 }, "exited with 3"),
@@ -174,9 +185,7 @@ test "a longest sleep may be just a second more than the break-even time" {
   with_machine(() => {
     _ = start_daemon("--longest-sleep 10m1s")
     wait(16s)
-
-    // The daemon started just after 09:00:00, and sees its linger time end on the next second.
-    expect alarms() == [unix_time("09:10:17")]
+    expect alarms() == [unix_time("09:10:16")]
   })
 }
 
