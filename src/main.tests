@@ -1344,6 +1344,7 @@ test "the longest sleep is counted afresh if the date is set in the warning, or 
 type Job = film | scrub
 type Worker = Int where 70 <= it <= 71
 type Hours = Int where 0 <= it <= 3
+type LongestSleep = Int where 2 <= it <= 4  // in hours
 
 // It starts from 08:00 to 11:00, on each day or each Monday. The first day is a Monday.
 data Pattern { is_weekly: Bool, after_eight: Hours, length: Hours, is_throughout: Bool }
@@ -1358,9 +1359,10 @@ type Step =
   | cancel(Job)
   | restart
   | restart_two_days_later
+  | restart_with(LongestSleep)  // The other restarts leave the option out.
   | fill_or_free_disk
   | idle     // until the warning, if one is to come
-  | move_on  // to the next waking if the machine sleeps, or else to the next hour
+  | move_on  // to the next alarm if the machine sleeps, or else to the next hour
 
 type Steps = List<Step> where it.size <= 12
 
@@ -1370,6 +1372,7 @@ type Model {
   claims: List<(Job, Worker)> = [],
   windows: List<(Job, Int, Int)> = [],
   alarms: List<Text> = [],
+  longest_sleep: LongestSleep? = none,
   is_disk_full: Bool = false,
   saved_claims: List<(Job, Worker)> = [],
   schedules: List<Repeating> = [],
@@ -1490,16 +1493,33 @@ fn Model.idle(self) {
   }
 }
 
-fn Model.move_on(edit self) {
-  @idle()
-  if @reason_to_stay_up() is none {
-    expect becomes_true(6s, () => status().starts_with("sleeping"))
-    waking = first_waking(@pending())
+fn Model.sleep(edit self) {
+  var last_awake = machine_date()
+  expect becomes_true(6s, () => {
+    date = machine_date()
+    is_asleep = status().starts_with("sleeping")
+    if not is_asleep { last_awake = date }
+    is_asleep
+  })
+
+  waking = first_waking(@pending())
+  if @longest_sleep is some(hours) and not (waking is some(due) and due <= @hour + hours) {
+    // The model only knows that the sleep started between its last two looks.
+    first_asleep = machine_date()
+    expect becomes_true(1s, () => alarms().size > @alarms.size)
+    alarm = alarms()[@alarms.size].to_int() else panic("there has to be an alarm")
+    expect last_awake.seconds() <= alarm - 3600 * hours <= first_asleep.seconds()
+    @alarms.push("{alarm}")
+    @hour += hours
+  } else {
     @alarms.push(if waking is some(hour) { "{at_hour(hour).seconds() - 45}" } else { "none" })
     @hour = waking else @hour + 1
-  } else {
-    @hour += 1
   }
+}
+
+fn Model.move_on(edit self) {
+  @idle()
+  if @reason_to_stay_up() is none { @sleep() } else { @hour += 1 }
 
   main_host().move_clock(at_hour(@hour) - main_host().run_function(() => Clock.now()))
   wait(1100ms)
@@ -1559,14 +1579,16 @@ fn compare_with_model(steps: List<Step>) {
             model.schedules.retain(it => it.job != job)
           }
         }
-        :restart | :restart_two_days_later => {
+        :restart | :restart_two_days_later | :restart_with(_) => {
           daemon.signal(:kill)
           if step is :restart_two_days_later {
             main_host().move_clock(49h)
             model.hour += 49
           }
 
-          daemon = start_daemon(options)
+          model.longest_sleep = if step is :restart_with(hours) { hours } else { none }
+          limit = model.longest_sleep.map(hours => "--longest-sleep {hours}h") else ""
+          daemon = start_daemon("{options} {limit}")
           if not model.waiting.is_empty() { wait(1s) }
           model.claims = model.saved_claims
           model.schedules = model.saved_schedules
@@ -1620,4 +1642,12 @@ test "the daemon agrees with a plain model when jobs wait for two schedules" (
   compare_with_model(
     [:every(:film, film), :every(:scrub, scrub), :run_on(:film), :run_on(:film)] + steps
   )
+}
+
+test "the daemon agrees with a plain model when it has a longest sleep" (
+  hours: LongestSleep,
+  pattern: Pattern,
+  steps: Steps,
+) {
+  compare_with_model([:restart_with(hours), :every(:film, pattern)] + steps)
 }
