@@ -54,6 +54,9 @@ pub fn run(socket: Path, state: Path, options: Options) {
   // No sleep is shorter than the owner's break-even time.
   claim before Sleeper.start(_, alarm) { is_worth_sleeping(options.timing, alarm) }
 
+  // Nor is any longer than the owner's limit, which cuts none shorter than it has to.
+  claim before Sleeper.start(_, alarm) { keeps_to_limit(options.timing, alarm) }
+
   // No sleep starts during an occurrence that's `throughout`.
   claim before Sleeper.start { is_between_occurrences() }
 
@@ -104,6 +107,7 @@ pub fn run(socket: Path, state: Path, options: Options) {
 fn Daemon.take_turn(edit self) {
   // One turn's share of the claims on `run`. It only sleeps on a warning from an earlier turn.
   claim before Sleeper.start(_, alarm) { is_worth_sleeping(old @timing, alarm) }
+  claim before Sleeper.start(_, alarm) { keeps_to_limit(old @timing, alarm) }
   claim before Sleeper.start { is_between_occurrences() }
   claim before Sleeper.start {
     old @phase is :warning(ends) and has_come(ends) and is_phase_untouched()
@@ -457,6 +461,7 @@ fn Daemon.send_warning(edit self) -> MonotonicTime {
 fn Daemon.order_sleep(edit self, alarm: Moment?) {
   proved require policy.is_safe_to_sleep(@timing, @ledger, alarm)
   proved require policy.is_for_first_waking(@timing, @ledger, alarm)
+    or policy.is_brought_forward(@timing, @ledger, alarm)
   proved require @phase is :warning(_)
   claim before Sleeper.start(_, given) { given == alarm }
   claim Sleeper.start.calls.size == 1

@@ -15,6 +15,15 @@ spec fn is_between_occurrences() -> Bool {
     and policy.is_clear_of_occurrences(held, date)
 }
 
+// By the same date and ledger, the alarm is in the limit, and is the planned one or at the limit.
+spec fn keeps_to_limit(timing: Timing, alarm: Moment?) -> Bool {
+  last policy.decide(_, held, _, _, _) returned _
+    and last Clock.now returned date
+    and policy.is_within_limit(timing, date, alarm)
+    and (policy.is_for_first_waking(timing, held, alarm)
+      or policy.is_latest_allowed(timing, date, alarm))
+}
+
 // The steady clock never goes back, so any reading will do.
 spec fn has_come(time: MonotonicTime) -> Bool {
   any Clock.monotonic returned now { now >= time }

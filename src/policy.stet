@@ -2,6 +2,9 @@
 import ./ledger { Ledger, Name }
 import ./schedule { Schedule }
 
+// A Moment reaches some 18,000 years past 1970, and a sum that would go further stops there.
+const last_moment_micros = 1 << 59
+
 pub data Timing {
   // The shortest sleep that's worth taking.
   break_even: Duration,
@@ -60,7 +63,12 @@ pub fn decide(
   claim (result is :awake(:busy(_))) == (ledger.claims.size > 0)
   claim if result is :sleeping(alarm) { is_safe_to_sleep(timing, ledger, alarm) }
 
-  claim if result is :sleeping(alarm) { is_for_first_waking(timing, ledger, alarm) }
+  // The alarm is the planned one, unless that would be too far off. Then it's as late as it may be.
+  claim if result is :sleeping(alarm) { is_within_limit(timing, now.date, alarm) }
+  claim if result is :sleeping(alarm) {
+    is_for_first_waking(timing, ledger, alarm)
+      or (is_brought_forward(timing, ledger, alarm) and is_latest_allowed(timing, now.date, alarm))
+  }
 
   // So does an occurrence that's `throughout`. The reason names the one that ends last.
   claim if result is :sleeping(_) { is_clear_of_occurrences(ledger, now.date) }
@@ -95,12 +103,11 @@ pub fn decide(
 
   claim if result is :awake(:short_gap(waking)) {
     spec warning_left = if warning_ends is some(ends) { ends - now.steady } else { timing.warning }
-    ledger.wakings().first() == waking
-      and waking.micros()
-          - timing.resume_time.micros()
-          - now.date.micros()
-          - max(warning_left.micros(), 0)
-        < timing.break_even.micros() + 1_000_000
+    spec start = now.date.micros() + max(warning_left.micros(), 0)
+    spec enough = timing.break_even.micros() + 1_000_000
+    (ledger.wakings().first() == waking
+        and waking.micros() - timing.resume_time.micros() - start < enough)
+      or (timing.longest_sleep is not none and last_moment_micros - start < enough)
   }
 
   claim if result is :warning(_) and warning_ends is some(ends) { now.steady < ends }
@@ -177,6 +184,28 @@ pub spec fn is_for_first_waking(timing: Timing, ledger: Ledger, alarm: Moment?) 
   } else {
     ledger.is_nothing_pending()
   }
+}
+
+// With a longest sleep there's always an alarm, and it's no further off than that.
+pub spec fn is_within_limit(timing: Timing, date: Moment, alarm: Moment?) -> Bool {
+  if timing.longest_sleep is some(longest) {
+    alarm is some(at) and at.micros() - date.micros() <= longest.micros()
+  }
+}
+
+// There's a longest sleep, and the alarm is at least a second before any that's planned.
+pub spec fn is_brought_forward(timing: Timing, ledger: Ledger, alarm: Moment?) -> Bool {
+  timing.longest_sleep is not none
+    and alarm is some(at)
+    and every waking in ledger.wakings() { is_up_by(timing, at + 1s, waking) }
+}
+
+// The alarm is a whole second, and the next would be too far off.
+pub spec fn is_latest_allowed(timing: Timing, date: Moment, alarm: Moment?) -> Bool {
+  timing.longest_sleep is some(longest)
+    and alarm is some(at)
+    and at.micros() % 1_000_000 == 0
+    and at.micros() + 1_000_000 > min(date.micros() + longest.micros(), last_moment_micros)
 }
 
 // A hardware alarm counts whole seconds, and early is safer than late.
