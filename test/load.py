@@ -26,9 +26,10 @@ def wait_for(condition):
         time.sleep(0.05)
 
 
-def start_daemon():
+def start_daemon(*more_options):
     options = "--socket socket serve --sleep ./suspend --state state --linger 3s --warning 1s"
-    started = subprocess.Popen([PROGRAM, *options.split()], stderr=subprocess.DEVNULL)
+    command = [PROGRAM, *options.split(), *more_options]
+    started = subprocess.Popen(command, stderr=subprocess.DEVNULL)
     wait_for(lambda: status().returncode == 0)
     return started
 
@@ -53,6 +54,14 @@ def send(request):
 def ask(request):
     with send(request) as reply:
         return reply.read()
+
+
+def take_alarm():
+    wait_for(lambda: os.path.exists("alarm") and os.path.getsize("alarm") > 0)
+    with open("alarm") as file:
+        alarm = int(file.read())
+    os.remove("alarm")
+    return alarm
 
 
 def long_name(number):
@@ -126,9 +135,18 @@ try:
     holder.kill()
     for watcher in watchers:
         assert any(line.startswith("warning") for line in watcher)
-    wait_for(lambda: os.path.exists("alarm") and os.path.getsize("alarm") > 0)
-    with open("alarm") as file:
-        assert int(file.read()) == first + 1 - 30
+    assert take_alarm() == first + 1 - 30
+
+    # The greatest limit leaves that alarm alone, and a shorter one runs from the sleep's start.
+    daemon.kill()
+    daemon.wait()
+    daemon = start_daemon("--longest-sleep", "36000y")
+    assert take_alarm() == first + 1 - 30
+    daemon.kill()
+    daemon.wait()
+    began = time.time()
+    daemon = start_daemon("--longest-sleep", "6h")
+    assert int(began) + 3 + 1 <= take_alarm() - 6 * 3600 <= time.time()
 finally:
     daemon.kill()
     holder.kill()
