@@ -70,6 +70,7 @@ An occurrence opens once and starts one job at most, with two limits:
 | `--warning` | 30s | How long clients have to object |
 | `--resume-time` | 30s | How long before a waking the alarm is set, so that the machine is up in time |
 | `--linger` | 2m | How long it stays up after starting, waking, a window's opening, an objection or a failure |
+| `--longest-sleep` | no limit | How long it may sleep at a stretch. This has to be at least a second more than `--break-even` |
 | `--sleep-timeout` | 5m | How long the sleep command may run, not counting the sleep itself |
 | `--state` | /var/lib/bedtime | Where claims, windows and schedules are saved |
 
@@ -87,6 +88,11 @@ else
   rtcwake -m mem -t "$1"
 fi
 ```
+
+### A longest sleep
+If the board can't set an alarm more than a day ahead, give `--longest-sleep 23h`. Every sleep then has an alarm, so the command is never given `none`. If the planned alarm is further off than the limit, or there's none, the alarm is that long after the sleep command starts, rounded down to the second. The resume time isn't taken off it, and a change of the clocks doesn't alter its length.
+
+After such an alarm the server lingers, serves any windows and occurrences that are open, warns, and sleeps again with the limit counted afresh. The `sleeping until` line gives the real alarm, but the `waking` and `window` lines of `status` leave the extra ones out. The limit isn't saved, so a restart goes by its own command line.
 
 ### When the sleep command fails
 If it exits with an error, dies of a signal or runs out of time, all that it started is killed before the daemon accepts another change, so that no helper can suspend the machine under a later claim. That includes a process that has left its group or session. What it leaves behind when it exits with 0 runs on, even if a later one fails. The daemon runs it under `bedtime supervise` for this, which isn't for use by hand.
@@ -119,7 +125,8 @@ The proofs start at a request that has been read and parsed, and end at the call
 
 **Whenever the sleep command is started,**
 - the daemon holds no claim, and it accepts no change until the command has ended
-- the alarm is the resume time before the first planned waking, rounded down to the second, and so is early enough for every pending window. There's no alarm just when no window is pending
+- the alarm is early enough for every pending window. With no longest sleep, it's the resume time before the first planned waking, rounded down to the second, and there's no alarm just when no window is pending
+- with a longest sleep, there's an alarm, and it's no further off than the limit, by the latest reading of the date. It's the planned alarm if that's within the limit, and otherwise the last whole second that is. No alarm goes past about the year 20,000, where the daemon's dates end
 - the alarm is at least the break-even time away, by the latest reading of the date
 - by that reading, each `--throughout` schedule's latest occurrence has ended, and its next is yet to start
 - the whole warning has run since it was handed to the watchers' sockets, with no objection accepted and no other sleep since
@@ -133,9 +140,9 @@ The proofs start at a request that has been read and parsed, and end at the call
 
 **Schedules.** An exact repeat changes nothing, and any other schedule starts with nothing opened or on offer, as the only one of its name. No occurrence opens before its start. An offer only comes as one opens, and that's always for a later day than the last, unless the date has been over two days before the last one's start. A `take` is only answered `ok` if it ends an offer, or the ledger already records its name, process and key as having done so. Either way, the process then holds the claim. Working out the occurrences' dates and times is only tested. So is the whole that these steps add up to: that an occurrence starts exactly one job, through restarts and with several waiting.
 
-**Wakings.** Every pending window contains one of the wakings that the daemon and `status` use, and no plan could do that with fewer. The first comes as soon as all the windows that could share it are open. That the later ones come as early as they could is only tested.
+**Wakings.** Every pending window contains one of the wakings that the daemon and `status` use, and no plan could do that with fewer. A longest sleep's extra alarms aren't counted. The first comes as soon as all the windows that could share it are open. That the later ones come as early as they could is only tested.
 
-**Staying awake.** The daemon only decides to stay awake for a claim, a `--throughout` occurrence that has opened and not ended, the linger time, or a gap that's short when measured to the second, and the reason that it records is true. It follows its decision, and only lets a warning run past its end while the socket may have more to read. Before it decides, it checks every owner if a check is due, and a check puts the next off by at most half a second. A process counts as dead just if the kernel says that it's missing or has another start time, and then loses its claims and chores. That the loop wakes in time to do these things is only tested.
+**Staying awake.** The daemon only decides to stay awake for a claim, a `--throughout` occurrence that has opened and not ended, the linger time, or a gap that's short when measured to the second, and the reason that it records is true. That gap ends at the first waking's alarm, or with a longest sleep, it may end where the daemon's dates do. It follows its decision, and only lets a warning run past its end while the socket may have more to read. Before it decides, it checks every owner if a check is due, and a check puts the next off by at most half a second. A process counts as dead just if the kernel says that it's missing or has another start time, and then loses its claims and chores. That the loop wakes in time to do these things is only tested.
 
 **Saving.** A save writes the whole ledger and asks for it to be synced, and that text reads back the same. Loading gives what the file holds, or after a reboot just its plain windows and its schedules, with their offers. Whenever `status` is given no failure to report, the daemon's ledger is the one that it last saved or read, and no save has failed since. Trying again in time, undoing a save that half failed, and what the disk keeps through a crash, are only tested.
 

@@ -57,7 +57,8 @@ data Serve {
   resume_time: NotNegative = 30s,  // how long before a waking to set the alarm
   linger: NotNegative = 2m,  // how long to stay up after a waking or an objection
   sleep_timeout: Positive = 5m,  // how long the sleep command may take, not counting the sleep
-  longest_sleep: Positive?,  // how long to sleep at a stretch, if there's a limit
+  // how long to sleep at a stretch, at least 1s more than --break-even (no limit by default)
+  longest_sleep: Positive?,
 }
   where policy.allows_sleep(longest_sleep, break_even),
     "--longest-sleep has to be at least 1s more than --break-even, or no sleep would be worth taking"

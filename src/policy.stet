@@ -107,7 +107,9 @@ pub fn decide(
     spec enough = timing.break_even.micros() + 1_000_000
     (ledger.wakings().first() == waking
         and waking.micros() - timing.resume_time.micros() - start < enough)
-      or (timing.longest_sleep is not none and last_moment_micros - start < enough)
+      or (timing.longest_sleep is not none
+        and last_moment_micros - waking.micros() < 1_000_000
+        and waking.micros() - start < enough)
   }
 
   claim if result is :warning(_) and warning_ends is some(ends) { now.steady < ends }
