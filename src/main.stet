@@ -60,8 +60,6 @@ data Serve {
   // how long to sleep at a stretch, at least 1s more than --break-even (no limit by default)
   longest_sleep: Positive?,
 }
-  where policy.allows_sleep(longest_sleep, break_even),
-    "--longest-sleep has to be at least 1s more than --break-even, or no sleep would be worth taking"
 
 data Supervise {
   sleep: cli.Setting,  // the sleep command
@@ -96,6 +94,15 @@ fn Run.when(self) -> chore.When {
 
 fn serve(socket: Path, options: Serve) {
   Serve { break_even, warning, resume_time, linger, sleep_timeout, longest_sleep, .. } = options
+
+  // As a `where` on Serve, this would keep `stet needs` from tracing the state folder's name.
+  if not policy.allows_sleep(longest_sleep, break_even) {
+    fail cli.invalid(
+      "bedtime",
+      "--longest-sleep has to be at least 1s more than --break-even, or no sleep would be worth taking",
+    )
+  }
+
   timing = Timing { break_even, warning, resume_time, longest_sleep }
   state = options.state?.path() else "/var/lib/bedtime"
   daemon.run(socket, state, daemon.Options {
@@ -137,6 +144,7 @@ fn main() -> u8 {
   bedtime = cli.read<Bedtime>("bedtime") catch e { return cli.report(e) }
   perform(bedtime) catch e {
     return match e {
+      cli.Error(problem) => cli.report(problem)
       client.Unreachable(problem) => complain(3, "no answer from the daemon: {problem.why}")
       chore.CannotRun(problem) => complain(127, problem.message)
       else => complain(1, "{e}")
