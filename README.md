@@ -121,32 +121,56 @@ Connect, send one line, and keep your side open until the reply's last line, whi
 | `status`, `watch`, `object NAME` | They reply with what the commands print |
 
 ## What's proved
-The proofs start at a request that has been read and parsed, and end at the calls that queue a reply, save the file and start the sleep command's supervisor. For the alarm and the wakings, a schedule's next occurrence counts as a pending window, which is just its first moment if it's `--throughout`. They take the clocks and the kernel at their word, and don't rule out a panic.
+The proofs cover what the daemon decides, from a request that it has read to the point where it replies, saves or starts the sleep command. They trust the clocks and the kernel, and don't rule out a panic.
 
-**Whenever the sleep command is started,**
-- the daemon holds no claim, and it accepts no change until the command has ended
-- the alarm is early enough for every pending window. With no longest sleep, it's the resume time before the first planned waking, rounded down to the second, and there's no alarm just when no window is pending
-- with a longest sleep, there's an alarm, and it's no further off than the limit, by the latest reading of the date. It's the planned alarm if that's within the limit, and otherwise the last whole second that is. No alarm goes past about the year 20,000, where the daemon's dates end
-- the alarm is at least the break-even time away, by the latest reading of the date
-- by that reading, each `--throughout` schedule's latest occurrence has ended, and its next is yet to start
-- the whole warning has run since it was handed to the watchers' sockets, with no objection accepted and no other sleep since
-- after the warning's end, the daemon has read its socket until it found nothing more, with room for another client, and has tried each change and objection that it read, other than a `take`. Giving offers to those who wait, counting the connections, and turning those bytes into requests, are only tested.
+They also take the times of windows and occurrences as given. **Turning days and times of day into those times is only tested,** so no rule below says that an occurrence starts or ends when you meant it to. For alarms and wakings, a schedule's next occurrence counts as a pending window, or just its first moment does if it's `--throughout`.
+
+**Whenever the sleep command is started,** by the daemon's latest reading of the date:
+- No claim is held, and no change is accepted until the command has ended.
+- No `--throughout` occurrence is under way.
+- The alarm is early enough for every pending window, and is at least the break-even time away.
+- With no longest sleep, the alarm is the resume time before the first planned waking, rounded down to the second. There's no alarm only if no window is pending.
+- With a longest sleep, there's always an alarm within that limit. It's the planned alarm if that fits, and otherwise the last whole second that does.
+- The whole warning time has passed, with no objection accepted and no other sleep since it began. That the warning reaches the watchers is only tested.
+- After the warning, the daemon read its socket until it found nothing more, and acted on each change and objection. That a waiting `run --on` gets its occurrence first is only tested.
+
+**Wakings.**
+- Every pending window contains a planned waking, and no plan could do that with fewer. A longest sleep's extra alarms aren't counted.
+- The first waking comes as soon as all the windows that could share it are open. That the later ones come as early as they could is only tested.
+
+**Staying awake.**
+- The daemon only decides to stay awake for a claim, a `--throughout` occurrence, the linger time, or a gap that's too short, measured to the second. The reason that it records is one that applies.
+- It follows its decision, and only lets a warning run over while clients may have sent more.
+- Before it decides, it looks for dead processes if that check is due. A process is dead just if the kernel says that it's gone or that its ID has been reused. It then loses its claims and chores.
+- That the server does get to sleep is only tested. The proofs don't say that only the listed events start the linger time, or that the daemon checks and acts on time.
 
 **Requests.**
-- A change is only answered `ok` once it's in the ledger, with the name, times and process that it asked for. A window, a chore, a schedule or a cancel has been saved by then, and a save has been tried for a claim, a release or a `take`. It adds or removes nothing else, so `done` leaves other processes' claims alone. One that's refused leaves the ledger in memory as it was.
-- Whenever the daemon decides, it still holds all that it loaded or has accepted since. A claim only goes if it's released or its process is found dead. A window only goes if it's canceled, has opened, or is a chore whose process is found dead. A chore that opens becomes its process's claim. A schedule only goes if it's canceled or a different one replaces it, and an offer only goes with it or after a `take` of that name.
-- Once its process has been found, a change that can be saved is only refused for a full quota, a window that's over, a second chore of one name, or having nothing to release, take or cancel. No chore is added whose process has another of its name pending. A claim, a release or a `take` is never refused for the disk, and doesn't start the linger time. No request or due chore takes the ledger over a quota. That a running process is found, and that the reply arrives, are only tested.
-- `run` only starts its command after the daemon has accepted its claim or its `take`, or has answered its `wait`. A `wait` is only answered `ok` while the process holds the claim. A chore never starts before its window has opened. The client's reading of the answer is only tested.
+- A change is only answered `ok` once it has been made, with the name, times and process that it asked for. Nothing else changes, so `done` leaves other processes' claims alone.
+- A window, a chore, a schedule or a cancel has been saved by then. For a claim, a release or a `take`, a save has been tried, and a failing disk neither refuses it nor starts the linger time.
+- A change that's refused alters nothing that the running daemon holds.
+- Once the daemon takes up a change and finds its process, it only refuses it for the disk, a full quota, a window that's over, a second chore of one name, or having nothing to release, take or cancel. Getting that far is only tested: a client is also refused if it hangs up while it waits, or if 1,000 others are waiting.
+- The quotas of claims, windows and schedules are kept, and no process can book a second pending chore of one name.
+- `run` only starts its program once the daemon has answered `ok`, and a chore never starts before its window. `wait` is only answered `ok` while the process holds a claim of that name.
 
-**Schedules.** An exact repeat changes nothing, and any other schedule starts with nothing opened or on offer, as the only one of its name. No occurrence opens before its start. An offer only comes as one opens, and that's always for a later day than the last, unless the date has been over two days before the last one's start. A `take` is only answered `ok` if it ends an offer, or the ledger already records its name, process and key as having done so. Either way, the process then holds the claim. Working out the occurrences' dates and times is only tested. So is the whole that these steps add up to: that an occurrence starts exactly one job, through restarts and with several waiting.
+**The running daemon forgets nothing** that it has loaded or accepted.
+- A claim only goes if it's released, or its process is found dead.
+- A window only goes if it's canceled or has opened. A chore also goes if its process is found dead, and otherwise becomes that process's claim as it opens.
+- A schedule only goes if it's canceled or replaced. Its offer only goes with it, or when it's taken.
 
-**Wakings.** Every pending window contains one of the wakings that the daemon and `status` use, and no plan could do that with fewer. A longest sleep's extra alarms aren't counted. The first comes as soon as all the windows that could share it are open. That the later ones come as early as they could is only tested.
+**Schedules.**
+- An exact repeat changes nothing. A different schedule replaces the one of its name, and starts afresh.
+- No occurrence opens before its start, or is on offer before it opens.
+- Each offer is for a later day than the last, unless the date has been set to over two days before that one's start.
+- A `take` is only answered `ok` if it uses up an offer, or repeats a `take` that did. The process then holds the claim.
+- That each occurrence starts exactly one job, through restarts and with several waiting, is only tested.
 
-**Staying awake.** The daemon only decides to stay awake for a claim, a `--throughout` occurrence that has opened and not ended, the linger time, or a gap that's short when measured to the second, and the reason that it records is true. That gap ends at the first waking's alarm, or with a longest sleep, it may end where the daemon's dates do. It follows its decision, and only lets a warning run past its end while the socket may have more to read. Before it decides, it checks every owner if a check is due, and a check puts the next off by at most half a second. A process counts as dead just if the kernel says that it's missing or has another start time, and then loses its claims and chores. That the loop wakes in time to do these things is only tested.
-
-**Saving.** A save writes the whole ledger and asks for it to be synced, and that text reads back the same. Loading gives what the file holds, or after a reboot just its plain windows and its schedules, with their offers. Whenever `status` is given no failure to report, the daemon's ledger is the one that it last saved or read, and no save has failed since. Trying again in time, undoing a save that half failed, and what the disk keeps through a crash, are only tested.
+**Saving.**
+- A save writes every claim, window, schedule and offer, and asks for them to be synced. That text reads back the same.
+- A restart loads what the file holds. After a reboot, it loads all but the claims and chores.
+- Unless the daemon has an `unsaved` failure to report, what it holds is what it last saved or read.
+- Trying a failed save again, undoing one that half failed, and what the disk keeps through a crash, are only tested.
 
 ## What's only tested
-The socket, its protocol and its limits on clients, the command line, times of day, what `status` prints, running the sleep command with the alarm as its argument, telling when it has ended, and killing what it left. src/main.tests runs the program on a simulated machine, against a plain model and with crashes and disk faults. The scripts in test/ use real processes and signals, fill every quota and connection, run jobs on schedules, make every write fail, and stall the daemon as a warning starts or ends and during a sleep. No test suspends a machine.
+The socket, its protocol and its limits on clients, the command line, how a client reads its answer, finding a request's process, what `status` prints, running the sleep command with the alarm as its argument, telling when it has ended, and killing what it left. src/main.tests runs the program on a simulated machine, against a plain model and with crashes and disk faults. The scripts in test/ use real processes and signals, fill every quota and connection, run jobs on schedules, make every write fail, and stall the daemon as a warning starts or ends and during a sleep. No test suspends a machine.
 
 Names, process IDs, times and the options' ranges are checked at run time as they're read. So is the state file, except that its times may be of any year.
