@@ -1,7 +1,7 @@
 # Notes
 
 ## Open questions
-- Should a `--longest-sleep` that leaves no room for the break-even time be a wrong command line? The ticket only refuses zero or less. But under such a limit every sleep would break rule 4 or rule 11, and never sleeping would break rule 6. So `serve` exits with 2 unless the limit is at least a second more than `--break-even`. The second is for the alarm's rounding: 10m from 12:02:30.7 leaves a sleep of 9m59.3s.
+None.
 
 ## Rules that must always hold
 1. The server is never put to sleep while a running program has said that it's busy, even if it only said so during the final warning, and whether or not the disk works.
@@ -27,6 +27,7 @@
 - When the warning ends, the daemon reads all that clients have sent. The warning runs on until its socket is quiet for 5 ms and one of its 4,096 connections is free, so a flood keeps the machine awake. A change that comes after that waits until the machine is awake again.
 - With no window pending and no longest sleep, the machine sleeps with no alarm.
 - A longest sleep is counted from the daemon's last reading of the date before it starts the sleep command, so a warning that runs over takes nothing off it.
+- A longest sleep under the break-even time plus a second is a wrong command line. The second is for the alarm's rounding: 10m from 12:02:30.7 leaves a sleep of 9m59.3s.
 - Booking adds a window, and never replaces another of its name. An exact repeat of a window or a claim changes nothing.
 - A state file that holds two chores of one name for one process still loads with both, and `wait` then answers once both have opened.
 - Releasing a claim that isn't there is refused, and so is canceling a name that has no window or schedule. `done` only releases the claim of the process that it's for.
