@@ -66,8 +66,8 @@ fn send_raw(bytes: [u8], later: [u8] = [], pause: Duration = 1s) -> Text {
 }
 
 // Plays a process that starts now.
-fn spawn(pid: Int, start_time: Int = 1) {
-  Machine.processes[pid] = unix.ProcessInfo { name: "job", parent: 1, memory: none, start_time }
+fn spawn(pid: Int, start_time: Int = 1, parent: Int = 1) {
+  Machine.processes[pid] = unix.ProcessInfo { name: "job", parent, memory: none, start_time }
 }
 
 fn end_process(pid: Int) { Machine.processes.swap_remove(pid) }
@@ -397,6 +397,44 @@ test "a claim needs a running process, and only that process's can be released" 
     expect_ok("busy film --pid 70")
     expect run_command("done film --pid 71")
       == CommandResult { exit_code: 1, stderr: "bedtime: process 71 has no claim named film\n" }
+  })
+}
+
+fn claims() -> List<Text> {
+  status().lines().filter(line => line.starts_with("claim ")).map(line => "{line}")
+}
+
+fn claim_line(job: Job, pid: Int) -> Text { "claim {job.name} by process {pid}" }
+
+table Relative | pid: Int {
+  itself       | sender
+  parent       | 70
+  grandparent  | 71
+}
+
+type FamilyClaims = List<(Job, Relative)> where it.size <= 6
+
+test "whoever holds what, done releases its own process's claim, or else its parent's, and no other" (
+  held: FamilyClaims,
+  is_orphan: Bool,
+) {
+  with_machine(() => {
+    _ = start_daemon()
+    spawn(71)
+    spawn(70, parent: 71)
+    spawn(sender, parent: if is_orphan { 1 } else { 70 })
+    for (job, relative) in held { expect_ok("busy {job.name} --pid {relative.pid}") }
+
+    var left = claims()
+    for relative in [Relative.itself, :parent] {
+      if held.has((:film, relative)) and not (relative is :parent and is_orphan) {
+        expect_ok("done film")
+        left.retain(line => line != claim_line(:film, relative.pid))
+        expect claims() == left
+      }
+    }
+
+    expect run_command("done film").exit_code == 1 and claims() == left
   })
 }
 
