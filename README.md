@@ -34,6 +34,8 @@ kill $!
 | `watch` | Prints a line for each event, which begins with `awake`, `warning`, `sleeping`, `due` or `late` |
 | `object NAME` | Calls off the warning, and keeps the machine up for the linger time |
 
+Without `--pid`, `busy` claims for its parent, and `done` releases its own process's claim of that name if there is one, and otherwise its parent's. So a `done` may end a subshell or a `bash -c` line, where the shell runs it in its own process. But **under a wrapper such as `timeout`, in `$(...)`, or as a subshell's last command, `busy` may claim for another process than you meant,** so use `--pid $$` there.
+
 A time is `now`, `+90m`, `2027-03-01T02:30:00Z`, or a local time of day such as `02:30`, which means the next one. The exit code is 1 if a request is refused, 2 for a wrong command line, 3 if the daemon doesn't answer, and 127 if `run` can't start its program.
 
 ```sh

@@ -89,7 +89,7 @@ pub fn apply(take ledger: Ledger, update: Update, now: Moment, local: Zone) -> L
     :hold(held) => hold(edit ledger, held)
     :release(name, pid) => {
       if not ledger.has_claim(name, pid) {
-        fail Refusal { message: "process {pid} has no claim named {name}" }
+        fail Refusal { message: "process {pid} {protocol.lacks_claim(name)}" }
       }
 
       ledger.release(name, pid)

@@ -3,6 +3,7 @@ import error
 import net
 import streams
 import system
+import ./ledger { Name }
 import ./protocol { Refusal, Request }
 
 // The daemon isn't there, or went away before it answered.
@@ -17,6 +18,15 @@ pub fn ask(socket: Path, request: Request) {
 
   exchange(connection, request) catch error.Error(e) {
     fail Unreachable { why: "{socket.display()}: {e}", was_connected: true }
+  }
+}
+
+// Releases this process's claim, or else its parent's. A shell may run its last command in its own
+// process, which then still has the shell's claims.
+pub fn release_nearest(socket: Path, name: Name) {
+  ask(socket, :change(:done(name, :sender))) catch Refusal(refusal) {
+    if not refusal.message.ends_with(protocol.lacks_claim(name)) { fail refusal }
+    ask(socket, :change(:done(name, :parent)))
   }
 }
 

@@ -119,6 +119,7 @@ fn perform(bedtime: Bedtime) {
     :serve(options) => serve(socket, options)
     :status => client.ask(socket, :status)
     :busy(name, holder) => client.ask(socket, :change(:busy(name, holder.whose())))
+    :done(name, Holder { pid: none }) => client.release_nearest(socket, name)
     :done(name, holder) => client.ask(socket, :change(:done(name, holder.whose())))
     :wake(name, from, until) => client.ask(socket, :change(:wake(name, read_span(from, until))))
     :every(name, days, from, until, options) => {

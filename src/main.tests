@@ -438,6 +438,17 @@ test "whoever holds what, done releases its own process's claim, or else its par
   })
 }
 
+test "a done that's refused for any other reason doesn't go on to its parent's claim" {
+  with_machine(() => {
+    _ = start_daemon()
+    spawn(70)
+    spawn(sender, parent: 70)
+    for pid in [70, sender] { expect_ok("busy film --pid {pid}") }
+    Sockets.peer_credentials.answer_next(:unknown)
+    expect run_command("done film").exit_code == 1 and claims().size == 2
+  })
+}
+
 test "overlapping windows share a waking, and the machine sleeps from one waking to the next" {
   with_machine(() => {
     daemon = start_daemon()

@@ -35,6 +35,9 @@ Refusal is Shown {
   fn text(self) -> Text { @message }
 }
 
+// How a `done` is refused if there's nothing to release, after the words that name the process.
+pub fn lacks_claim(name: Name) -> Text { "has no claim named {name}" }
+
 pub fn Span.between(start: Int, end: Int) -> Span {
   (some(from), some(until)) = (Second.of(start), Second.of(end))
     else fail Refusal { message: out_of_range }
