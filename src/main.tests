@@ -861,6 +861,8 @@ test "a watcher learns that the daemon has gone" {
 // They write a time in 2027 as "01-07T12:00:00", in UTC.
 fn utc(time: Str) -> Moment { moment_at("2027-{time}Z") }
 
+const in_berlin: Text = "TZ={Place.berlin.rule}"
+
 fn machine_date() -> Moment { main_host().run_function(() => Clock.now()) }
 
 fn set_date(time: Str) { main_host().move_clock(utc(time) - machine_date()) }
@@ -949,7 +951,6 @@ test "a schedule that makes no sense is refused" {
 
 test "a schedule keeps to the daemon's zone as its clocks change" {
   with_machine(() => {
-    in_berlin = "TZ={Place.berlin.rule}"
     _ = boot_at("03-27T12:00:00", in_berlin)
     expect_ok("every x daily 02:30 02:45")
     expect status().ends_with("x from 2027-03-28T03:00:00+02:00 until 2027-03-28T03:00:00+02:00\n")
@@ -957,6 +958,68 @@ test "a schedule keeps to the daemon's zone as its clocks change" {
     expect openings(daemon)
       == ["due x from 2027-10-31T02:30:00+02:00 until 2027-10-31T02:45:00+02:00"]
     expect_sleep_until("11-01T01:29:30")
+  })
+}
+
+test "a schedule and a window of the same times keep their day when the clocks change" {
+  (day_before, times, from, until) = each(
+    ("03-26", "03:00 02:00", "03-27T03:00:00+01:00", "03-28T03:00:00+02:00"),
+    ("03-27", "03:00 02:00", "03-28T03:00:00+02:00", "03-29T02:00:00+02:00"),
+    ("03-27", "02:45 02:15", "03-28T03:00:00+02:00", "03-29T02:15:00+02:00"),
+    ("03-27", "02:15 02:45", "03-28T03:00:00+02:00", "03-28T03:00:00+02:00"),
+    ("10-29", "02:30 02:00", "10-30T02:30:00+02:00", "10-31T02:00:00+02:00"),
+    ("10-30", "02:30 02:00", "10-31T02:30:00+02:00", "11-01T02:00:00+01:00"),
+    ("10-30", "02:15 02:45", "10-31T02:15:00+02:00", "10-31T02:45:00+02:00"),
+  )
+  with_machine(() => {
+    _ = boot_at("{day_before}T11:00:00", in_berlin)
+    for request in ["every up daily {times}", "wake w {times}"] {
+      expect_ok("{in_berlin} {request}")
+    }
+
+    _ = start_command("{in_berlin} run --between {times} job")
+    wait(1s)
+    for name in ["up", "w", "job"] {
+      expect status().contains("\nwindow {name} from 2027-{from} until 2027-{until}")
+    }
+  })
+}
+
+test "after a timestamp, an end that the clocks skip only counts if they haven't yet changed" {
+  (from, until, end) = each(
+    ("03-28T03:00:00+02:00", "02:00", "03-29T02:00:00+02:00"),
+    ("03-28T01:00:00+01:00", "02:30", "03-28T03:00:00+02:00"),
+    ("10-31T02:30:00+02:00", "02:00", "10-31T02:00:00+01:00"),
+  )
+  with_machine(() => {
+    _ = boot_at("01-07T12:00:00", in_berlin)
+    expect_ok("{in_berlin} wake w 2027-{from} {until}")
+    expect status().ends_with("\nwindow w from 2027-{from} until 2027-{end}\n")
+  })
+}
+
+test "an occurrence that was saved with the wrong end gets the right one after a restart" {
+  with_machine(() => {
+    main_host().write_file(
+      "state/ledger.json",
+      """
+        \{"boot_id":"first","ledger":\{"claims":[],"bookings":[],"receipts":[],"schedules":[
+          \{"name":"up","is_on_offer":true,
+            "recurrence":\{"days":[true,true,true,true,true,true,true],
+              "from":10800,"until":7200,"is_throughout":true},
+            "progress":\{"opened":\{"date":"2027-03-27",
+              "window":\{"from":"2027-03-27T02:00:00Z","until":"2027-03-28T01:00:00Z"}}},
+            "next":\{"date":"2027-03-28",
+              "window":\{"from":"2027-03-28T01:00:00Z","until":"2027-03-28T01:00:00Z"}}}]}}
+        """,
+    )
+    set_date("03-27T12:00:00")
+    _ = start_command("{in_berlin} serve --sleep suspend --state state")
+    wait(1s)
+    expect status().ends_with("up from 2027-03-28T03:00:00+02:00 until 2027-03-29T02:00:00+02:00\n")
+    set_date("03-28T12:00:00")
+    wait(4m)
+    expect status().starts_with("awake because up is scheduled until 2027-03-29T02:00:00+02:00\n")
   })
 }
 
@@ -1135,7 +1198,7 @@ test "the latest missed occurrence opens late, and stays on offer until it's tak
 
 test "setting the date back an hour doesn't offer an occurrence again" {
   with_machine(() => {
-    daemon = boot_at("10-31T00:30:00", "TZ={Place.berlin.rule}")
+    daemon = boot_at("10-31T00:30:00", in_berlin)
     expect_ok("every backup daily 02:30 02:45")
     expect has_started(start_job())
     end_job()
@@ -1369,7 +1432,7 @@ test "a window that's open at an extra alarm is served then" {
 
 test "a change of the clocks doesn't alter the longest sleep" {
   with_machine(() => {
-    daemon = boot_at("03-27T11:00:00", "TZ={Place.berlin.rule}", "--longest-sleep 24h")
+    daemon = boot_at("03-27T11:00:00", in_berlin, "--longest-sleep 24h")
     wait(152s)
     expect daemon.stderr().ends_with("\nsleeping until 2027-03-28T13:02:30+02:00\n")
     expect alarms() == ["{utc("03-28T11:02:30").seconds()}"]
