@@ -17,11 +17,17 @@ pub fn berlin() -> Zone { Place.berlin.zone() }
 
 pub fn moment_at(timestamp: Str) -> Moment { time.parse(timestamp) else panic("it's a timestamp") }
 
-// Watches the clock a minute at a time, until it shows this time or jumps forward over it.
+// The moment at which its clocks go forward or back in 2027.
+pub fn Place.change(self, is_autumn: Bool) -> Moment {
+  after = moment_at(if is_autumn { "2027-07-01T00:00:00Z" } else { "2027-01-01T00:00:00Z" })
+  @zone().next_change(after) else panic("the clocks change twice a year")
+}
+
+// Watches the clock a minute at a time, until it shows this time or is seen to jump over it.
 pub fn watch_clock_for(wanted: time.TimeOfDay, start: Moment, local: Zone) -> Moment {
   var moment = start
   loop {
-    jump = local.offset_at(moment).seconds - local.offset_at(moment - 1s).seconds
+    jump = local.offset_at(moment).seconds - local.offset_at(max(moment - 1s, start)).seconds
     for skipped in 0..=max(jump / 60, 0) {
       if local.to_local(moment).plus(-1m * skipped)?.time == wanted { return moment }
     }

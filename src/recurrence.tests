@@ -1,4 +1,4 @@
-import ./helpers { Place, berlin, moment_at, watch_clock_for }
+import ./helpers { Place, berlin, moment_at }
 
 fn read(days: Str, from: Str = "02:00", until: Str = "05:00") -> Recurrence {
   Recurrence.parse(days, from, until, is_throughout: false)
@@ -45,6 +45,17 @@ test "a day has one occurrence when the clocks skip its times, or show them twic
   expect shown(next) == "11-01 02:30:00+01:00 to 11-01 02:45:00+01:00"
 }
 
+// Watches the clock a minute at a time, until it has reached the end of this date's occurrence.
+fn watch_for_end(recurrence: Recurrence, date: Date, start: Moment, local: Zone) -> Moment {
+  end_date = shifted(date, if recurrence.until < recurrence.from { 1 } else { 0 })
+  var moment = start
+  loop {
+    wall = local.to_local(moment)
+    if (wall.date, wall.time) >= (end_date, time_of_day(recurrence.until)) { return moment }
+    moment += 1m
+  }
+}
+
 // Watches the clock a minute at a time, and lists each occurrence as it starts.
 fn watch_for_occurrences(recurrence: Recurrence, start: Moment, local: Zone) -> List<Occurrence> {
   var found = List<Occurrence>(), date = local.to_local(start).date
@@ -54,7 +65,7 @@ fn watch_for_occurrences(recurrence: Recurrence, start: Moment, local: Zone) -> 
     if (wall.date, wall.time) >= (date, time_of_day(recurrence.from)) {
       weekday = zone.format("%a", date.start_of_day()).lower_ascii()
       if recurrence.words().contains(weekday) or recurrence.words().starts_with("daily") {
-        until = watch_clock_for(time_of_day(recurrence.until), moment, local)
+        until = watch_for_end(recurrence, date, moment, local)
         found.push(Occurrence { date, window: Window { from: moment, until } })
       }
 
@@ -77,8 +88,7 @@ test "around any change of the clocks, occurrences are those seen by watching th
   until: Quarters,
 ) {
   local = place.zone()
-  after = moment_at(if is_autumn { "2027-07-01T00:00:00Z" } else { "2027-01-01T00:00:00Z" })
-  change = (local.next_change(after) else panic("the clocks change twice a year")).round_down(15m)
+  change = place.change(is_autumn).round_down(15m)
   wall = local.to_local(change).time
   recurrence = Recurrence {
     days,
@@ -97,5 +107,27 @@ test "around any change of the clocks, occurrences are those seen by watching th
     expect recurrence.first_not_over(now, local) == seen.first_where(it => it.window.until >= now)
     expect recurrence.last_started(seen[0], now, local)
       == seen.last_where(it => it.window.from <= now)
+  }
+}
+
+test "a change of the clocks alters the length of an occurrence or a window by no more than they moved" {
+  place = each(Place.all)
+  (local, change) = (place.zone(), place.change(is_autumn: each(false, true)))
+  moved = 1s * (local.offset_at(change).seconds - local.offset_at(change - 1s).seconds).abs()
+  times_of_day = List.filled_by(13, i => local.to_local(change).time.plus(15m * (i - 6)))
+  for from in times_of_day {
+    for until in times_of_day {
+      usual = 1s * (clock_time(until) - clock_time(from)).floor_mod(86_400)
+      daily = read("daily", time_word(clock_time(from)), time_word(clock_time(until)))
+      for now in [change - 36h, change - 12h, change + 12h] {
+        window = times.span("{from}", "{until}", now, local).window()
+        expect usual - moved <= window.until - window.from <= usual + moved
+
+        // It's just the same as the next occurrence to start.
+        var next = daily.first_not_over(now, local)
+        if next.window.from <= now { next = daily.after(next.date, local) }
+        expect next.window == window
+      }
+    }
   }
 }

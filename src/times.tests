@@ -48,10 +48,9 @@ test "a start that comes twice means the first, so a nightly job doesn't run aga
   expect read("02:30", "05:00", now: "2027-10-31T01:10:00Z") == "11-01 01:30:00 to 11-01 04:00:00"
 }
 
-test "around any change of the clocks, a window ends when they first reach its time of day" {
-  local = zone.parse_posix(each(Place.all).rule) else panic("it's a valid rule")
-  after = time.parse(each("2027-01-01T00:00:00Z", "2027-07-01T00:00:00Z")) else panic("it's a time")
-  change = local.next_change(after) else panic("the clocks change twice a year")
+test "around any change of the clocks, a window from a timestamp ends when they next reach its end" {
+  place = each(Place.all)
+  (local, change) = (place.zone(), place.change(is_autumn: each(false, true)))
   for start_step in -5..=5 {
     for end_step in -5..=5 {
       start = change + 15m * start_step
