@@ -16,6 +16,7 @@ None.
 10. No restart or reboot loses an occurrence that's on offer.
 11. With a longest sleep, every sleep has an alarm, and that's never further off than the limit.
 12. The limit only brings an alarm forward when it has to, and never puts one off.
+13. Where both ends are times of day, a change of the clocks alters a window's length by no more than the clocks moved.
 
 ## Other rules
 - A waking is planned for the first moment at which all of its group's windows are open. Windows that only touch count as overlapping.
@@ -39,7 +40,8 @@ None.
 - `unsaved` also shows when a death, an opening or the taking of an occurrence couldn't be saved. The daemon tries again every second or two, even while the sleep command runs. The log has one line for each run of failures, which watchers aren't sent.
 - A damaged state file stops the daemon from starting.
 - A reboot drops all claims and chores, since their processes are gone. Once a `run` has connected, it waits through any restart of the daemon, however long that takes. It fails if there's no daemon when it starts.
-- The end of a window, given as a time of day, is the first moment from its start on at which the clock shows that time, even if that's the second showing after the clocks go back. A start that comes twice means the first, and a time that's skipped means the moment of the change.
+- Where FROM and UNTIL are both times of day, one that comes twice means the first, and one that's skipped means the moment of the change. That goes for any FROM that's a time of day.
+- After any other form of FROM, an UNTIL that's a time of day is the first moment from the start on at which the clock shows it, even if that's the second showing after the clocks go back. A skipped one means the moment of the change, but only counts if the start is before that.
 - A schedule's days are in lower case, and one that's given twice counts once. A fraction of a second is refused. If FROM and UNTIL are the same, an occurrence is that one moment.
 - A schedule has one occurrence for each of its days on the local calendar. If the daemon restarts in another zone, the times follow that zone, and a day that has had its occurrence doesn't get another.
 - An occurrence that's `--throughout` is only `late` if its end has passed. Once it has opened, it keeps the machine awake until that end, even if the date is set back to before its start. If several end together, `status` names the first by name.

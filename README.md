@@ -36,7 +36,7 @@ kill $!
 
 Without `--pid`, `busy` claims for its parent, and `done` releases its own process's claim of that name if there is one, and otherwise its parent's. So a `done` may end a subshell or a `bash -c` line, where the shell runs it in its own process. But **under a wrapper such as `timeout`, in `$(...)`, or as a subshell's last command, `busy` may claim for another process than you meant,** so use `--pid $$` there.
 
-A time is `now`, `+90m`, `2027-03-01T02:30:00Z`, or a local time of day such as `02:30`, which means the next one. The exit code is 1 if a request is refused, 2 for a wrong command line, 3 if the daemon doesn't answer, and 127 if `run` can't start its program.
+A time is `now`, `+90m`, `2027-03-01T02:30:00Z`, or a local time of day such as `02:30`, which means the next one. If FROM and UNTIL are both times of day, the end is on the next date if UNTIL is earlier on the clock than FROM, and otherwise on the same date, even when the clocks change. The exit code is 1 if a request is refused, 2 for a wrong command line, 3 if the daemon doesn't answer, and 127 if `run` can't start its program.
 
 ```sh
 # Back up every night, at a time when the machine is awake anyway if there is one.
@@ -54,7 +54,7 @@ done
 ```
 
 ## Schedules
-DAYS is `daily`, or a list from `mon` to `sun`, such as `fri,sat`. FROM and UNTIL are times of day in the daemon's zone, such as `02:00` or `02:00:30`. An occurrence starts at FROM on each of those days, and ends at the next UNTIL. The first is the earliest that isn't over, so it may open at once. A name has one schedule: an exact repeat changes nothing, and a different one replaces it and starts afresh. There can be 1,000.
+DAYS is `daily`, or a list from `mon` to `sun`, such as `fri,sat`. FROM and UNTIL are times of day in the daemon's zone, such as `02:00` or `02:00:30`. An occurrence starts at FROM on each of those days, and ends at UNTIL, on the next date if that's earlier on the clock. The first is the earliest that isn't over, so it may open at once. A name has one schedule: an exact repeat changes nothing, and a different one replaces it and starts afresh. There can be 1,000.
 
 Each schedule's next occurrence is a pending window, and shares wakings with the others. If several were missed, only the latest opens. With `--throughout`, the machine is woken for an occurrence's start and stays awake until its end, even after a reboot.
 

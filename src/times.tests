@@ -17,6 +17,10 @@ test "a time of day is the next one, and the end follows the start" {
   expect read("now", "02:00") == "01-07 11:00:00 to 01-08 01:00:00"
 }
 
+test "a fraction of a second doesn't put the end on the next date" {
+  expect read("13:00:00.7", "13:00:00.2") == "01-07 12:00:00 to 01-07 12:00:00"
+}
+
 test "a window keeps to its night when the clocks change" {
   expect read("02:30", "03:00", now: "2027-03-27T20:00:00Z") == "03-28 01:00:00 to 03-28 01:00:00"
   expect read("02:30", "03:00", now: "2027-10-30T20:00:00Z") == "10-31 00:30:00 to 10-31 02:00:00"
