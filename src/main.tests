@@ -579,6 +579,25 @@ test "once a run has reached the daemon, no restart stops it from starting its p
   })
 }
 
+test "a chore that's booked as the sleep starts runs late, where a plain window is refused" {
+  with_machine(() => {
+    Exec.register("suspend", Script { steps: [:sleep(5s)] })
+    daemon = start_daemon()
+    spawn(sender)
+    expect becomes_true(20s, () => status().starts_with("sleeping"))
+    job = start_command("run --between now +2s echo job")
+    plain = start_command("wake w now +2s")
+    over = start_command("run --between 2027-03-01T08:00:00Z 2027-03-01T08:30:00Z other")
+    wait(6s)
+    expect job.exit_code() == got_to_start and claims() == ["claim echo by process {sender}"]
+    expect openings(daemon).size == 1 and openings(daemon)[0].starts_with("late echo from ")
+    for refused in [plain, over] {
+      expect refused.exit_code() == 1
+        and refused.stderr() == "bedtime: the window is already over\n"
+    }
+  })
+}
+
 test "a run fails if there's no daemon when it starts" {
   with_machine(() => {
     expect run_command(each("run scrub", "run --between now +1h scrub")).exit_code == 3
