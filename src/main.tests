@@ -598,6 +598,46 @@ test "a chore that's booked as the sleep starts runs late, where a plain window 
   })
 }
 
+// What keeps the daemon from taking up a request for 20 s.
+type Delay = sleep | stall | restart_in_sleep | restart_in_save
+type SecondsLeft = Int where -3 <= it <= 30
+
+test "however long the daemon takes, a run starts just if its window wasn't over when it was given" (
+  delay: Delay,
+  left: SecondsLeft,
+) {
+  with_machine(() => {
+    daemon = start_daemon()
+    spawn(sender)
+    match delay {
+      :sleep | :restart_in_sleep => wait(15s)
+      :stall => daemon.signal(:stop)
+      :restart_in_save => main_host().set_disk_fault(:slow(1s))
+    }
+
+    until = time.format(machine_date().round_down(1s) + 1s * left)
+    job = start_command("run --between 2027-03-01T08:00:00Z {until} scrub")
+    wait(1500ms)
+    if delay is :restart_in_sleep | :restart_in_save { daemon.signal(:kill) }
+    wait(18500ms)
+    if delay is :restart_in_sleep | :restart_in_save { _ = start_daemon() }
+    if delay is :stall { daemon.signal(:cont) }
+    expect job.wait_for_exit(20s) == if left >= 0 { got_to_start } else { 1 }
+  })
+}
+
+test "over the socket, a chore is accepted after a sleep just if it came before it was over" (
+  left: SecondsLeft,
+) {
+  with_machine(() => {
+    _ = start_daemon()
+    spawn(sender)
+    wait(15s)
+    reply = send_raw("chore scrub 0 {machine_date().seconds() + left}\n")
+    expect reply == if left >= 0 { "ok\n" } else { "error the window is already over\n" }
+  })
+}
+
 test "a run fails if there's no daemon when it starts" {
   with_machine(() => {
     expect run_command(each("run scrub", "run --between now +1h scrub")).exit_code == 3
