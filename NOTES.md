@@ -20,7 +20,7 @@ None.
 
 ## Other rules
 - A waking is planned for the first moment at which all of its group's windows are open. Windows that only touch count as overlapping.
-- A window is served as soon as it opens, if the machine is awake then. That includes one that's open when it's booked. One that's already over is refused.
+- A window is served as soon as it opens, if the machine is awake then. That includes one that's open when it's booked. A plain one is refused if it's over when the daemon takes it up, which may be after a sleep. A chore is only refused if it was over when it was given, so no sleep, stall or restart before its answer loses it.
 - A plain window outlives whoever booked it. A chore goes when its process does.
 - A chore whose window was missed, as when the alarm failed or the daemon was down, runs late, and the log says so.
 - The gap that's compared with the break-even time runs from the end of the warning to the alarm. A gap of exactly that time is slept.

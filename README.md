@@ -24,7 +24,7 @@ kill $!
 | Command | What it does |
 |-|-|
 | `run PROGRAM ...` | Runs a command, and keeps the machine awake until it exits |
-| `run --between FROM UNTIL PROGRAM ...` | The same, but first waits for the machine to be awake in that window |
+| `run --between FROM UNTIL PROGRAM ...` | The same, but first waits for the machine to be awake in that window. It runs late if the window was missed, even if it was booked just as a sleep started |
 | `run --on NAME PROGRAM ...` | The same, but first takes an occurrence of that schedule, and waits if none is on offer |
 | `busy NAME`, `done NAME` | Makes and releases a claim for the calling shell, or for `--pid PID`. It's also dropped when that process dies |
 | `wake NAME FROM UNTIL` | Books a window, which outlives its caller and a reboot |
@@ -78,7 +78,9 @@ An occurrence opens once and starts one job at most, with two limits:
 
 The socket is `--socket`, `$BEDTIME_SOCKET` or /run/bedtime/socket, and has to be in a folder that only its owner can write to. The daemon's user and group may connect, and are all trusted alike. Under systemd, `RuntimeDirectory=bedtime` and `Group=` see to both.
 
-The sleep command gets one argument: the alarm as a Unix time, or `none`. **It mustn't return until the machine is awake again,** since that's when the daemon starts accepting claims again. A bare `systemctl suspend` returns too soon. This one should do, but hasn't been tried on real hardware:
+The sleep command gets one argument: the alarm as a Unix time, or `none`. **It mustn't return until the machine is awake again,** since that's when the daemon starts accepting claims again. A bare `systemctl suspend` returns too soon. Changes wait for the sleep command to end, so **it mustn't itself wait for one,** such as a `bedtime run`, `busy` or `wake`. That would hold up every client until `--sleep-timeout`.
+
+This one should do, but hasn't been tried on real hardware:
 
 ```sh
 #!/bin/sh
@@ -116,7 +118,7 @@ Connect, send one line, and keep your side open until the reply's last line, whi
 |-|-|
 | `busy NAME [PID]`, `done NAME [PID]` | PID may be `parent`, and is the sender by default |
 | `wake NAME FROM UNTIL`, `cancel NAME` | |
-| `chore NAME FROM UNTIL` | A window that becomes the sender's claim when it's due. It's refused if the sender has a chore of that name pending with another window |
+| `chore NAME FROM UNTIL [given TIME]` | A window that becomes the sender's claim when it's due. It's refused if the sender has a chore of that name pending with another window, or if it was over at TIME, which by default is when the daemon reads the request. If it's only over by the time that it's accepted, it's served late |
 | `wait NAME` | Answers once the sender has no chore of that name pending, with `ok` if it then holds a claim of that name. So give a chore a name that none of its process's claims has |
 | `every NAME DAYS FROM UNTIL [throughout]` | The days and times are as on the command line |
 | `take NAME KEY` | Answers `ok` once the sender has taken an occurrence and holds a claim named NAME, which `done NAME` releases. It's refused if there's no such schedule, or it's canceled. KEY is any one word, and has to be new for each job. If the daemon goes away before it answers, send the same KEY again: while the sender holds the claim, a repeat is answered `ok` at once and takes nothing more |

@@ -137,7 +137,10 @@ fn Callers.read(edit self, id: CallId, bytes: [u8]) {
   if line.size > protocol.max_request_bytes { return @refuse(id, "the request is too long") }
   if rest is none { return }
 
-  request = Request.parse(line) catch Refusal(refusal) { return @refuse(id, refusal.message) }
+  request = Request.parse(line, Clock.now()) catch Refusal(refusal) {
+    return @refuse(id, refusal.message)
+  }
+
   @calls.push(Call { id, request, sender: arrival.sender })
   @arrivals.swap_remove(id)
 }

@@ -28,7 +28,7 @@ pub fn resolve(change: Change, sender: Pid?) -> Update {
     :busy(name, whose) => :hold(Claim { name, owner: processes.owner(whose, sender) })
     :done(name, whose) => :release(name, processes.pid_of(whose, sender))
     :wake(name, span) => :book(Booking { name, window: span.window() })
-    :chore(name, span) => {
+    :chore(name, span, _) => {
       :book(Booking { name, window: span.window(), owner: processes.owner(:sender, sender) })
     }
     :schedule(name, recurrence) => :schedule(name, recurrence)
@@ -52,7 +52,7 @@ pub spec fn is_asked_for(update: Update, change: Change, sender: Pid?) -> Bool {
       and booking.name == name
       and span.is_same_as(booking.window)
       and booking.owner is none
-    :chore(name, span) => update is :book(booking)
+    :chore(name, span, _) => update is :book(booking)
       and booking.name == name
       and span.is_same_as(booking.window)
       and booking.owner is some(owner)
@@ -68,13 +68,13 @@ pub spec fn is_asked_for(update: Update, change: Change, sender: Pid?) -> Bool {
   }
 }
 
-// Returns the ledger as the update leaves it, or fails with a Refusal.
-pub fn apply(take ledger: Ledger, update: Update, now: Moment, local: Zone) -> Ledger {
+// Returns the ledger as the update leaves it, or fails with a Refusal. It's judged as of `date`.
+pub fn apply(take ledger: Ledger, update: Update, date: Moment, local: Zone) -> Ledger {
   claim if succeeds { is_updated(old ledger, update, result) }
 
   // A request is refused just if there's nothing for it to do, it would go over a quota, or it's
   // for a chore whose name its process is using for another.
-  claim fails == is_refused(old ledger, update, now)
+  claim fails == is_refused(old ledger, update, date)
   claim if succeeds and is_within_quotas(old ledger) { is_within_quotas(result) }
 
   // `wait` only gives a name, so no chore is added that could be taken for another.
@@ -94,13 +94,13 @@ pub fn apply(take ledger: Ledger, update: Update, now: Moment, local: Zone) -> L
 
       ledger.release(name, pid)
     }
-    :book(booking) => book(edit ledger, booking, now)
+    :book(booking) => book(edit ledger, booking, date)
     :schedule(name, recurrence) => if not ledger.has_schedule(name, recurrence) {
       if ledger.schedules.count(each => each.name != name) >= schedule_quota {
         fail Refusal { message: "there are too many schedules" }
       }
 
-      ledger.put_schedule(Schedule.new(name, recurrence, now, local))
+      ledger.put_schedule(Schedule.new(name, recurrence, date, local))
     }
     :job(receipt) => start_job(edit ledger, receipt)
     :cancel(name) => {
@@ -162,14 +162,14 @@ spec fn are_schedules_updated(was: Ledger, update: Update, now: Ledger) -> Bool 
   }
 }
 
-spec fn is_refused(ledger: Ledger, update: Update, now: Moment) -> Bool {
+spec fn is_refused(ledger: Ledger, update: Update, date: Moment) -> Bool {
   are_claims_full = ledger.claims_to_be() >= 10_000
   match update {
     :hold(held) => are_claims_full and not ledger.claims.has(held)
     :release(name, pid) => not any held in ledger.claims {
       held.name == name and held.owner.pid == pid
     }
-    :book(booking) => now.micros() - booking.window.until.micros() >= 1_000_000
+    :book(booking) => date.micros() - booking.window.until.micros() >= 1_000_000
       or (not ledger.bookings.has(booking)
         and (ledger.bookings.size >= 10_000
           or (booking.owner is not none and are_claims_full)
@@ -216,8 +216,8 @@ fn start_job(edit ledger: Ledger, receipt: Receipt) {
   ledger.put_receipt(receipt)
 }
 
-fn book(edit ledger: Ledger, booking: Booking, now: Moment) {
-  if booking.window.is_over(now) { fail Refusal { message: "the window is already over" } }
+fn book(edit ledger: Ledger, booking: Booking, date: Moment) {
+  if booking.window.is_over(date) { fail Refusal { message: "the window is already over" } }
   if ledger.bookings.has(booking) { return }
   if booking.owner is some(owner) and ledger.has_chore(booking.name, owner) {
     fail Refusal { message: "this process already has a chore named {booking.name}" }

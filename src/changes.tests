@@ -32,14 +32,15 @@ test "a claim is for the sender, its parent or the process that it names" {
 test "a chore is its sender's, and a plain window is nobody's" {
   plain = Booking { name: "scrub", window: span.window() }
   expect resolve(:wake("scrub", span), job.pid) == :book(plain)
-  expect resolve(:chore("scrub", span), job.pid) == :book(Booking { ..plain, owner: job })
+  expect resolve(:chore("scrub", span, given: 0), job.pid) == :book(Booking { ..plain, owner: job })
 }
 
 test "a claim that could never be dropped is refused" {
   expect resolve(:busy("film", :parent), shell.pid) fails Refusal { .. }
-  expect resolve(each(Change.busy("film", :sender), :chore("scrub", span)), none) fails Refusal {
-    ..,
-  }
+  expect resolve(
+    each(Change.busy("film", :sender), :chore("scrub", span, given: 0)),
+    none,
+  ) fails Refusal { .. }
 
   Machine.processes[job.pid] = ProcessInfo { name: "sh", parent: 10, memory: none }
   expect resolve(:busy("film", :sender), job.pid) fails Refusal { .. }

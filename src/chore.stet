@@ -18,7 +18,9 @@ pub fn run(socket: Path, name: Name, when: When, program: cli.Setting, arguments
   claim before exec.replace {
     match when {
       :at_once => client.ask(request: :change(:busy(name, :sender))) returned _
-      :between(span) => client.ask(request: :change(:chore(name, span))) returned _
+      :between(span) => (any client.ask(_, booking) returned _ {
+        booking is :change(:chore(booked, sent, _)) and booked == name and sent == span
+      })
         and last client.ask(_, request) returned _
         and request == :wait(name)
       :on_schedule => last client.ask(_, request) returned _
@@ -37,7 +39,8 @@ pub fn run(socket: Path, name: Name, when: When, program: cli.Setting, arguments
   match when {
     :at_once => ask_through_restarts(socket, :change(:busy(name, :sender)))
     :between(span) => {
-      ask_through_restarts(socket, :change(:chore(name, span)))
+      // The daemon can't tell when this was given if it's frozen before it reads it, or restarts.
+      ask_through_restarts(socket, :change(:chore(name, span, given: Clock.now().seconds())))
       ask_through_restarts(socket, :wait(name), was_reached: true)
 
       // If the chore was canceled, an older claim of this process's can pass for it.

@@ -323,13 +323,13 @@ fn Daemon.make_change(edit self, change: Change, sender: Pid?) -> Update {
     @ledger == old @ledger
   }
 
-  claim if succeeds and change is :wake(_, _) | :chore(_, _) | :schedule(_, _) | :cancel(_) {
+  claim if succeeds and change is :wake(_, _) | :chore(_, _, _) | :schedule(_, _) | :cancel(_) {
     last Store.save(_, saved) returned _ and saved == @ledger
   }
 
   claim if succeeds { Store.save(ledger: @ledger) called }
 
-  // It's only refused for its process, by the ledger's rules at this moment, or by the disk.
+  // It's only refused for its process, by the ledger's rules, or by the disk.
   claim if fails {
     changes.resolve failed _ or changes.apply failed _ or Store.save failed _
   }
@@ -342,12 +342,20 @@ fn Daemon.make_change(edit self, change: Change, sender: Pid?) -> Update {
   // A change that's refused for the disk calls off the warning, and no other puts off the sleep.
   claim Daemon.stay_up called == (fails and Store.save failed _)
 
-  claim before changes.apply(ledger, update, now, _) {
-    ledger == old @ledger and last changes.resolve returned update and last Clock.now returned now
+  // A chore is judged by when it was given, so it loses nothing by waiting for a sleep to end.
+  claim before changes.apply(ledger, update, date, _) {
+    ledger == old @ledger
+      and last changes.resolve returned update
+      and if change is :chore(_, _, given) {
+        date.micros() == given * 1_000_000
+      } else {
+        last Clock.now returned date
+      }
   }
 
   update = changes.resolve(change, sender)
-  changed = changes.apply(copy @ledger, update, Clock.now(), @reporter.zone)
+  date = if change is :chore(_, _, given) { Moment.from_seconds(given) } else { Clock.now() }
+  changed = changes.apply(copy @ledger, update, date, @reporter.zone)
   match update {
     :hold(_) | :release(_, _) | :job(_) => @store.save_when_possible(changed)
     :book(_) | :schedule(_, _) | :cancel(_) => @store.save_or_undo(@ledger, changed) catch e {

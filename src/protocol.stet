@@ -13,7 +13,7 @@ pub type Change =
   | busy(Name, Whose)
   | done(Name, Whose)
   | wake(Name, Span)
-  | chore(Name, Span)
+  | chore(Name, Span, given: Second)  // It's in time if its window wasn't over when it was given.
   | schedule(Name, Recurrence)
   | job(Name, key: Name)  // This takes an occurrence, and waits if none is on offer.
   | cancel(Name)
@@ -53,7 +53,8 @@ pub spec fn Span.is_same_as(self, window: Window) -> Bool {
   window.from.micros() == @from * 1_000_000 and window.until.micros() == @until * 1_000_000
 }
 
-pub fn Request.parse(line: [u8]) -> Request {
+// `now` is when the line arrived.
+pub fn Request.parse(line: [u8], now: Moment) -> Request {
   text = line.utf8() else fail Refusal { message: "the request isn't UTF-8" }
   match text.words().list() {
     ["status"] => :status
@@ -65,7 +66,12 @@ pub fn Request.parse(line: [u8]) -> Request {
     ["done", name] => :change(:done(parse_name(name), :sender))
     ["done", name, whose] => :change(:done(parse_name(name), parse_whose(whose)))
     ["wake", name, from, until] => :change(:wake(parse_name(name), parse_span(from, until)))
-    ["chore", name, from, until] => :change(:chore(parse_name(name), parse_span(from, until)))
+    ["chore", name, from, until] => {
+      :change(:chore(parse_name(name), parse_span(from, until), now.seconds()))
+    }
+    ["chore", name, from, until, "given", given] => {
+      :change(:chore(parse_name(name), parse_span(from, until), parse_second(given)))
+    }
     ["every", name, days, from, until] => {
       :change(
         :schedule(parse_name(name), Recurrence.parse(days, from, until, is_throughout: false))
@@ -96,6 +102,11 @@ fn parse_span(from: Str, until: Str) -> Span {
   Span.between(start, end)
 }
 
+fn parse_second(word: Str) -> Second {
+  number = word.to_int() else fail Refusal { message: "expected a Unix time, in seconds" }
+  Second.of(number) else fail Refusal { message: out_of_range }
+}
+
 pub fn Request.line(self) -> Text {
   match self {
     :status => "status\n"
@@ -105,7 +116,7 @@ pub fn Request.line(self) -> Text {
     :change(:busy(name, whose)) => "busy {name}{whose.suffix()}\n"
     :change(:done(name, whose)) => "done {name}{whose.suffix()}\n"
     :change(:wake(name, span)) => "wake {name} {span.from} {span.until}\n"
-    :change(:chore(name, span)) => "chore {name} {span.from} {span.until}\n"
+    :change(:chore(name, span, given)) => "chore {name} {span.from} {span.until} given {given}\n"
     :change(:schedule(name, recurrence)) => "every {name} {recurrence.words()}\n"
     :change(:job(name, key)) => "take {name} {key}\n"
     :change(:cancel(name)) => "cancel {name}\n"

@@ -1,19 +1,23 @@
+fn read(line: [u8]) -> Request { Request.parse(line, Moment.epoch()) }
+
 test "a request reads back as it was written" (request: Request) {
   line = request.line()
-  expect Request.parse(line) == request
+  expect read(line) == request
   expect line.size <= max_request_bytes and line.count("\n") == 1
 }
 
 test "any line is parsed or refused" (line: List<u8>) {
-  _ = Request.parse(line) catch Refusal(_) { Request.status }
+  _ = read(line) catch Refusal(_) { Request.status }
 }
 
 test "a process ID that's out of range is refused" {
-  expect Request.parse("busy backup {each("0", "-1", "2147483648", "me")}") fails Refusal { .. }
+  expect read("busy backup {each("0", "-1", "2147483648", "me")}") fails Refusal { .. }
 }
 
 test "a window that's backward or out of range is refused" {
-  expect Request.parse(
-    "wake backup {each("5 4", "-1 4", "5 253402300800", "5 later")}"
-  ) fails Refusal { .. }
+  expect read("wake backup {each("5 4", "-1 4", "5 253402300800", "5 later")}") fails Refusal { .. }
+}
+
+test "a chore can't have been given at a time that's out of range" {
+  expect read("chore backup 4 5 given {each("-1", "253402300800", "now")}") fails Refusal { .. }
 }
