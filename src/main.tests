@@ -265,6 +265,44 @@ test "the machine stays awake until the last claim is released or its process di
   })
 }
 
+// What has the daemon look at a process that has a claim and a chore.
+type Look = death_check | busy | done_for_parent | chore | take_offer
+type FalseReports = Int where 1 <= it <= 3
+
+test "wherever a live process briefly seems to be missing, it's refused nothing and loses nothing" (
+  look: Look,
+  reports: FalseReports,
+) {
+  with_machine(() => {
+    _ = start_daemon()
+    spawn(70)
+    spawn(sender, parent: 70)
+    expect_ok("every backup daily 08:00 10:00")
+    for request in ["busy film", "chore scrub {unix_time("11:00:00")} {unix_time("12:00:00")}"] {
+      expect send_raw("{request}\n") == "ok\n"
+    }
+
+    if look is :done_for_parent { expect send_raw("busy copy parent\n") == "ok\n" }
+    for _ in 0..reports { Machine.process.answer_next(:failed(:missing)) }
+    match look {
+      :death_check => {}
+      :busy => expect_ok("busy copy --pid {sender}")
+      :done_for_parent => expect send_raw("done copy parent\n") == "ok\n"
+      :chore => expect run_command("run --between now +1h copy").exit_code == got_to_start
+      :take_offer => expect has_started(start_job())
+    }
+
+    wait(30s)
+    expect claims().has(claim_line(:film, sender)) and status().contains("\nwindow scrub ")
+    expect alarms() == []
+
+    // A real death is noticed as soon as ever.
+    end_process(sender)
+    wait(1s)
+    expect claims() == [] and not status().contains("\nwindow scrub ")
+  })
+}
+
 test "a claim in the warning calls off the sleep, and the next warning is a whole one" {
   with_machine(() => {
     _ = start_daemon()
