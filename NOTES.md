@@ -32,7 +32,7 @@ None.
 - Booking adds a window, and never replaces another of its name. An exact repeat of a window or a claim changes nothing.
 - A state file that holds two chores of one name for one process still loads with both, and `wait` then answers once both have opened.
 - Releasing a claim that isn't there is refused, and so is canceling a name that has no window or schedule. One `done` only releases one process's claim.
-- A dead process, or a zombie, loses its claims and chores within about a second. One that can't be inspected counts as alive. A claim doesn't cover its process's children, so `run` of a program that forks and exits protects nothing.
+- A dead process, or a zombie, loses its claims and chores within about a second. One that can't be inspected counts as alive. One that's replacing itself by `exec`, from any thread, counts as running throughout. A claim doesn't cover its process's children, so `run` of a program that forks and exits protects nothing.
 - `busy` with no `--pid` is refused if its parent is init, since that claim would never end. If a subreaper such as `systemd --user` has adopted it, the claim is that process's.
 - While the sleep command runs, `status` and `watch` work, `object` is refused, and changes wait until it ends. A change whose client hangs up meanwhile is withdrawn.
 - A sleep command that fails is tried again after the linger time and a new warning. One that outlives the daemon is killed with all that it started.

@@ -50,6 +50,7 @@ type Daemon {
 pub fn run(socket: Path, state: Path, options: Options) {
   claim never uses Sleeper.start except [Daemon.order_sleep]
   claim never uses io.save except [Store.save]
+  claim never uses Machine.process except [processes.inspect]
 
   // No sleep is shorter than the owner's break-even time.
   claim before Sleeper.start(_, alarm) { is_worth_sleeping(options.timing, alarm) }

@@ -3,6 +3,9 @@ import unix
 import ./ledger { Owner, Pid }
 import ./protocol { Refusal, Whose }
 
+// How many looks in a row have to find a process missing before that's believed.
+const looks_to_be_sure = 5
+
 // `sender` is none if the kernel didn't say who is at the other end of the socket.
 pub fn pid_of(whose: Whose, sender: Pid?) -> Pid {
   claim if succeeds { is_meant(result, whose, sender) }
@@ -44,7 +47,7 @@ pub fn is_dead(process: Owner) -> Bool {
   claim Machine.process(process.pid) called
   claim result == was_gone(process)
 
-  match Machine.process(process.pid) {
+  match inspect(process.pid) {
     :ok(info) => info.start_time is some(started) and started != process.start_time
     :failed(e) => e is :missing
   }
@@ -69,20 +72,31 @@ pub spec fn was_running(process: Owner) -> Bool {
   }
 }
 
-// The kernel has said that no process has this ID, or that another one does.
+// The kernel's last word is that no process has this ID, or that another one does.
 pub spec fn was_gone(process: Owner) -> Bool {
-  any Machine.process(pid) returned answer {
-    pid == process.pid and match answer {
-      :ok(info) => info.start_time is not none and info.start_time != process.start_time
-      :failed(why) => why is :missing
-    }
+  last Machine.process(pid) returned answer and pid == process.pid and match answer {
+    :ok(info) => info.start_time is not none and info.start_time != process.start_time
+    :failed(why) => why is :missing
   }
 }
 
 fn look_up(pid: Pid) -> unix.ProcessInfo {
-  match Machine.process(pid) {
+  match inspect(pid) {
     :ok(info) => info
     :failed(:missing) => fail Refusal { message: "process {pid} isn't running" }
     :failed(e) => fail Refusal { message: "can't inspect process {pid}: {e}" }
   }
+}
+
+// When a thread calls `exec`, it replaces its process's main thread, and a look that's under way
+// may see that one die. The next look sees the new one, so it would take another `exec` to fool it.
+pub fn inspect(pid: Pid) -> Machine.process {
+  claim last Machine.process(asked) returned result and asked == pid
+
+  for _ in 1..looks_to_be_sure {
+    answer = Machine.process(pid)
+    if answer is not :failed(:missing) { return answer }
+  }
+
+  Machine.process(pid)
 }
