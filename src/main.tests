@@ -1348,6 +1348,60 @@ test "a cancel ends a run's wait, even if the name is booked again in the same t
   })
 }
 
+// What becomes of a `run` that's given at noon. A refused one has no schedule, or its window is
+// over.
+type Fate = starts | waits | refused
+type Upset = nothing | restart | full_disk | full_disk_and_restart
+
+test "a run holds its own name's claim just while it isn't waiting, and leaves all others alone" (
+  held: FamilyClaims,
+  is_on_schedule: Bool,
+  fate: Fate,
+  upset: Upset,
+) {
+  with_machine(() => {
+    set_date("01-07T12:00:00")
+    daemon = start_daemon()
+    for pid in [sender, 70, 71] { spawn(pid) }
+    for (job, relative) in held { expect_ok("busy {job.name} --pid {relative.pid}") }
+    before = claims()
+    own = claim_line(:scrub, sender)
+    others = before.filter(line => line != own)
+
+    (from, until) = match fate {
+      :starts => ("11:00", "13:00")
+      :waits => ("14:00", "15:00")
+      :refused => ("10:00", "11:00")
+    }
+
+    if is_on_schedule and fate is not :refused { expect_ok("every scrub daily {from} {until}") }
+    is_disk_full = upset is :full_disk | :full_disk_and_restart and is_on_schedule
+    if is_disk_full { scenarios.set_disk_fault(:full, optional: true) }
+    when = if is_on_schedule { "--on scrub" } else { "--between 2027-01-07T{from}:00Z {until}" }
+    job = start_command("run {when} scrub")
+    wait(100ms)
+    if fate is :refused {
+      expect job.exit_code() == 1 and claims() == before
+      return
+    }
+
+    if fate is :waits {
+      expect claims() == others
+      if upset is :restart | :full_disk_and_restart {
+        daemon.signal(:kill)
+        _ = start_daemon()
+      }
+
+      wait(20s)
+      expect claims() == others and not has_started(job)
+      expect alarms() == if others.is_empty() { ["{utc("01-07T13:59:30").seconds()}"] } else { [] }
+      set_date("01-07T14:00:00")
+    }
+
+    expect job.wait_for_exit(30s) == got_to_start and claims().sorted() == (others + [own]).sorted()
+  })
+}
+
 test "a run that gives up leaves the occurrence for the next, even if its process lives on" {
   with_machine(() => {
     _ = boot_at("01-07T12:00:00")
