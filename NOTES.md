@@ -4,12 +4,12 @@
 None.
 
 ## Rules that must always hold
-1. The server is never put to sleep while a running program has said that it's busy, even if it only said so during the final warning, and whether or not the disk works.
+1. The server is never put to sleep under a running program's claim, unless that program gave it up. That holds even if the claim was only made during the final warning, and whether or not the disk works.
 2. Every pending window has a planned waking in it, and the server is never put to sleep without an alarm that's early enough for all of them. Each schedule's next occurrence is a pending window.
 3. Chores share wakings: no plan with fewer wakings would serve every pending window and occurrence. A longest sleep's extra alarms aren't part of the plan.
 4. The server isn't put to sleep for less than the break-even time, and `status` says when that's why it's awake.
 5. Clients get the whole warning before each sleep, and any of them can call it off.
-6. The server does sleep when nothing needs it, even on a full disk. A program that has died doesn't keep it awake, and nor does a `run --on` that's waiting.
+6. The server does sleep when nothing needs it, even on a full disk. A program that has died doesn't keep it awake, and nor does a `run` that's only waiting, even if its process had a claim of the same name.
 7. A claim, a window or a schedule that was accepted isn't forgotten when the daemon restarts. The one exception is that a claim or a release may be lost while `status` has an `unsaved` line.
 8. The server is never put to sleep during an occurrence that's `--throughout`, even after a reboot.
 9. Each occurrence opens once and starts one job at most. The exceptions are a restart while `status` has an `unsaved` line, and a date that's set to over two days before the latest occurrence's start.
@@ -47,6 +47,7 @@ None.
 - An occurrence that's `--throughout` is only `late` if its end has passed. Once it has opened, it keeps the machine awake until that end, even if the date is set back to before its start. If several end together, `status` names the first by name.
 - A schedule that hasn't opened yet goes on from the new date however little the date is set back. Setting the date back never withdraws an offer, but replacing the schedule does.
 - Of the clients that wait for an occurrence, the one that has waited longest takes it. A `cancel` ends their wait even if the name is booked again at once, but doesn't touch a job that has started.
+- A `run` that has to wait gives up its claim once, as its booking or its wait is accepted. A claim that someone then makes for it with `busy --pid` is kept, though a `run --on` gives that up too if the daemon restarts. A wait that's canceled doesn't get the claim back.
 - Taking an occurrence needs room for a claim. If there's none it's refused, and the occurrence stays on offer.
 - Times are whole seconds, in the years 1970 to 9999. The daemon prints them in its own time zone. Only a longest sleep of thousands of years gives a later alarm, which is printed as the end of 9999.
 - The quotas are 10,000 claims, 10,000 windows, 1,000 schedules, 1,000 watchers and 1,000 waiting clients. A pending chore counts as both a window and a claim, and an occurrence counts as neither. An exact repeat, or a schedule's replacement, needs no room. A name has at most 200 bytes, and a request 1,024, which have to arrive within 10 s. A watcher that stops reading is cut off.

@@ -36,6 +36,8 @@ kill $!
 
 Without `--pid`, `busy` claims for its parent, and `done` releases its own process's claim of that name if there is one, and otherwise its parent's. So a `done` may end a subshell or a `bash -c` line, where the shell runs it in its own process. But **under a wrapper such as `timeout`, in `$(...)`, or as a subshell's last command, `busy` may claim for another process than you meant,** so use `--pid $$` there.
 
+A job may book its next run by ending with `exec bedtime run --on NAME "$0"`, or the same with `--between`. If that `run` has to wait, it gives up the claim of its own name that its process held, and holds it again when its program starts. Claims of other names stay, and a `run` that's refused gives up nothing.
+
 A time is `now`, `+90m`, `2027-03-01T02:30:00Z`, or a local time of day such as `02:30`, which means the next one. If FROM and UNTIL are both times of day, the end is on the next date if UNTIL is earlier on the clock than FROM, and otherwise on the same date, even when the clocks change. The exit code is 1 if a request is refused, 2 for a wrong command line, 3 if the daemon doesn't answer, and 127 if `run` can't start its program.
 
 ```sh
@@ -118,10 +120,10 @@ Connect, send one line, and keep your side open until the reply's last line, whi
 |-|-|
 | `busy NAME [PID]`, `done NAME [PID]` | PID may be `parent`, and is the sender by default |
 | `wake NAME FROM UNTIL`, `cancel NAME` | |
-| `chore NAME FROM UNTIL [given TIME]` | A window that becomes the sender's claim when it's due. It's refused if the sender has a chore of that name pending with another window, or if it was over at TIME, which by default is when the daemon reads the request. If it's only over by the time that it's accepted, it's served late |
-| `wait NAME` | Answers once the sender has no chore of that name pending, with `ok` if it then holds a claim of that name. So give a chore a name that none of its process's claims has |
+| `chore NAME FROM UNTIL [given TIME] [idle]` | A window that becomes the sender's claim when it's due. It's refused if the sender has a chore of that name pending with another window, or if it was over at TIME, which by default is when the daemon reads the request. If it's only over by the time that it's accepted, it's served late. With `idle`, the sender gives up any claim of that name as the chore is accepted |
+| `wait NAME` | Answers once the sender has no chore of that name pending, with `ok` if it then holds a claim of that name. So make a chore `idle`, or give it a name that none of its process's claims has |
 | `every NAME DAYS FROM UNTIL [throughout]` | The days and times are as on the command line |
-| `take NAME KEY` | Answers `ok` once the sender has taken an occurrence and holds a claim named NAME, which `done NAME` releases. It's refused if there's no such schedule, or it's canceled. KEY is any one word, and has to be new for each job. If the daemon goes away before it answers, send the same KEY again: while the sender holds the claim, a repeat is answered `ok` at once and takes nothing more |
+| `take NAME KEY [idle]` | Answers `ok` once the sender has taken an occurrence and holds a claim named NAME, which `done NAME` releases. It's refused if there's no such schedule, or it's canceled. KEY is any one word, and has to be new for each job. If the daemon goes away before it answers, send the same KEY again: while the sender holds the claim, a repeat is answered `ok` at once and takes nothing more. With `idle`, a sender that has to wait gives up any claim of that name meanwhile |
 | `status`, `watch`, `object NAME` | They reply with what the commands print |
 
 ## What's proved

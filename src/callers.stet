@@ -17,8 +17,8 @@ const request_timeout = 10s
 
 pub type CallId = distinct Int
 
-// A request that hasn't been answered yet.
-pub data Call { id: CallId, request: Request, sender: Pid? }
+// A request that hasn't been answered yet. It's waiting once `trim` has let it stay.
+pub data Call { id: CallId, request: Request, sender: Pid?, is_waiting: Bool = false }
 
 // A connection whose request hasn't all arrived.
 type Arrival { sender: Pid?, deadline: MonotonicTime, bytes: List<u8> = [] }
@@ -152,12 +152,17 @@ pub fn Callers.refuse_hung_up(edit self) {
   for id in replace(edit @hung_up, []) { @refuse(id, "the client hung up before its answer") }
 }
 
-// Refuses the calls that couldn't be answered at once and mustn't go on waiting.
-pub fn Callers.trim(edit self) {
+// Refuses the calls that couldn't be answered at once and mustn't go on waiting. Returns those
+// that start to wait now.
+pub fn Callers.trim(edit self) -> List<Call> {
   @refuse_hung_up()
   while @calls.size > max_waiting_calls {
     @refuse(@calls[@calls.size - 1].id, "too many clients are waiting")
   }
+
+  newcomers = @calls.filter(call => not call.is_waiting)
+  for edit call in @calls { call.is_waiting = true }
+  newcomers
 }
 
 // Sends `first_line`, and from then on each line that's broadcast.

@@ -14,7 +14,7 @@ const schedule_quota = 1000
 pub type Update =
   | hold(Claim)
   | release(Name, Pid)
-  | book(Booking)
+  | book(Booking, is_idle: Bool)  // An idle owner gives up its claim of the booking's name.
   | schedule(Name, Recurrence)
   | job(Receipt)
   | cancel(Name)
@@ -27,12 +27,13 @@ pub fn resolve(change: Change, sender: Pid?) -> Update {
   match change {
     :busy(name, whose) => :hold(Claim { name, owner: processes.owner(whose, sender) })
     :done(name, whose) => :release(name, processes.pid_of(whose, sender))
-    :wake(name, span) => :book(Booking { name, window: span.window() })
-    :chore(name, span, _) => {
-      :book(Booking { name, window: span.window(), owner: processes.owner(:sender, sender) })
+    :wake(name, span) => :book(Booking { name, window: span.window() }, is_idle: false)
+    :chore(name, span, _, is_idle) => {
+      owner = processes.owner(:sender, sender)
+      :book(Booking { name, window: span.window(), owner }, is_idle)
     }
     :schedule(name, recurrence) => :schedule(name, recurrence)
-    :job(name, key) =>
+    :job(name, key, _) =>
       :job(Receipt { held: Claim { name, owner: processes.owner(:sender, sender) }, key })
     :cancel(name) => :cancel(name)
   }
@@ -48,18 +49,19 @@ pub spec fn is_asked_for(update: Update, change: Change, sender: Pid?) -> Bool {
     :done(name, whose) => update is :release(released, pid)
       and released == name
       and processes.is_meant(pid, whose, sender)
-    :wake(name, span) => update is :book(booking)
+    :wake(name, span) => update is :book(booking, false)
       and booking.name == name
       and span.is_same_as(booking.window)
       and booking.owner is none
-    :chore(name, span, _) => update is :book(booking)
+    :chore(name, span, _, is_idle) => update is :book(booking, gives_up)
+      and gives_up == is_idle
       and booking.name == name
       and span.is_same_as(booking.window)
       and booking.owner is some(owner)
       and sender == owner.pid
       and processes.was_running(owner)
     :schedule(name, recurrence) => update == :schedule(name, recurrence)
-    :job(name, key) => update is :job(receipt)
+    :job(name, key, _) => update is :job(receipt)
       and receipt.held.name == name
       and receipt.key == key
       and sender == receipt.held.owner.pid
@@ -94,7 +96,10 @@ pub fn apply(take ledger: Ledger, update: Update, date: Moment, local: Zone) -> 
 
       ledger.release(name, pid)
     }
-    :book(booking) => book(edit ledger, booking, date)
+    :book(booking, is_idle) => {
+      book(edit ledger, booking, date)
+      if is_idle and booking.owner is some(owner) { ledger.release(booking.name, owner.pid) }
+    }
     :schedule(name, recurrence) => if not ledger.has_schedule(name, recurrence) {
       if ledger.schedules.count(each => each.name != name) >= schedule_quota {
         fail Refusal { message: "there are too many schedules" }
@@ -123,11 +128,11 @@ pub spec fn is_updated(was: Ledger, update: Update, now: Ledger) -> Bool {
     now.claims.has(held)
       == (update == :hold(held)
         or (update is :job(receipt) and receipt.held == held)
-        or (was.claims.has(held) and update != :release(held.name, held.owner.pid)))
+        or (was.claims.has(held) and not update.releases(held)))
   })
     and (every booking: Booking {
       now.bookings.has(booking)
-        == (update == :book(booking)
+        == ((update is :book(added, _) and added == booking)
           or (was.bookings.has(booking) and update != :cancel(booking.name)))
     })
     and are_schedules_updated(was, update, now)
@@ -135,9 +140,18 @@ pub spec fn is_updated(was: Ledger, update: Update, now: Ledger) -> Bool {
       now.receipts.has(receipt)
         == (update == :job(receipt)
           or (was.receipts.has(receipt)
-            and update != :release(receipt.held.name, receipt.held.owner.pid)
+            and not update.releases(receipt.held)
             and not (update is :job(later) and later.held == receipt.held)))
     }
+}
+
+// A process gives up a claim by releasing it, or by booking a chore of its name and going idle.
+pub spec fn Update.releases(self, held: Claim) -> Bool {
+  self == :release(held.name, held.owner.pid)
+    or (self is :book(booking, true)
+      and booking.name == held.name
+      and booking.owner is some(owner)
+      and owner.pid == held.owner.pid)
 }
 
 // An exact repeat changes nothing, and any other schedule starts afresh as the only one of its
@@ -169,7 +183,7 @@ spec fn is_refused(ledger: Ledger, update: Update, date: Moment) -> Bool {
     :release(name, pid) => not any held in ledger.claims {
       held.name == name and held.owner.pid == pid
     }
-    :book(booking) => date.micros() - booking.window.until.micros() >= 1_000_000
+    :book(booking, _) => date.micros() - booking.window.until.micros() >= 1_000_000
       or (not ledger.bookings.has(booking)
         and (ledger.bookings.size >= 10_000
           or (booking.owner is not none and are_claims_full)

@@ -31,14 +31,15 @@ test "a claim is for the sender, its parent or the process that it names" {
 
 test "a chore is its sender's, and a plain window is nobody's" {
   plain = Booking { name: "scrub", window: span.window() }
-  expect resolve(:wake("scrub", span), job.pid) == :book(plain)
-  expect resolve(:chore("scrub", span, given: 0), job.pid) == :book(Booking { ..plain, owner: job })
+  expect resolve(:wake("scrub", span), job.pid) == :book(plain, false)
+  expect resolve(:chore("scrub", span, given: 0, is_idle: false), job.pid)
+    == :book(Booking { ..plain, owner: job }, false)
 }
 
 test "a claim that could never be dropped is refused" {
   expect resolve(:busy("film", :parent), shell.pid) fails Refusal { .. }
   expect resolve(
-    each(Change.busy("film", :sender), :chore("scrub", span, given: 0)),
+    each(Change.busy("film", :sender), :chore("scrub", span, given: 0, is_idle: false)),
     none,
   ) fails Refusal { .. }
 
@@ -47,7 +48,7 @@ test "a claim that could never be dropped is refused" {
 }
 
 test "a window can be booked until its last second is over" {
-  update = Update.book(Booking { name: "scrub", window: span.window() })
+  update = Update.book(Booking { name: "scrub", window: span.window() }, false)
   expect apply(Ledger.new(), update, Moment.from_ms(120_999), Zone.new_utc()) succeeds
   expect apply(Ledger.new(), update, Moment.from_ms(121_000), Zone.new_utc()) fails Refusal { .. }
 }
@@ -55,12 +56,15 @@ test "a window can be booked until its last second is over" {
 test "only the same process's chore stands in the way of another of its name" {
   first = Booking { name: "a", window: span.window(), owner: job }
   later = Booking { ..first, window: Span { from: 180, until: 240 }.window() }
-  ledger = apply(Ledger.new(), :book(first), Moment.epoch(), Zone.new_utc())
-  expect apply(copy ledger, :book(later), Moment.epoch(), Zone.new_utc()) fails Refusal { .. }
+  ledger = apply(Ledger.new(), :book(first, false), Moment.epoch(), Zone.new_utc())
+  expect apply(copy ledger, :book(later, false), Moment.epoch(), Zone.new_utc()) fails Refusal {
+    ..,
+  }
 
   heir = Owner { pid: job.pid, start_time: 300 }
   other = Booking { ..later, owner: each(some(shell), some(heir), none) }
-  expect apply(ledger, :book(other), Moment.epoch(), Zone.new_utc()).bookings == [first, other]
+  expect apply(ledger, :book(other, false), Moment.epoch(), Zone.new_utc()).bookings
+    == [first, other]
 }
 
 fn with_schedule(take ledger: Ledger, name: Name, days: Str = "daily") -> Ledger {
@@ -79,7 +83,7 @@ test "there's room for 1,000 schedules, and a repeat or a replacement needs none
 test "a job needs room for its claim, and its receipt goes when that claim does" {
   var ledger = with_schedule(Ledger.new(), "backup")
   _ = ledger.advance_schedules(Moment.epoch() + 2h, Zone.new_utc())
-  update = resolve(:job("backup", "key"), job.pid)
+  update = resolve(:job("backup", "key", is_idle: false), job.pid)
   var taken = apply(copy ledger, update, Moment.epoch(), Zone.new_utc())
   expect apply(copy taken, update, Moment.epoch(), Zone.new_utc()) == taken
   if each(true, false) {

@@ -12,19 +12,20 @@ pub type When = at_once | between(Span) | on_schedule
 pub data CannotRun { message: Text }
 
 // Only returns by failing. The command takes this process's place, and so its claim. There's no
-// wrapper whose death could drop the claim while the command goes on.
+// wrapper whose death could drop the claim while the command goes on. The last job may have become
+// this `run` in the same way, so its claim is given up for as long as this has to wait.
 pub fn run(socket: Path, name: Name, when: When, program: cli.Setting, arguments: [Text]) {
   // The command only starts once the daemon has said that this process holds the claim.
   claim before exec.replace {
     match when {
       :at_once => client.ask(request: :change(:busy(name, :sender))) returned _
       :between(span) => (any client.ask(_, booking) returned _ {
-        booking is :change(:chore(booked, sent, _)) and booked == name and sent == span
+        booking is :change(:chore(booked, sent, _, _)) and booked == name and sent == span
       })
         and last client.ask(_, request) returned _
         and request == :wait(name)
       :on_schedule => last client.ask(_, request) returned _
-        and request is :change(:job(taken, _))
+        and request is :change(:job(taken, _, _))
         and taken == name
     }
   }
@@ -40,17 +41,20 @@ pub fn run(socket: Path, name: Name, when: When, program: cli.Setting, arguments
     :at_once => ask_through_restarts(socket, :change(:busy(name, :sender)))
     :between(span) => {
       // The daemon can't tell when this was given if it's frozen before it reads it, or restarts.
-      ask_through_restarts(socket, :change(:chore(name, span, given: Clock.now().seconds())))
+      given = Clock.now().seconds()
+      ask_through_restarts(socket, :change(:chore(name, span, given, is_idle: given < span.from)))
       ask_through_restarts(socket, :wait(name), was_reached: true)
 
-      // If the chore was canceled, an older claim of this process's can pass for it.
+      // If the chore was canceled, another claim of this process's can pass for it.
       if Clock.now() < span.window().from {
         fail Refusal { message: "the chore {name} was canceled" }
       }
     }
 
     // The process ID won't do as a key, since a job may end by becoming another `run`.
-    :on_schedule => ask_through_restarts(socket, :change(:job(name, "{clock.random_id(1 << 62)}")))
+    :on_schedule => {
+      ask_through_restarts(socket, :change(:job(name, "{clock.random_id(1 << 62)}", is_idle: true)))
+    }
   }
 
   command = exec.any_program(program.setting(), arguments)

@@ -181,7 +181,26 @@ fn Daemon.take_turn(edit self) {
   }
 
   @answer_questions()
-  @callers.trim()
+  started_waiting = @callers.trim()
+  if @phase is not :sleeping(_) { @release_idle(started_waiting) }
+}
+
+// An idle client gives up its claim once it's sure to wait for an offer, and not to be refused.
+fn Daemon.release_idle(edit self, calls: [Call]) {
+  proved require @phase is not :sleeping(_)
+  claim @phase is :awake(_) or (@phase == old @phase and is_phase_untouched())
+  claim keeps(old @ledger, @ledger) and keeps_accepted(@ledger)
+
+  for call in calls {
+    invariant keeps(old @ledger, @ledger) and keeps_accepted(@ledger)
+
+    :change(:job(name, _, true)) = call.request else continue
+    if call.sender is some(pid) and @ledger.has_claim(name, pid) {
+      _ = @make_change(:done(name, :sender), pid) catch Refusal(_) {
+        panic("a claim that's held can be released")
+      }
+    }
+  }
 }
 
 // Waits for something to happen, or for the next whole second. Reading the date that often
@@ -264,7 +283,7 @@ fn Daemon.take_requests(edit self) {
     invariant keeps(old @ledger, @ledger) and keeps_accepted(@ledger)
 
     match call.request {
-      :change(:job(_, _)) => continue  // These come after any occurrence that's due has opened.
+      :change(:job(_, _, _)) => continue  // These come after any occurrence that's due has opened.
       :change(change) => _ = @make_change(change, call.sender) catch Refusal(refusal) {
         @callers.refuse(call.id, refusal.message)
         continue
@@ -281,7 +300,7 @@ fn Daemon.take_requests(edit self) {
 // This can't be left to `start_jobs`, since the name may be booked again in the same turn.
 fn Daemon.refuse_jobs(edit self, canceled: Name, calls: [Call]) {
   for call in calls {
-    if call.request is :change(:job(name, _)) and name == canceled {
+    if call.request is :change(:job(name, _, _)) and name == canceled {
       @callers.refuse(call.id, "the schedule {name} was canceled")
     }
   }
@@ -298,11 +317,11 @@ fn Daemon.start_jobs(edit self) {
   for call in copy @callers.calls {
     invariant keeps(old @ledger, @ledger) and keeps_accepted(@ledger)
 
-    :change(:job(name, key)) = call.request else continue
+    :change(:job(name, key, is_idle)) = call.request else continue
     is_repeat = call.sender is some(pid) and started.has((name, pid, key))
     if (with_no_offer.has(name) and not is_repeat) or @callers.has_hung_up(call.id) { continue }
 
-    _ = @make_change(:job(name, key), call.sender) catch Refusal(refusal) {
+    _ = @make_change(:job(name, key, is_idle), call.sender) catch Refusal(refusal) {
       @callers.refuse(call.id, refusal.message)
       continue
     }
@@ -324,7 +343,7 @@ fn Daemon.make_change(edit self, change: Change, sender: Pid?) -> Update {
     @ledger == old @ledger
   }
 
-  claim if succeeds and change is :wake(_, _) | :chore(_, _, _) | :schedule(_, _) | :cancel(_) {
+  claim if succeeds and change is :wake(_, _) | :chore(_, _, _, _) | :schedule(_, _) | :cancel(_) {
     last Store.save(_, saved) returned _ and saved == @ledger
   }
 
@@ -336,7 +355,7 @@ fn Daemon.make_change(edit self, change: Change, sender: Pid?) -> Update {
   }
 
   // No disk can keep a program from saying that it's busy or done, or from taking an occurrence.
-  claim if fails and change is :busy(_, _) | :done(_, _) | :job(_, _) {
+  claim if fails and change is :busy(_, _) | :done(_, _) | :job(_, _, _) {
     changes.resolve failed _ or changes.apply failed _
   }
 
@@ -347,7 +366,7 @@ fn Daemon.make_change(edit self, change: Change, sender: Pid?) -> Update {
   claim before changes.apply(ledger, update, date, _) {
     ledger == old @ledger
       and last changes.resolve returned update
-      and if change is :chore(_, _, given) {
+      and if change is :chore(_, _, given, _) {
         date.micros() == given * 1_000_000
       } else {
         last Clock.now returned date
@@ -355,11 +374,11 @@ fn Daemon.make_change(edit self, change: Change, sender: Pid?) -> Update {
   }
 
   update = changes.resolve(change, sender)
-  date = if change is :chore(_, _, given) { Moment.from_seconds(given) } else { Clock.now() }
+  date = if change is :chore(_, _, given, _) { Moment.from_seconds(given) } else { Clock.now() }
   changed = changes.apply(copy @ledger, update, date, @reporter.zone)
   match update {
     :hold(_) | :release(_, _) | :job(_) => @store.save_when_possible(changed)
-    :book(_) | :schedule(_, _) | :cancel(_) => @store.save_or_undo(@ledger, changed) catch e {
+    :book(_, _) | :schedule(_, _) | :cancel(_) => @store.save_or_undo(@ledger, changed) catch e {
       // Somebody wants the machine, and may try again.
       @stay_up(:save_failed)
       fail Refusal { message: "the daemon can't save: {e}" }

@@ -71,7 +71,7 @@ spec fn is_carried_out(call: Call) -> Bool {
 
 spec fn was_tried(call: Call) -> Bool {
   match call.request {
-    :change(:job(_, _)) => true  // It may have to wait for an offer.
+    :change(:job(_, _, _)) => true  // It may have to wait for an offer.
     :change(change) => Daemon.make_change(change: change, sender: call.sender) called
     :object(name) => Daemon.stay_up(cause: :objection(name)) called
     :status | :watch | :wait(_) => true
@@ -86,10 +86,10 @@ spec fn has_live_owners(ledger: Ledger) -> Bool {
     }
 }
 
-// A claim only goes if its process releases it, or is found dead.
+// A claim only goes if its process gives it up, or is found dead.
 spec fn keeps_claim(ledger: Ledger, held: Claim) -> Bool {
   ledger.claims.has(held)
-    or Daemon.make_change returned :release(held.name, held.owner.pid)
+    or (any Daemon.make_change returned update { update.releases(held) })
     or processes.is_dead(held.owner) returned true
 }
 
@@ -144,7 +144,7 @@ spec fn keeps(was: Ledger, now: Ledger) -> Bool {
 spec fn keeps_accepted(ledger: Ledger) -> Bool {
   (after Daemon.make_change returned :hold(held) { keeps_claim(ledger, held) })
     and (after Daemon.make_change returned :job(receipt) { keeps_claim(ledger, receipt.held) })
-    and (after Daemon.make_change returned :book(booking) { keeps_booking(ledger, booking) })
+    and (after Daemon.make_change returned :book(booking, _) { keeps_booking(ledger, booking) })
     and after Daemon.make_change returned :schedule(name, recurrence) {
       keeps_schedule(ledger, name, recurrence)
     }

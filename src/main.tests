@@ -6,6 +6,7 @@ import time
 import unix
 import zone
 import ./helpers { Place, moment_at }
+import ./senders
 import server/scenarios {
   CommandResult, HostProcess, becomes_true, main_host, run_command, start_command, wait,
 }
@@ -20,9 +21,11 @@ const sender = 2
 // What `run` exits with when it tries to start its program, since this machine doesn't have it.
 const got_to_start = 127
 
-fn with_machine(scene: fn()) {
+// With `has_own_ids`, a command is the process that's named by a `PID=70` before it, if there's
+// one.
+fn with_machine(has_own_ids: Bool = false, scene: fn()) {
   scenarios.run(
-    main,
+    () => if has_own_ids { senders.main_with_own_id(sender) } else { main() },
     autostart: false,
     settings: ["BEDTIME_SOCKET=socket"],
     files: [(boot_id_file, "first\n")],
@@ -537,9 +540,12 @@ test "a chore that's canceled doesn't run, even if its process has a claim of th
     expect_ok("busy scrub --pid {sender}")
     waiting = start_command("run --between 11:00 12:00 scrub")
     wait(1s)
+    is_claimed_again = each(true, false)
+    if is_claimed_again { expect_ok("busy scrub --pid {sender}") }
     expect_ok("cancel scrub")
     expect waiting.wait_for_exit(1s) == 1
-    expect waiting.stderr() == "bedtime: the chore scrub was canceled\n"
+    ending = if is_claimed_again { "" } else { ", or never booked" }
+    expect waiting.stderr() == "bedtime: the chore scrub was canceled{ending}\n"
   })
 }
 
@@ -1233,8 +1239,9 @@ test "over the socket, an occurrence is taken once, and only a repeat of that re
 }
 
 // Starts a `run --on backup`, and gives it time to reach the daemon.
-fn start_job() -> HostProcess {
-  job = start_command("run --on backup restic")
+fn start_job(pid: Int = sender) -> HostProcess {
+  spawn(pid)
+  job = start_command("PID={pid} run --on backup restic")
   wait(100ms)
   job
 }
@@ -1246,32 +1253,32 @@ fn has_started(job: HostProcess) -> Bool {
   job.exit_code() is not none
 }
 
-// Every client here is the process `sender`, so this stands for the job's exit.
-fn end_job() { expect_ok("done backup --pid {sender}") }
+// A simulated process outlives its program, so this stands for the job's exit.
+fn end_job(pid: Int = sender) { expect_ok("done backup --pid {pid}") }
 
 test "a night's job runs once, whatever the reboots and however many wait" {
   loops = each(1, 2)
-  with_machine(() => {
+  with_machine(has_own_ids: true, () => {
     _ = boot_at("01-07T12:00:00")
     expect_ok("every backup daily 02:00 05:00")
     _ = boot_at("01-08T02:10:00")
     expect_ok("every backup daily 02:00 05:00")
-    var jobs = tasks.map_index(loops, _ => start_job())
-    expect jobs.count(job => has_started(job)) == 1
-    expect status().starts_with("awake because backup is busy\nclaim backup by process 2\n")
-    end_job()
-    jobs = jobs.filter(job => not has_started(job)) + [start_job()]
+    var jobs = tasks.map_index(loops, i => (70 + i, start_job(70 + i)))
+    [(first, _)] = jobs.filter(it => has_started(it.1)) else panic("just one job starts")
+    expect status().starts_with("awake because backup is busy\nclaim backup by process {first}\n")
+    end_job(first)
+    jobs = jobs.filter(it => not has_started(it.1)) + [(80, start_job(80))]
     if each(true, false) {
       _ = boot_at("01-08T02:11:00")
       expect_ok("every backup daily 02:00 05:00")
-      jobs = List.filled_by(loops, _ => start_job())
+      jobs = List.filled_by(loops, i => (70 + i, start_job(70 + i)))
     }
 
-    for night, job in jobs {
-      expect jobs.count(it => has_started(it)) == night
+    for night, (pid, job) in jobs {
+      expect jobs.count(it => has_started(it.1)) == night
       expect_sleep_until("01-{(9 + night).zero_pad(2)}T01:59:30")
-      expect has_started(job) and jobs.count(it => has_started(it)) == night + 1
-      end_job()
+      expect has_started(job) and jobs.count(it => has_started(it.1)) == night + 1
+      end_job(pid)
     }
   })
 }
@@ -1402,6 +1409,40 @@ test "a run holds its own name's claim just while it isn't waiting, and leaves a
   })
 }
 
+test "a claim that's made for a run while it waits is kept" {
+  with_machine(() => {
+    _ = boot_at("01-07T12:00:00")
+    expect_ok("every scrub daily 14:00 15:00")
+    _ = start_command("run {each("--on scrub", "--between 14:00 15:00")} scrub")
+    wait(100ms)
+    expect_ok("busy scrub --pid {sender}")
+    wait(4m)
+    expect claims() == [claim_line(:scrub, sender)] and alarms() == []
+  })
+}
+
+test "over the socket, only a sender that says it's idle gives up its claim" {
+  with_machine(() => {
+    _ = boot_at("01-07T12:00:00")
+    expect_ok("every scrub daily 14:00 15:00")
+    expect send_raw("busy scrub\n") == "ok\n"
+    is_idle = each(true, false)
+    window = "{utc("01-07T14:00:00").seconds()} {utc("01-07T15:00:00").seconds()}"
+    request = "{each("take scrub key", "chore scrub {window}")}{if is_idle { " idle" } else { "" }}"
+    (reply, _) = tasks.all(
+      () => send_raw("{request}\n"),
+      () => {
+        wait(5s)
+        expect claims().is_empty() == is_idle
+        set_date("01-07T14:00:00")
+      },
+    )
+
+    wait(1s)
+    expect reply == "ok\n" and claims() == [claim_line(:scrub, sender)]
+  })
+}
+
 test "a run that gives up leaves the occurrence for the next, even if its process lives on" {
   with_machine(() => {
     _ = boot_at("01-07T12:00:00")
@@ -1438,10 +1479,10 @@ test "on a full disk no schedule is booked or canceled, but occurrences open and
 }
 
 test "wherever in its saves the daemon is killed, an occurrence starts exactly one job" {
-  with_machine(() => {
+  with_machine(has_own_ids: true, () => {
     first = boot_at("01-08T01:59:58")
     expect_ok("every backup daily 02:00 05:00")
-    jobs = tasks.map_index(3, _ => start_job())
+    jobs = tasks.map_index(3, i => start_job(70 + i))
     main_host().set_disk_fault(:slow(1s))
     wait(1s + 500ms * each(0..12))
     first.signal(:kill)
@@ -1452,20 +1493,18 @@ test "wherever in its saves the daemon is killed, an occurrence starts exactly o
 }
 
 test "whatever fails, runs that act together start one job unless it's reported as unsaved" {
-  with_machine(() => {
+  with_machine(has_own_ids: true, () => {
     first = start_daemon()
-    spawn(sender)
     expect_ok("every backup daily 08:00 10:00")
 
     // A jump of the date may bring another occurrence, and so rightly another job.
     (jobs, was_saved) = simulate(except: [:clock_jump], () => {
-      started = tasks.map_index(2, _ => start_job())
+      started = tasks.map_index(2, i => start_job(70 + i))
       wait(2s)
       (started, not first.stderr().contains("unsaved because"))
     })
 
     first.signal(:kill)
-    spawn(sender)
     _ = start_daemon()
     all = jobs + [start_job()]
     wait(5s)
@@ -1670,9 +1709,8 @@ fn Model.book(edit self, job: Job, pattern: Pattern) {
   @schedules.sort_by(it => it.job.name)
 }
 
-// Opens what's due, and returns the jobs that start.
-fn Model.start_jobs(edit self) -> List<Job> {
-  var started = List<Job>()
+// Opens what's due, and starts or refuses the runs that needn't wait any longer.
+fn Model.start_jobs(edit self) {
   for edit it in @schedules {
     while it.next <= @hour {
       it.is_on_offer = true
@@ -1682,7 +1720,7 @@ fn Model.start_jobs(edit self) -> List<Job> {
 
     if it.is_on_offer and @waiting.find(it.job) is some(at) {
       it.is_on_offer = false
-      started.push(@waiting.remove(at))
+      _ = @waiting.remove(at)
       @exits.push((it.job, got_to_start))
     }
   }
@@ -1692,7 +1730,6 @@ fn Model.start_jobs(edit self) -> List<Job> {
   }
 
   @waiting.retain(job => @schedules.any(it => it.job == job))
-  started
 }
 
 // Each pending window, and the last hour at which a waking would serve it.
@@ -1790,11 +1827,11 @@ fn Model.move_on(edit self) {
 }
 
 fn compare_with_model(steps: List<Step>) {
-  with_machine(() => {
+  with_machine(has_own_ids: true, () => {
     options = "--break-even 90m --resume-time 45s"
     var daemon = start_daemon(options), model = Model {}
-    var runs = List<(Job, HostProcess)>()
-    for pid in [sender, 70, 71] { spawn(pid) }
+    var runs = List<(Job, Int, HostProcess)>(), ended = Set<Int>()
+    for pid in [70, 71] { spawn(pid) }
     wait(500ms)  // An occurrence that ends at 09:00 is over by now.
     for number, step in steps + [:move_on] {
       match step {
@@ -1831,7 +1868,9 @@ fn compare_with_model(steps: List<Step>) {
           if not model.is_disk_full { model.book(job, pattern) }
         }
         :run_on(job) => {
-          runs.push((job, start_command("run --on {job.name} restic")))
+          pid = 100 + number
+          spawn(pid)
+          runs.push((job, pid, start_command("PID={pid} run --on {job.name} restic")))
           model.waiting.push(job)
         }
         :cancel(job) => {
@@ -1867,8 +1906,15 @@ fn compare_with_model(steps: List<Step>) {
 
       model.windows.retain(window => window.1 > model.hour)
       wait(100ms)
-      for job in model.start_jobs() { expect_ok("done {job.name} --pid {sender}") }
-      exits = runs.filter_map(((job, run)) => run.exit_code().map(code => (job.name, code)))
+      model.start_jobs()
+      for (job, pid, run) in runs {
+        if run.exit_code() == got_to_start and not ended.has(pid) {
+          expect_ok("done {job.name} --pid {pid}")
+          ended.add(pid)
+        }
+      }
+
+      exits = runs.filter_map(((job, _, run)) => run.exit_code().map(code => (job.name, code)))
       expect exits.sorted() == model.exits.map(((job, code)) => (job.name, code)).sorted()
 
       if not model.is_disk_full {

@@ -8,14 +8,15 @@ pub const max_request_bytes = 1024
 
 pub type Request = change(Change) | object(Name) | wait(Name) | status | watch
 
-// The requests that edit the ledger.
+// The requests that edit the ledger. A sender that's idle has nothing to do until its turn comes,
+// so it gives up any claim that it has of that name.
 pub type Change =
   | busy(Name, Whose)
   | done(Name, Whose)
   | wake(Name, Span)
-  | chore(Name, Span, given: Second)  // It's in time if its window wasn't over when it was given.
+  | chore(Name, Span, given: Second, is_idle: Bool)  // It's too late if it was over when given.
   | schedule(Name, Recurrence)
-  | job(Name, key: Name)  // This takes an occurrence, and waits if none is on offer.
+  | job(Name, key: Name, is_idle: Bool)  // This takes an occurrence, and waits if none is on offer.
   | cancel(Name)
 
 // The daemon finds the sender and its parent itself, so those are right even for a client in a
@@ -27,6 +28,7 @@ pub data Span { from: Second, until: Second } where from <= until
 pub type Second = Int where 0 <= it <= 253_402_300_799
 
 pub const out_of_range = "a time has to be in the years 1970 to 9999"
+const unknown_request = "unknown request, or the wrong number of words"
 
 // Why a request wasn't carried out.
 pub data Refusal { message: Text }
@@ -56,7 +58,8 @@ pub spec fn Span.is_same_as(self, window: Window) -> Bool {
 // `now` is when the line arrived.
 pub fn Request.parse(line: [u8], now: Moment) -> Request {
   text = line.utf8() else fail Refusal { message: "the request isn't UTF-8" }
-  match text.words().list() {
+  words = text.words().list()
+  match words {
     ["status"] => :status
     ["watch"] => :watch
     ["wait", name] => :wait(parse_name(name))
@@ -66,11 +69,13 @@ pub fn Request.parse(line: [u8], now: Moment) -> Request {
     ["done", name] => :change(:done(parse_name(name), :sender))
     ["done", name, whose] => :change(:done(parse_name(name), parse_whose(whose)))
     ["wake", name, from, until] => :change(:wake(parse_name(name), parse_span(from, until)))
-    ["chore", name, from, until] => {
-      :change(:chore(parse_name(name), parse_span(from, until), now.seconds()))
+    ["chore", name, from, until, "given", given, ..] => {
+      is_idle = parse_idle(words[6..])
+      :change(:chore(parse_name(name), parse_span(from, until), parse_second(given), is_idle))
     }
-    ["chore", name, from, until, "given", given] => {
-      :change(:chore(parse_name(name), parse_span(from, until), parse_second(given)))
+    ["chore", name, from, until, ..] => {
+      is_idle = parse_idle(words[4..])
+      :change(:chore(parse_name(name), parse_span(from, until), now.seconds(), is_idle))
     }
     ["every", name, days, from, until] => {
       :change(
@@ -80,9 +85,18 @@ pub fn Request.parse(line: [u8], now: Moment) -> Request {
     ["every", name, days, from, until, "throughout"] => {
       :change(:schedule(parse_name(name), Recurrence.parse(days, from, until, is_throughout: true)))
     }
-    ["take", name, key] => :change(:job(parse_name(name), parse_name(key)))
+    ["take", name, key, ..] =>
+      :change(:job(parse_name(name), parse_name(key), parse_idle(words[3..])))
     ["cancel", name] => :change(:cancel(parse_name(name)))
-    else => fail Refusal { message: "unknown request, or the wrong number of words" }
+    else => fail Refusal { message: unknown_request }
+  }
+}
+
+fn parse_idle(words: [Str]) -> Bool {
+  match words {
+    [] => false
+    ["idle"] => true
+    else => fail Refusal { message: unknown_request }
   }
 }
 
@@ -116,9 +130,11 @@ pub fn Request.line(self) -> Text {
     :change(:busy(name, whose)) => "busy {name}{whose.suffix()}\n"
     :change(:done(name, whose)) => "done {name}{whose.suffix()}\n"
     :change(:wake(name, span)) => "wake {name} {span.from} {span.until}\n"
-    :change(:chore(name, span, given)) => "chore {name} {span.from} {span.until} given {given}\n"
+    :change(:chore(name, span, given, is_idle)) => {
+      "chore {name} {span.from} {span.until} given {given}{idle_suffix(is_idle)}\n"
+    }
     :change(:schedule(name, recurrence)) => "every {name} {recurrence.words()}\n"
-    :change(:job(name, key)) => "take {name} {key}\n"
+    :change(:job(name, key, is_idle)) => "take {name} {key}{idle_suffix(is_idle)}\n"
     :change(:cancel(name)) => "cancel {name}\n"
   }
 }
@@ -129,4 +145,8 @@ fn Whose.suffix(self) -> Text {
     :parent => " parent"
     :pid(pid) => " {pid}"
   }
+}
+
+fn idle_suffix(is_idle: Bool) -> Str {
+  if is_idle { " idle" } else { "" }
 }

@@ -21,3 +21,9 @@ test "a window that's backward or out of range is refused" {
 test "a chore can't have been given at a time that's out of range" {
   expect read("chore backup 4 5 given {each("-1", "253402300800", "now")}") fails Refusal { .. }
 }
+
+test "the only word that may end a chore or a take is idle" {
+  request = each("chore backup 4 5", "chore backup 4 5 given 3", "take backup key")
+  expect read("{request} idle") != read(request)
+  expect read("{request} {each("busy", "given", "idle idle", "idle given 3")}") fails Refusal { .. }
+}

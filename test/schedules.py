@@ -97,6 +97,11 @@ try:
     listing = ask("status")
     assert listing.count("\nschedule ") == listing.count("\nwindow ") == QUOTA
     assert ask(f"take {long_name(0)} extra") == "error too many clients are waiting\n"
+
+    # One that's turned away gives up nothing, even if it's idle.
+    assert ask(f"busy {long_name(0)}") == "ok\n"
+    assert ask(f"take {long_name(0)} extra idle") == "error too many clients are waiting\n"
+    assert ask(f"done {long_name(0)}") == "ok\n"
     print(f"filling both took {time.monotonic() - began:.2f} s")
 
     began = time.monotonic()
