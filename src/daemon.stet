@@ -191,8 +191,17 @@ fn Daemon.release_idle(edit self, calls: [Call]) {
   claim @phase is :awake(_) or (@phase == old @phase and is_phase_untouched())
   claim keeps(old @ledger, @ledger) and keeps_accepted(@ledger)
 
-  for call in calls {
+  // Those claims go, and no others do.
+  claim every held: Claim {
+    @ledger.claims.has(held) == ((old @ledger).claims.has(held) and not is_given_up(held, calls))
+  }
+
+  for at, call in calls {
     invariant keeps(old @ledger, @ledger) and keeps_accepted(@ledger)
+    invariant every held: Claim {
+      @ledger.claims.has(held)
+        == ((old @ledger).claims.has(held) and not is_given_up(held, calls[..at]))
+    }
 
     :change(:job(name, _, true)) = call.request else continue
     if call.sender is some(pid) and @ledger.has_claim(name, pid) {

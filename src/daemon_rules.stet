@@ -78,6 +78,15 @@ spec fn was_tried(call: Call) -> Bool {
   }
 }
 
+// Its process has asked for an occurrence of the claim's name, and is idle until it gets one.
+spec fn is_given_up(held: Claim, calls: [Call]) -> Bool {
+  any call in calls {
+    call.request is :change(:job(name, _, true))
+      and name == held.name
+      and call.sender == held.owner.pid
+  }
+}
+
 spec fn has_live_owners(ledger: Ledger) -> Bool {
   (every held in ledger.claims { processes.is_dead(held.owner) returned false })
     and every booking in ledger.bookings {

@@ -1657,7 +1657,7 @@ type Step =
   | die(Worker)
   | wake(Job, opens_in: Hours, length: Hours)
   | every(Job, Pattern)
-  | run_on(Job)
+  | run_on(Job, was_busy: Bool)  // It may be a job that has a claim of that name already.
   | cancel(Job)
   | restart
   | restart_two_days_later
@@ -1867,9 +1867,15 @@ fn compare_with_model(steps: List<Step>) {
           expect exit_code == if model.is_disk_full { 1 } else { 0 }
           if not model.is_disk_full { model.book(job, pattern) }
         }
-        :run_on(job) => {
+        :run_on(job, was_busy) => {
           pid = 100 + number
           spawn(pid)
+
+          // A run that's to be refused would keep the claim, and any other gives it up or uses it.
+          if was_busy and model.schedules.any(it => it.job == job) {
+            expect_ok("busy {job.name} --pid {pid}")
+          }
+
           runs.push((job, pid, start_command("PID={pid} run --on {job.name} restic")))
           model.waiting.push(job)
         }
@@ -1949,7 +1955,8 @@ test "the daemon agrees with a plain model when jobs wait for two schedules" (
   steps: Steps,
 ) {
   compare_with_model(
-    [:every(:film, film), :every(:scrub, scrub), :run_on(:film), :run_on(:film)] + steps
+    [:every(:film, film), :every(:scrub, scrub), :run_on(:film, false), :run_on(:film, true)]
+      + steps
   )
 }
 
