@@ -1,7 +1,7 @@
 # Notes
 
 ## Open questions
-None.
+- Should a claim that someone makes for a waiting `run`, by `busy NAME --pid`, keep the server awake if it has that `run`'s own name? The ticket only has a `run` give up a claim "from before", so this one is kept, as rule 1 asks.
 
 ## Rules that must always hold
 1. The server is never put to sleep under a running program's claim, unless that program gave it up. That holds even if the claim was only made during the final warning, and whether or not the disk works.
@@ -9,7 +9,7 @@ None.
 3. Chores share wakings: no plan with fewer wakings would serve every pending window and occurrence. A longest sleep's extra alarms aren't part of the plan.
 4. The server isn't put to sleep for less than the break-even time, and `status` says when that's why it's awake.
 5. Clients get the whole warning before each sleep, and any of them can call it off.
-6. The server does sleep when nothing needs it, even on a full disk. A program that has died doesn't keep it awake, and nor does a `run` that's only waiting, even if its process had a claim of the same name.
+6. The server does sleep when nothing needs it, even on a full disk. A program that has died doesn't keep it awake, and nor does a `run` that's only waiting, even if its process had a claim of the same name before.
 7. A claim, a window or a schedule that was accepted isn't forgotten when the daemon restarts. The one exception is that a claim or a release may be lost while `status` has an `unsaved` line.
 8. The server is never put to sleep during an occurrence that's `--throughout`, even after a reboot.
 9. Each occurrence opens once and starts one job at most. The exceptions are a restart while `status` has an `unsaved` line, and a date that's set to over two days before the latest occurrence's start.

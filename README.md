@@ -147,19 +147,20 @@ They also take the times of windows and occurrences as given. **Turning days and
 **Staying awake.**
 - The daemon only decides to stay awake for a claim, a `--throughout` occurrence, the linger time, or a gap that's too short, measured to the second. The reason that it records is one that applies.
 - It follows its decision, and only lets a warning run over while clients may have sent more.
-- Before it decides, it looks for dead processes if that check is due. A process is dead just if the kernel says that it's gone or that its ID has been reused. It then loses its claims and chores.
+- Before it decides, it looks for dead processes if that check is due. A process is dead just if the kernel's last answer is that it's gone or that its ID has been reused. It then loses its claims and chores. A process can seem to be gone for an instant as one of its threads calls `exec`, so it takes five such answers in a row. That this is enough is only tested.
 - That the server does get to sleep is only tested. The proofs don't say that only the listed events start the linger time, or that the daemon checks and acts on time.
 
 **Requests.**
-- A change is only answered `ok` once it has been made, with the name, times and process that it asked for. Nothing else changes, so `done` leaves other processes' claims alone.
+- A change is only answered `ok` once it has been made, with the name, times and process that it asked for. An `idle` chore also takes away its process's claim of that name. Nothing else changes, so `done` leaves other processes' claims alone. Which process the `done` command asks for is only tested.
 - A window, a chore, a schedule or a cancel has been saved by then. For a claim, a release or a `take`, a save has been tried, and a failing disk neither refuses it nor starts the linger time.
-- A change that's refused alters nothing that the running daemon holds.
-- Once the daemon takes up a change and finds its process, it only refuses it for the disk, a full quota, a window that's over, a second chore of one name, or having nothing to release, take or cancel. Getting that far is only tested: a client is also refused if it hangs up while it waits, or if 1,000 others are waiting.
+- A change that's refused alters nothing that the running daemon holds, apart from the claim that an `idle` `take` gave up while it waited.
+- Such a `take` gives up its process's claim of that name, and no other. That this happens just when it starts to wait, and that a waiting `run` says it's `idle`, are only tested.
+- Once the daemon takes up a change and finds its process, it only refuses it for the disk, a full quota, a plain window that's over, a chore that was over when it was given, a second chore of one name, or having nothing to release, take or cancel. Telling when a chore was given is only tested, and so is getting that far: a client is also refused if it hangs up while it waits, or if 1,000 others are waiting.
 - The quotas of claims, windows and schedules are kept, and no process can book a second pending chore of one name.
 - `run` only starts its program once the daemon has answered `ok`, and a chore never starts before its window. `wait` is only answered `ok` while the process holds a claim of that name.
 
 **The running daemon forgets nothing** that it has loaded or accepted.
-- A claim only goes if it's released, or its process is found dead.
+- A claim only goes if it's released or given up, or its process is found dead.
 - A window only goes if it's canceled or has opened. A chore also goes if its process is found dead, and otherwise becomes that process's claim as it opens.
 - A schedule only goes if it's canceled or replaced. Its offer only goes with it, or when it's taken.
 
@@ -177,6 +178,6 @@ They also take the times of windows and occurrences as given. **Turning days and
 - Trying a failed save again, undoing one that half failed, and what the disk keeps through a crash, are only tested.
 
 ## What's only tested
-The socket, its protocol and its limits on clients, the command line, how a client reads its answer, finding a request's process, what `status` prints, running the sleep command with the alarm as its argument, telling when it has ended, and killing what it left. src/main.tests runs the program on a simulated machine, against a plain model and with crashes and disk faults. The scripts in test/ use real processes and signals, fill every quota and connection, run jobs on schedules, make every write fail, and stall the daemon as a warning starts or ends and during a sleep. No test suspends a machine.
+The socket, its protocol and its limits on clients, the command line, how a client reads its answer, finding a request's process, what `status` prints, running the sleep command with the alarm as its argument, telling when it has ended, and killing what it left. src/main.tests runs the program on a simulated machine, against a plain model and with crashes and disk faults. The scripts in test/ use real processes and signals, fill every quota and connection, run jobs on schedules, jobs that book their next run and one that calls `exec` from a thread, call `done` from real shells, make every write fail, and stall the daemon as a warning starts or ends and during a sleep. No test suspends a machine.
 
 Names, process IDs, times and the options' ranges are checked at run time as they're read. So is the state file, except that its times may be of any year.

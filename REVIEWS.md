@@ -1,5 +1,7 @@
 # Reviews
 
+The three bugs below have since been fixed. README.md and NOTES.md have the owner's answers to questions 1 and 2 of the later review, and 1 to 3 of the earlier.
+
 ## 2027-01-07, of 70d27b5
 A second look, where the review below didn't go. The code is the same, so its bug is still open. I ran the built program, and no machine was suspended.
 
