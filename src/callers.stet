@@ -29,7 +29,8 @@ pub type Callers {
   connection_count: Int = 0,
   open_count: Int = 0,
   arrivals: Map<CallId, Arrival> = Map(),
-  pub readonly calls: List<Call> = [],  // oldest first
+  pub readonly calls: List<Call> = [],          // oldest first
+  pub readonly newly_waiting: List<Call> = [],  // as of the last `trim`
   watchers: List<CallId> = [],
   hung_up: List<CallId> = [],
 }
@@ -152,17 +153,15 @@ pub fn Callers.refuse_hung_up(edit self) {
   for id in replace(edit @hung_up, []) { @refuse(id, "the client hung up before its answer") }
 }
 
-// Refuses the calls that couldn't be answered at once and mustn't go on waiting. Returns those
-// that start to wait now.
-pub fn Callers.trim(edit self) -> List<Call> {
+// Refuses the calls that couldn't be answered at once and mustn't go on waiting.
+pub fn Callers.trim(edit self) {
   @refuse_hung_up()
   while @calls.size > max_waiting_calls {
     @refuse(@calls[@calls.size - 1].id, "too many clients are waiting")
   }
 
-  newcomers = @calls.filter(call => not call.is_waiting)
+  @newly_waiting = @calls.filter(call => not call.is_waiting)
   for edit call in @calls { call.is_waiting = true }
-  newcomers
 }
 
 // Sends `first_line`, and from then on each line that's broadcast.

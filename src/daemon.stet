@@ -181,35 +181,7 @@ fn Daemon.take_turn(edit self) {
   }
 
   @answer_questions()
-  started_waiting = @callers.trim()
-  if @phase is not :sleeping(_) { @release_idle(started_waiting) }
-}
-
-// An idle client gives up its claim once it's sure to wait for an offer, and not to be refused.
-fn Daemon.release_idle(edit self, calls: [Call]) {
-  proved require @phase is not :sleeping(_)
-  claim @phase is :awake(_) or (@phase == old @phase and is_phase_untouched())
-  claim keeps(old @ledger, @ledger) and keeps_accepted(@ledger)
-
-  // Those claims go, and no others do.
-  claim every held: Claim {
-    @ledger.claims.has(held) == ((old @ledger).claims.has(held) and not is_given_up(held, calls))
-  }
-
-  for at, call in calls {
-    invariant keeps(old @ledger, @ledger) and keeps_accepted(@ledger)
-    invariant every held: Claim {
-      @ledger.claims.has(held)
-        == ((old @ledger).claims.has(held) and not is_given_up(held, calls[..at]))
-    }
-
-    :change(:job(name, _, true)) = call.request else continue
-    if call.sender is some(pid) and @ledger.has_claim(name, pid) {
-      _ = @make_change(:done(name, :sender), pid) catch Refusal(_) {
-        panic("a claim that's held can be released")
-      }
-    }
-  }
+  @callers.trim()
 }
 
 // Waits for something to happen, or for the next whole second. Reading the date that often
@@ -266,6 +238,8 @@ fn Daemon.update_ledger(edit self) {
   claim @phase is :awake(_) or (@phase == old @phase and is_phase_untouched())
   claim keeps(old @ledger, @ledger) and keeps_accepted(@ledger)
 
+  // This comes first, so that it can't release a claim that's made in this turn.
+  @release_idle(copy @callers.newly_waiting)
   @take_requests()
   @drop_dead()
   prove keeps(old @ledger, @ledger)
@@ -273,6 +247,33 @@ fn Daemon.update_ledger(edit self) {
   @serve_due()
   @advance_schedules()
   @start_jobs()
+}
+
+// An idle client gives up its claim once it has been left to wait for an offer, and not refused.
+fn Daemon.release_idle(edit self, calls: [Call]) {
+  proved require @phase is not :sleeping(_)
+  claim @phase is :awake(_) or (@phase == old @phase and is_phase_untouched())
+  claim keeps(old @ledger, @ledger) and keeps_accepted(@ledger)
+
+  // Those claims go, and no others do.
+  claim every held: Claim {
+    @ledger.claims.has(held) == ((old @ledger).claims.has(held) and not is_given_up(held, calls))
+  }
+
+  for at, call in calls {
+    invariant keeps(old @ledger, @ledger) and keeps_accepted(@ledger)
+    invariant every held: Claim {
+      @ledger.claims.has(held)
+        == ((old @ledger).claims.has(held) and not is_given_up(held, calls[..at]))
+    }
+
+    :change(:job(name, _, true)) = call.request else continue
+    if call.sender is some(pid) and @ledger.has_claim(name, pid) {
+      _ = @make_change(:done(name, :sender), pid) catch Refusal(_) {
+        panic("a claim that's held can be released")
+      }
+    }
+  }
 }
 
 fn Daemon.take_requests(edit self) {
