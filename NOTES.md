@@ -1,8 +1,5 @@
 # Notes
 
-## Open questions
-- Should a claim that someone makes for a waiting `run`, by `busy NAME --pid`, keep the server awake if it has that `run`'s own name? The ticket only has a `run` give up a claim "from before", so this one is kept, as rule 1 asks.
-
 ## Rules that must always hold
 1. The server is never put to sleep under a running program's claim, unless that program gave it up. That holds even if the claim was only made during the final warning, and whether or not the disk works.
 2. Every pending window has a planned waking in it, and the server is never put to sleep without an alarm that's early enough for all of them. Each schedule's next occurrence is a pending window.

@@ -38,7 +38,7 @@ Without `--pid`, `busy` claims for its parent, and `done` releases its own proce
 
 A job may book its next run by ending with `exec bedtime run --on NAME "$0"`, or the same with `--between`. If that `run` has to wait, it gives up the claim of its own name that its process held, and holds it again when its program starts. Claims of other names stay, and a `run` that's refused gives up nothing.
 
-A time is `now`, `+90m`, `2027-03-01T02:30:00Z`, or a local time of day such as `02:30`, which means the next one. If FROM and UNTIL are both times of day, the end is on the next date if UNTIL is earlier on the clock than FROM, and otherwise on the same date, even when the clocks change. The exit code is 1 if a request is refused, 2 for a wrong command line, 3 if the daemon doesn't answer, and 127 if `run` can't start its program.
+A time is `now`, `+90m`, `2027-03-01T02:30:00Z`, or a local time of day such as `02:30`, which means the next one. If FROM and UNTIL are both times of day, the end is on the next date if UNTIL is earlier on the clock than FROM, and otherwise on the same date, even when the clocks change. The exit code is 1 if a request is refused, 2 for a wrong command line, 3 if the daemon doesn't answer, and 127 if `run` can't start its program. Unlike a shell, `run` doesn't start a script that has no `#!` line.
 
 ```sh
 # Back up every night, at a time when the machine is awake anyway if there is one.
@@ -65,6 +65,8 @@ The latest occurrence to have opened is on offer, even after its end, until it's
 An occurrence opens once and starts one job at most, with two limits:
 - If the date is set to over two days before the latest one's start, the schedule goes on from the new date, so those days come round again.
 - On a full disk, occurrences still open and are taken. A restart while `status` says `unsaved` may repeat that.
+
+A date that's briefly set ahead uses up the windows and occurrences that it reaches.
 
 ## The daemon
 | Option of `serve` | Default | Meaning |
