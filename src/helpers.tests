@@ -1,4 +1,4 @@
-// What the tests of times and schedules share.
+// The times and time zones that the tests share.
 import time
 import zone { Zone }
 
@@ -16,6 +16,15 @@ pub fn Place.zone(self) -> Zone { zone.parse_posix(@rule) else panic("it's a val
 pub fn berlin() -> Zone { Place.berlin.zone() }
 
 pub fn moment_at(timestamp: Str) -> Moment { time.parse(timestamp) else panic("it's a timestamp") }
+
+// A time in 2027 and in UTC, written as "01-07T12:00:00".
+pub fn utc(time: Str) -> Moment { moment_at("2027-{time}Z") }
+
+// The same, as the protocol and the sleep command have it.
+pub fn unix_time(time: Str) -> Text { "{utc(time).seconds()}" }
+
+// For the tests that don't care about the date.
+pub fn hour(number: Int) -> Moment { Moment.epoch() + 1h * number }
 
 // The moment at which its clocks go forward or back in 2027.
 pub fn Place.change(self, is_autumn: Bool) -> Moment {

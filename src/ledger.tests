@@ -1,7 +1,7 @@
+import ./helpers { hour }
+
 const ann = Owner { pid: 10, start_time: 1 }
 const bob = Owner { pid: 11, start_time: 1 }
-
-fn hour(n: Int) -> Moment { Moment.epoch() + 1h * n }
 
 fn booking(name: Name, from: Int, until: Int, owner: Owner? = none) -> Booking {
   Booking { name, window: Window { from: hour(from), until: hour(until) }, owner }

@@ -1,100 +1,20 @@
 // These tests run the real main on a simulated machine, whose date starts at 2027-03-01 09:00 UTC.
 import exec { Script }
-import net
 import tasks
 import time
 import unix
 import zone
-import ./helpers { Place, moment_at }
-import ./senders
+import ./helpers { berlin, unix_time, utc }
+import ./machine {
+  alarms, boot_at, boot_id_file, claims, end_job, end_process, expect_ok, expect_sleep, claim_line,
+  got_to_start, has_failed, has_started, in_berlin, is_unsaved, machine_date, openings, send_raw,
+  sender, set_date, sleep_until, spawn, start_daemon, start_job, status, wake_at, with_machine,
+}
 import server/scenarios {
   CommandResult, HostProcess, becomes_true, main_host, run_command, start_command, wait,
 }
 
 with scenarios
-
-const boot_id_file = "/proc/sys/kernel/random/boot_id"
-
-// The process that the simulated kernel gives as every request's sender.
-const sender = 2
-
-// What `run` exits with when it tries to start its program, since this machine doesn't have it.
-const got_to_start = 127
-
-// With `has_own_ids`, a command is the process that's named by a `PID=70` before it, if there's
-// one.
-fn with_machine(has_own_ids: Bool = false, scene: fn()) {
-  scenarios.run(
-    () => if has_own_ids { senders.main_with_own_id(sender) } else { main() },
-    autostart: false,
-    settings: ["BEDTIME_SOCKET=socket"],
-    files: [(boot_id_file, "first\n")],
-    other_programs: _ => main(),
-    () => {
-      Exec.register("suspend", Script { steps: [:sleep(20s)] })
-      scene()
-    },
-  )
-}
-
-// Left alone, the daemon warns after 10 s and sleeps after 15 s.
-fn start_daemon(options: Str = "") -> HostProcess {
-  daemon = start_command(
-    "serve --sleep suspend --state state --linger 10s --warning 5s --sleep-timeout 1m {options}"
-  )
-  wait(500ms)
-  daemon
-}
-
-fn status() -> Text { run_command("status").stdout }
-
-fn is_unsaved() -> Bool { status().contains("\nunsaved because ") }
-
-// Sends bytes as a client of another's making would, and returns the reply.
-fn send_raw(bytes: [u8], later: [u8] = [], pause: Duration = 1s) -> Text {
-  main_host().run_function(() => {
-    {
-      connection = net.connect_at("socket")
-      connection.add(bytes)
-      if not later.is_empty() {
-        _ = tasks.sleep(pause)
-        connection.add(later)
-      }
-
-      (connection.next() else []).utf8_lossy()
-    } catch e {
-      panic("{e}")
-    }
-  })
-}
-
-// Plays a process that starts now.
-fn spawn(pid: Int, start_time: Int = 1, parent: Int = 1) {
-  Machine.processes[pid] = unix.ProcessInfo { name: "job", parent, memory: none, start_time }
-}
-
-fn end_process(pid: Int) { Machine.processes.swap_remove(pid) }
-
-// The Unix time of a time of day on the first day, as the sleep command is given it.
-fn unix_time(time_of_day: Str) -> Text {
-  moment = time.parse("2027-03-01T{time_of_day}Z") else panic("it's a time of day")
-  "{moment.seconds()}"
-}
-
-// Waits for the sleep command to start, and has the date be this when it ends.
-fn sleep_until(time_of_day: Str) {
-  expect becomes_true(15m, () => status().starts_with("sleeping"))
-  moment = time.parse("2027-03-01T{time_of_day}Z") else panic("it's a time of day")
-  main_host().move_clock(moment - main_host().run_function(() => Clock.now()) - 20s)
-  wait(21s)
-}
-
-fn expect_ok(arguments: Str) { expect run_command(arguments) == CommandResult {} }
-
-// What the sleep command has been given so far.
-fn alarms() -> List<Text> {
-  Exec.calls.filter(words => words[0] == "suspend").map(words => words[1])
-}
 
 test "an idle machine sleeps after its warning, and again after it's woken" {
   with_machine(() => {
@@ -120,9 +40,9 @@ test "an idle machine sleeps after its warning, and again after it's woken" {
 test "by default it lingers for 2 minutes, warns for 30 s, and gives the command 5 minutes" {
   with_machine(() => {
     Exec.register("suspend", Script { steps: [:sleep(24h)] })
-    _ = start_command("serve --sleep suspend --state state")
+    _ = start_daemon(timing: "")
     for (time, phase) in [
-      (119s, "awake"),
+      (118500ms, "awake"),
       (2s, "warning"),
       (28s, "warning"),
       (2s, "sleeping"),
@@ -188,7 +108,7 @@ test "a longest sleep may be just a second more than the break-even time" {
   with_machine(() => {
     _ = start_daemon("--longest-sleep 10m1s")
     wait(16s)
-    expect alarms() == [unix_time("09:10:16")]
+    expect alarms() == [unix_time("03-01T09:10:16")]
   })
 }
 
@@ -281,7 +201,10 @@ test "wherever a live process briefly seems to be missing, it's refused nothing 
     spawn(70)
     spawn(sender, parent: 70)
     expect_ok("every backup daily 08:00 10:00")
-    for request in ["busy film", "chore scrub {unix_time("11:00:00")} {unix_time("12:00:00")}"] {
+    for request in [
+      "busy film",
+      "chore scrub {unix_time("03-01T11:00:00")} {unix_time("03-01T12:00:00")}",
+    ] {
       expect send_raw("{request}\n") == "ok\n"
     }
 
@@ -296,7 +219,7 @@ test "wherever a live process briefly seems to be missing, it's refused nothing 
     }
 
     wait(30s)
-    expect claims().has(claim_line(:film, sender)) and status().contains("\nwindow scrub ")
+    expect claims().has(claim_line("film", sender)) and status().contains("\nwindow scrub ")
     expect alarms() == []
 
     // A real death is noticed as soon as ever.
@@ -441,12 +364,6 @@ test "a claim needs a running process, and only that process's can be released" 
   })
 }
 
-fn claims() -> List<Text> {
-  status().lines().filter(line => line.starts_with("claim ")).map(line => "{line}")
-}
-
-fn claim_line(job: Job, pid: Int) -> Text { "claim {job.name} by process {pid}" }
-
 table Relative | pid: Int {
   itself       | sender
   parent       | 70
@@ -470,7 +387,7 @@ test "whoever holds what, done releases its own process's claim, or else its par
     for relative in [Relative.itself, :parent] {
       if held.has((:film, relative)) and not (relative is :parent and is_orphan) {
         expect_ok("done film")
-        left.retain(line => line != claim_line(:film, relative.pid))
+        left.retain(line => line != claim_line("film", relative.pid))
         expect claims() == left
       }
     }
@@ -506,29 +423,30 @@ test "overlapping windows share a waking, and the machine sleeps from one waking
       window film from 2027-03-01T20:00:00+00:00 until 2027-03-01T20:00:00+00:00
 
       """
-    sleep_until("11:59:40")
-    sleep_until("19:59:40")
-    wait(40s)
-    expect alarms() == [unix_time("11:59:30"), unix_time("19:59:30"), "none"]
+    for alarm in ["03-01T11:59:30", "03-01T19:59:30"] { sleep_until(alarm, daemon) }
+    wait(15s)
+    expect alarms() == [unix_time("03-01T11:59:30"), unix_time("03-01T19:59:30"), "none"]
     expect daemon.stderr().count("\ndue ") == 3
   })
 }
 
 test "a chore waits through a sleep, and then keeps the machine awake until it dies" {
   with_machine(() => {
-    _ = start_daemon()
+    daemon = start_daemon()
     spawn(sender)
-    expect send_raw("chore scrub {unix_time("11:00:00")} {unix_time("12:00:00")}\n") == "ok\n"
+    expect send_raw("chore scrub {unix_time("03-01T11:00:00")} {unix_time("03-01T12:00:00")}\n")
+      == "ok\n"
     expect status().ends_with("until 2027-03-01T12:00:00+00:00 for process {sender}\n")
-    sleep_until("10:59:58")
+    _ = expect_sleep("03-01T10:59:30")
+    wake_at("03-01T10:59:58", daemon)
     expect send_raw("wait scrub\n") == "ok\n"
-    expect main_host().run_function(() => Clock.now()) >= at_hour(11)
+    expect machine_date() >= utc("03-01T11:00:00")
     wait(1m)
     expect status() == "awake because scrub is busy\nclaim scrub by process {sender}\n"
 
     end_process(sender)
     wait(7s)
-    expect alarms() == [unix_time("10:59:30"), "none"]
+    expect alarms() == [unix_time("03-01T10:59:30"), "none"]
     expect send_raw("wait scrub\n") == "error the chore scrub was canceled, or never booked\n"
   })
 }
@@ -553,15 +471,15 @@ test "a second chore of one name is refused, so it can't hold up the first" {
   with_machine(() => {
     _ = start_daemon()
     spawn(sender)
-    sooner = "{unix_time("09:00:02")} {unix_time("09:00:04")}"
-    later = "{unix_time("09:00:09")} {unix_time("09:00:11")}"
+    sooner = "{unix_time("03-01T09:00:02")} {unix_time("03-01T09:00:04")}"
+    later = "{unix_time("03-01T09:00:09")} {unix_time("03-01T09:00:11")}"
     for _ in 0..2 { expect send_raw("chore a {sooner}\n") == "ok\n" }
     expect send_raw("chore a {later}\n") == "error this process already has a chore named a\n"
     for request in ["chore b {later}", "wake a {later}", "wait a"] {
       expect send_raw("{request}\n") == "ok\n"
     }
 
-    expect main_host().run_function(() => Clock.now()).round_down(1s) == at_hour(9) + 2s
+    expect machine_date().round_down(1s) == utc("03-01T09:00:02")
 
     // The name is free again once its chore has opened.
     expect send_raw("chore a {later}\n") == "ok\n"
@@ -582,7 +500,8 @@ test "a state file that holds two chores of one name still loads, with both" {
         """,
     )
     _ = start_daemon()
-    expect send_raw("chore a {unix_time("13:00:00")} {unix_time("14:00:00")}\n") == "ok\n"
+    expect send_raw("chore a {unix_time("03-01T13:00:00")} {unix_time("03-01T14:00:00")}\n")
+      == "ok\n"
     expect status().count("\nwindow a ") == 2
   })
 }
@@ -712,7 +631,7 @@ test "the alarm allows for windows that are booked and canceled in the warning" 
     expect_ok("cancel early")
     expect run_command("cancel early").exit_code == 1
     wait(3s)
-    expect alarms() == [unix_time("10:59:30")]
+    expect alarms() == [unix_time("03-01T10:59:30")]
   })
 }
 
@@ -720,7 +639,8 @@ test "a window that the machine overslept is reported as late, and one that's ov
   with_machine(() => {
     daemon = start_daemon()
     expect_ok("wake backup 11:00 12:00")
-    sleep_until("13:00:00")
+    _ = expect_sleep("03-01T10:59:30")
+    wake_at("03-01T13:00:00", daemon)
     expect daemon.stderr().contains("\nlate backup from")
     expect run_command("wake backup 2027-03-01T11:00:00Z 12:00")
       == CommandResult { exit_code: 1, stderr: "bedtime: the window is already over\n" }
@@ -758,7 +678,7 @@ test "claims and windows outlast the daemon, and only windows outlast a reboot" 
     spawn(70)
     _ = start_daemon()
     wait(16s)
-    expect alarms() == [unix_time("10:59:30")]
+    expect alarms() == [unix_time("03-01T10:59:30")]
   })
 }
 
@@ -960,46 +880,9 @@ test "a watcher learns that the daemon has gone" {
   })
 }
 
-// The tests of schedules set the date for themselves, and give the daemon its default options.
-// They write a time in 2027 as "01-07T12:00:00", in UTC.
-fn utc(time: Str) -> Moment { moment_at("2027-{time}Z") }
-
-const in_berlin: Text = "TZ={Place.berlin.rule}"
-
-fn machine_date() -> Moment { main_host().run_function(() => Clock.now()) }
-
-fn set_date(time: Str) { main_host().move_clock(utc(time) - machine_date()) }
-
-// Cuts the power, and starts the daemon in a new boot at this time.
-fn boot_at(time: Str, variables: Str = "", options: Str = "") -> HostProcess {
-  main_host().power_loss()
-  main_host().write_file(boot_id_file, "{time}\n")
-  set_date(time)
-  spawn(sender)
-  daemon = start_command("{variables} serve --sleep suspend --state state {options}")
-  wait(500ms)
-  daemon
-}
-
-// Waits for the next sleep, checks its alarm, and wakes the machine by it.
-fn expect_sleep_until(alarm: Str) {
-  expect becomes_true(4m, () => status().starts_with("sleeping"))
-  wait(1s)
-  expect alarms().last() == "{utc(alarm).seconds()}"
-  set_date(alarm)
-  wait(35s)
-}
-
-fn openings(daemon: HostProcess) -> List<Text> {
-  daemon.stderr()
-    .lines()
-    .filter(line => line.starts_with("due ") or line.starts_with("late "))
-    .map(line => "{line}")
-}
-
 test "schedules share wakings with windows, and go on through a reboot" {
   with_machine(() => {
-    _ = boot_at("01-07T12:00:00")
+    first = boot_at("01-07T12:00:00")
     expect_ok("every scrub sun 04:00 09:00")
     expect_ok("every backup daily 02:00 05:00")
     expect_ok("wake update 2027-01-08T03:00:00Z 2027-01-08T06:00:00Z")
@@ -1014,10 +897,10 @@ test "schedules share wakings with windows, and go on through a reboot" {
       window scrub from 2027-01-10T04:00:00+00:00 until 2027-01-10T09:00:00+00:00
 
       """
-    expect_sleep_until("01-08T02:59:30")
+    sleep_until("01-08T02:59:30", first)
     daemon = boot_at("01-08T03:01:00")
     for alarm in ["01-09T01:59:30", "01-10T03:59:30", "01-11T01:59:30"] {
-      expect_sleep_until(alarm)
+      sleep_until(alarm, daemon)
     }
 
     expect openings(daemon) == [
@@ -1054,13 +937,13 @@ test "a schedule that makes no sense is refused" {
 
 test "a schedule keeps to the daemon's zone as its clocks change" {
   with_machine(() => {
-    _ = boot_at("03-27T12:00:00", in_berlin)
+    _ = boot_at("03-27T12:00:00", variables: in_berlin)
     expect_ok("every x daily 02:30 02:45")
     expect status().ends_with("x from 2027-03-28T03:00:00+02:00 until 2027-03-28T03:00:00+02:00\n")
-    daemon = boot_at("10-31T00:30:00", in_berlin)
+    daemon = boot_at("10-31T00:30:00", variables: in_berlin)
     expect openings(daemon)
       == ["due x from 2027-10-31T02:30:00+02:00 until 2027-10-31T02:45:00+02:00"]
-    expect_sleep_until("11-01T01:29:30")
+    _ = expect_sleep("11-01T01:29:30", berlin())
   })
 }
 
@@ -1075,7 +958,7 @@ test "a schedule and a window of the same times keep their day when the clocks c
     ("10-30", "02:15 02:45", "10-31T02:15:00+02:00", "10-31T02:45:00+02:00"),
   )
   with_machine(() => {
-    _ = boot_at("{day_before}T11:00:00", in_berlin)
+    _ = boot_at("{day_before}T11:00:00", variables: in_berlin)
     for request in ["every up daily {times}", "wake w {times}"] {
       expect_ok("{in_berlin} {request}")
     }
@@ -1095,7 +978,7 @@ test "after a timestamp, an end that the clocks skip only counts if they haven't
     ("10-31T02:30:00+02:00", "02:00", "10-31T02:00:00+01:00"),
   )
   with_machine(() => {
-    _ = boot_at("01-07T12:00:00", in_berlin)
+    _ = boot_at("01-07T12:00:00", variables: in_berlin)
     expect_ok("{in_berlin} wake w 2027-{from} {until}")
     expect status().ends_with("\nwindow w from 2027-{from} until 2027-{end}\n")
   })
@@ -1117,8 +1000,7 @@ test "an occurrence that was saved with the wrong end gets the right one after a
         """,
     )
     set_date("03-27T12:00:00")
-    _ = start_command("{in_berlin} serve --sleep suspend --state state")
-    wait(1s)
+    _ = start_daemon(variables: in_berlin, timing: "")
     expect status().ends_with("up from 2027-03-28T03:00:00+02:00 until 2027-03-29T02:00:00+02:00\n")
     set_date("03-28T12:00:00")
     wait(4m)
@@ -1142,9 +1024,9 @@ test "a throughout schedule keeps the machine awake to its end, even after a reb
     expect status() == before
     wait(200ms)
     expect status().starts_with("warning") and alarms() == []
-    expect_sleep_until("01-09T17:59:30")
+    sleep_until("01-09T17:59:30", daemon)
     set_date("01-10T00:59:00")
-    expect_sleep_until("01-15T17:59:30")
+    sleep_until("01-15T17:59:30", daemon)
   })
 }
 
@@ -1162,7 +1044,7 @@ test "canceling a throughout schedule starts the warning at once" {
 
 test "a throughout occurrence is planned as its first moment alone" {
   with_machine(() => {
-    _ = boot_at("01-07T12:00:00")
+    daemon = boot_at("01-07T12:00:00")
     expect_ok("every films daily 18:00 23:00 --throughout")
     expect_ok("wake a 16:00 20:00")
     a = "window a from 2027-01-07T16:00:00+00:00 until 2027-01-07T20:00:00+00:00"
@@ -1177,10 +1059,10 @@ test "a throughout occurrence is planned as its first moment alone" {
     if each(true, false) {
       expect_ok("wake c 15:00 17:00")
       expect status().lines()[2..] == [at_16, c, a, at_18, films, at_19, b]
-      expect_sleep_until("01-07T15:59:30")
+      sleep_until("01-07T15:59:30", daemon)
     }
 
-    expect_sleep_until("01-07T17:59:30")
+    sleep_until("01-07T17:59:30", daemon)
     slept = alarms()
     for time in ["18:10", "18:58", "22:55"] {
       set_date("01-07T{time}:00")
@@ -1188,7 +1070,7 @@ test "a throughout occurrence is planned as its first moment alone" {
       expect status().starts_with("awake because films is scheduled") and alarms() == slept
     }
 
-    expect_sleep_until("01-08T17:59:30")
+    sleep_until("01-08T17:59:30", daemon)
   })
 }
 
@@ -1238,30 +1120,12 @@ test "over the socket, an occurrence is taken once, and only a repeat of that re
   })
 }
 
-// Starts a `run --on backup`, and gives it time to reach the daemon.
-fn start_job(pid: Int = sender) -> HostProcess {
-  spawn(pid)
-  job = start_command("PID={pid} run --on backup restic")
-  wait(100ms)
-  job
-}
-
-fn has_failed(job: HostProcess) -> Bool { job.exit_code() is some(code) and code != got_to_start }
-
-fn has_started(job: HostProcess) -> Bool {
-  expect not has_failed(job)
-  job.exit_code() is not none
-}
-
-// A simulated process outlives its program, so this stands for the job's exit.
-fn end_job(pid: Int = sender) { expect_ok("done backup --pid {pid}") }
-
 test "a night's job runs once, whatever the reboots and however many wait" {
   loops = each(1, 2)
   with_machine(has_own_ids: true, () => {
     _ = boot_at("01-07T12:00:00")
     expect_ok("every backup daily 02:00 05:00")
-    _ = boot_at("01-08T02:10:00")
+    var daemon = boot_at("01-08T02:10:00")
     expect_ok("every backup daily 02:00 05:00")
     var jobs = tasks.map_index(loops, i => (70 + i, start_job(70 + i)))
     [(first, _)] = jobs.filter(it => has_started(it.1)) else panic("just one job starts")
@@ -1269,14 +1133,14 @@ test "a night's job runs once, whatever the reboots and however many wait" {
     end_job(first)
     jobs = jobs.filter(it => not has_started(it.1)) + [(80, start_job(80))]
     if each(true, false) {
-      _ = boot_at("01-08T02:11:00")
+      daemon = boot_at("01-08T02:11:00")
       expect_ok("every backup daily 02:00 05:00")
       jobs = List.filled_by(loops, i => (70 + i, start_job(70 + i)))
     }
 
     for night, (pid, job) in jobs {
       expect jobs.count(it => has_started(it.1)) == night
-      expect_sleep_until("01-{(9 + night).zero_pad(2)}T01:59:30")
+      sleep_until("01-{(9 + night).zero_pad(2)}T01:59:30", daemon)
       expect has_started(job) and jobs.count(it => has_started(it.1)) == night + 1
       end_job(pid)
     }
@@ -1287,22 +1151,28 @@ test "the latest missed occurrence opens late, and stays on offer until it's tak
   with_machine(() => {
     _ = boot_at("01-07T12:00:00")
     expect_ok("every backup daily 02:00 05:00")
-    daemon = boot_at("01-10T08:00:00")
+    var daemon = boot_at("01-10T08:00:00")
     expect openings(daemon)
       == ["late backup from 2027-01-10T02:00:00+00:00 until 2027-01-10T05:00:00+00:00"]
-    if each(true, false) { wait(1m) } else { expect openings(boot_at("01-10T08:01:00")) == [] }
+    if each(true, false) {
+      wait(1m)
+    } else {
+      daemon = boot_at("01-10T08:01:00")
+      expect openings(daemon) == []
+    }
+
     expect has_started(start_job())
     end_job()
     second = start_job()
     expect becomes_true(4m, () => status().starts_with("sleeping")) and not has_started(second)
-    expect_sleep_until("01-11T01:59:30")
+    sleep_until("01-11T01:59:30", daemon)
     expect has_started(second)
   })
 }
 
 test "setting the date back an hour doesn't offer an occurrence again" {
   with_machine(() => {
-    daemon = boot_at("10-31T00:30:00", in_berlin)
+    daemon = boot_at("10-31T00:30:00", variables: in_berlin)
     expect_ok("every backup daily 02:30 02:45")
     expect has_started(start_job())
     end_job()
@@ -1372,7 +1242,7 @@ test "a run holds its own name's claim just while it isn't waiting, and leaves a
     for pid in [sender, 70, 71] { spawn(pid) }
     for (job, relative) in held { expect_ok("busy {job.name} --pid {relative.pid}") }
     before = claims()
-    own = claim_line(:scrub, sender)
+    own = claim_line("scrub", sender)
     others = before.filter(line => line != own)
 
     (from, until) = match fate {
@@ -1401,7 +1271,7 @@ test "a run holds its own name's claim just while it isn't waiting, and leaves a
 
       wait(20s)
       expect claims() == others and not has_started(job)
-      expect alarms() == if others.is_empty() { ["{utc("01-07T13:59:30").seconds()}"] } else { [] }
+      expect alarms() == if others.is_empty() { [unix_time("01-07T13:59:30")] } else { [] }
       set_date("01-07T14:00:00")
     }
 
@@ -1417,7 +1287,7 @@ test "a claim that's made for a run while it waits is kept" {
     wait(100ms)
     expect_ok("busy scrub --pid {sender}")
     wait(4m)
-    expect claims() == [claim_line(:scrub, sender)] and alarms() == []
+    expect claims() == [claim_line("scrub", sender)] and alarms() == []
   })
 }
 
@@ -1427,7 +1297,7 @@ test "over the socket, only a sender that says it's idle gives up its claim" {
     expect_ok("every scrub daily 14:00 15:00")
     expect send_raw("busy scrub\n") == "ok\n"
     is_idle = each(true, false)
-    window = "{utc("01-07T14:00:00").seconds()} {utc("01-07T15:00:00").seconds()}"
+    window = "{unix_time("01-07T14:00:00")} {unix_time("01-07T15:00:00")}"
     request = "{each("take scrub key", "chore scrub {window}")}{if is_idle { " idle" } else { "" }}"
     (reply, _) = tasks.all(
       () => send_raw("{request}\n"),
@@ -1439,7 +1309,7 @@ test "over the socket, only a sender that says it's idle gives up its claim" {
     )
 
     wait(1s)
-    expect reply == "ok\n" and claims() == [claim_line(:scrub, sender)]
+    expect reply == "ok\n" and claims() == [claim_line("scrub", sender)]
   })
 }
 
@@ -1458,7 +1328,7 @@ test "a run that gives up leaves the occurrence for the next, even if its proces
 
 test "on a full disk no schedule is booked or canceled, but occurrences open and are taken" {
   with_machine(() => {
-    _ = boot_at("01-07T12:00:00")
+    daemon = boot_at("01-07T12:00:00")
     expect_ok("every backup daily 02:00 05:00")
     job = start_job()
     wait(130s)
@@ -1469,11 +1339,11 @@ test "on a full disk no schedule is booked or canceled, but occurrences open and
     }
 
     expect status().count("\nschedule ") == 1 and not has_started(job)
-    expect_sleep_until("01-08T01:59:30")
+    sleep_until("01-08T01:59:30", daemon)
     expect has_started(job) and is_unsaved()
     end_job()
     second = start_job()
-    expect_sleep_until("01-09T01:59:30")
+    sleep_until("01-09T01:59:30", daemon)
     expect has_started(second)
   })
 }
@@ -1514,43 +1384,22 @@ test "whatever fails, runs that act together start one job unless it's reported 
   })
 }
 
-// Waits for the next sleep, and checks the alarm that's given and the one that's reported. Returns
-// the rest of `status`.
-fn expect_alarm(alarm: Str) -> Text {
-  sleeps = alarms().size
-  expect becomes_true(4m, () => alarms().size > sleeps)
-  expect alarms().last() == "{utc(alarm).seconds()}"
-  lines = status()
-  (phase, rest) = lines.cut('\n')
-  expect phase == "sleeping until 2027-{alarm}+00:00"
-  rest else panic("each line has an end")
-}
-
-// Keeps the daemon frozen until the sleep command has ended, so that it's up at exactly this time.
-fn wake_at(time: Str, daemon: HostProcess) {
-  daemon.signal(:stop)
-  wait(20s)
-  set_date(time)
-  daemon.signal(:cont)
-  wait(100ms)
-}
-
 test "with nothing booked, each sleep is the longest, until a restart without the option" {
   with_machine(() => {
-    daemon = boot_at("01-07T12:00:00", options: "--longest-sleep 6h")
+    daemon = boot_at("01-07T12:00:00", "--longest-sleep 6h")
     watcher = start_command("watch")
     if each(true, false) {
       wait(130s)
       main_host().move_clock(700ms)
     }
 
-    expect expect_alarm("01-07T18:02:30") == "" and alarms() == ["1799344950"]
+    expect expect_sleep("01-07T18:02:30") == "" and alarms() == ["1799344950"]
     wake_at("01-07T18:02:30", daemon)
     wait(utc("01-07T18:04:29.9") - machine_date())
     expect status() == "awake because the machine has just woken\n"
     wait(200ms)
     expect status().starts_with("warning")
-    expect expect_alarm("01-08T00:05:00") == ""
+    expect expect_sleep("01-08T00:05:00") == ""
     expect watcher.stdout() == daemon.stderr() and daemon.stderr() == """
       awake because the daemon has just started
       warning of sleep, with 30s to object
@@ -1570,11 +1419,11 @@ test "with nothing booked, each sleep is the longest, until a restart without th
 
 test "a weekly job is reached by several sleeps, whose alarms aren't listed as wakings" {
   with_machine(() => {
-    daemon = boot_at("01-07T12:00:00", options: "--longest-sleep 23h")
+    daemon = boot_at("01-07T12:00:00", "--longest-sleep 23h")
     expect_ok("every scrub sun 04:00 09:00")
     job = start_command("run --on scrub true")
     for alarm in ["01-08T11:02:30", "01-09T10:05:00", "01-10T03:59:30"] {
-      expect expect_alarm(alarm) == """
+      expect expect_sleep(alarm) == """
         schedule scrub sun 04:00 09:00
         waking 2027-01-10T04:00:00+00:00
         window scrub from 2027-01-10T04:00:00+00:00 until 2027-01-10T09:00:00+00:00
@@ -1588,30 +1437,30 @@ test "a weekly job is reached by several sleeps, whose alarms aren't listed as w
     wait(200ms)
     expect has_started(job)
     expect_ok("done scrub --pid {sender}")
-    _ = expect_alarm("01-11T03:02:30")
+    _ = expect_sleep("01-11T03:02:30")
   })
 }
 
 test "an alarm that's within the longest sleep is left as it is" {
   (from, alarm) = each(("16:00", "15:59:30"), ("18:03", "18:02:30"))
   with_machine(() => {
-    _ = boot_at("01-07T12:00:00", options: "--longest-sleep 6h")
+    _ = boot_at("01-07T12:00:00", "--longest-sleep 6h")
     expect_ok("wake a {from} 20:00")
-    _ = expect_alarm("01-07T{alarm}")
+    _ = expect_sleep("01-07T{alarm}")
   })
 }
 
 test "a window that's open at an extra alarm is served then" {
   with_machine(() => {
-    daemon = boot_at("01-07T12:00:00", options: "--longest-sleep 6h")
+    daemon = boot_at("01-07T12:00:00", "--longest-sleep 6h")
     for window in ["a 17:00 23:00", "b 21:00 23:00"] { expect_ok("wake {window}") }
     a = "a from 2027-01-07T17:00:00+00:00 until 2027-01-07T23:00:00+00:00"
     b = "b from 2027-01-07T21:00:00+00:00 until 2027-01-07T23:00:00+00:00"
-    expect expect_alarm("01-07T18:02:30")
+    expect expect_sleep("01-07T18:02:30")
       == "waking 2027-01-07T21:00:00+00:00\nwindow {a}\nwindow {b}\n"
     wake_at("01-07T18:02:30", daemon)
     expect openings(daemon) == ["due {a}"]
-    _ = expect_alarm("01-07T20:59:30")
+    _ = expect_sleep("01-07T20:59:30")
     wake_at("01-07T20:59:30", daemon)
     wait(utc("01-07T20:59:59.9") - machine_date())
     expect openings(daemon) == ["due {a}"]
@@ -1622,17 +1471,17 @@ test "a window that's open at an extra alarm is served then" {
 
 test "a change of the clocks doesn't alter the longest sleep" {
   with_machine(() => {
-    daemon = boot_at("03-27T11:00:00", in_berlin, "--longest-sleep 24h")
+    daemon = boot_at("03-27T11:00:00", "--longest-sleep 24h", in_berlin)
     wait(152s)
     expect daemon.stderr().ends_with("\nsleeping until 2027-03-28T13:02:30+02:00\n")
-    expect alarms() == ["{utc("03-28T11:02:30").seconds()}"]
+    expect alarms() == [unix_time("03-28T11:02:30")]
   })
 }
 
 test "the longest sleep is counted afresh if the date is set in the warning, or the command fails" {
   with_machine(() => {
     Exec.register("suspend", Script { code: 1 })
-    _ = boot_at("01-07T12:00:00", options: "--longest-sleep 6h")
+    _ = boot_at("01-07T12:00:00", "--longest-sleep 6h")
     wait(130s)
     shift = each(1h, -1h)
     main_host().move_clock(shift)
@@ -1740,9 +1589,7 @@ fn Model.pending(self) -> List<(Job, Int, Int, Int)> {
   })
 }
 
-fn at_hour(hour: Int) -> Moment {
-  (time.parse("2027-03-01T00:00:00Z") else panic("it's a timestamp")) + 1h * hour
-}
+fn at_hour(hour: Int) -> Moment { utc("03-01T00:00:00") + 1h * hour }
 
 fn shown(hour: Int) -> Text { zone.format("%Y-%m-%dT%H:%M:%S+00:00", at_hour(hour)) }
 
@@ -1821,7 +1668,7 @@ fn Model.move_on(edit self) {
   @idle()
   if @reason_to_stay_up() is none { @sleep() } else { @hour += 1 }
 
-  main_host().move_clock(at_hour(@hour) - main_host().run_function(() => Clock.now()))
+  main_host().move_clock(at_hour(@hour) - machine_date())
   wait(1100ms)
   expect becomes_true(20s, () => not status().starts_with("sleeping"))
 }

@@ -1,4 +1,4 @@
-fn hour(n: Int) -> Moment { Moment.epoch() + 1h * n }
+import ./helpers { hour }
 
 fn hours_awake(windows: [(Int, Int)]) -> List<Int> {
   moments = wakings(windows.map(((from, until)) => Window { from: hour(from), until: hour(until) }))

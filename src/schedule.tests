@@ -1,6 +1,4 @@
-import ./helpers { moment_at }
-
-fn utc(time: Str) -> Moment { moment_at("2027-{time}Z") }
+import ./helpers { utc }
 
 fn nightly(booked: Str) -> Schedule {
   recurrence = Recurrence.parse("daily", "02:00", "05:00", is_throughout: false)

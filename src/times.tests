@@ -1,9 +1,8 @@
-import ./helpers { Place, watch_clock_for }
+import ./helpers { Place, berlin, moment_at, watch_clock_for }
 
 // Reads a window in Berlin's time zone, and gives its ends in UTC.
 fn read(from: Str, until: Str, now: Str = "2027-01-07T11:00:00.4Z") -> Text {
-  berlin = zone.parse_posix("CET-1CEST,M3.5.0,M10.5.0/3") else panic("it's a valid rule")
-  window = span(from, until, time.parse(now) else panic("it's a timestamp"), berlin).window()
+  window = span(from, until, moment_at(now), berlin()).window()
   [window.from, window.until].map(end => zone.format("%m-%d %H:%M:%S", end)).join(" to ")
 }
 
