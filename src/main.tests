@@ -3,9 +3,8 @@ import exec { Script }
 import tasks
 import time
 import unix
-import zone
 import ./helpers { berlin, unix_time, utc }
-import ./machine {
+import ./scenes/machine {
   alarms, boot_at, boot_id_file, claims, end_job, end_process, expect_ok, expect_sleep, claim_line,
   got_to_start, has_failed, has_started, in_berlin, is_unsaved, machine_date, openings, send_raw,
   sender, set_date, sleep_until, spawn, start_daemon, start_job, status, wake_at, with_machine,
@@ -364,13 +363,15 @@ test "a claim needs a running process, and only that process's can be released" 
   })
 }
 
+type ClaimName = film | scrub
+
 table Relative | pid: Int {
   itself       | sender
   parent       | 70
   grandparent  | 71
 }
 
-type FamilyClaims = List<(Job, Relative)> where it.size <= 6
+type FamilyClaims = List<(ClaimName, Relative)> where it.size <= 6
 
 test "whoever holds what, done releases its own process's claim, or else its parent's, and no other" (
   held: FamilyClaims,
@@ -381,7 +382,7 @@ test "whoever holds what, done releases its own process's claim, or else its par
     spawn(71)
     spawn(70, parent: 71)
     spawn(sender, parent: if is_orphan { 1 } else { 70 })
-    for (job, relative) in held { expect_ok("busy {job.name} --pid {relative.pid}") }
+    for (claimed, relative) in held { expect_ok("busy {claimed.name} --pid {relative.pid}") }
 
     var left = claims()
     for relative in [Relative.itself, :parent] {
@@ -1240,7 +1241,7 @@ test "a run holds its own name's claim just while it isn't waiting, and leaves a
     set_date("01-07T12:00:00")
     daemon = start_daemon()
     for pid in [sender, 70, 71] { spawn(pid) }
-    for (job, relative) in held { expect_ok("busy {job.name} --pid {relative.pid}") }
+    for (claimed, relative) in held { expect_ok("busy {claimed.name} --pid {relative.pid}") }
     before = claims()
     own = claim_line("scrub", sender)
     others = before.filter(line => line != own)
@@ -1489,328 +1490,4 @@ test "the longest sleep is counted afresh if the date is set in the warning, or 
     expect alarms()
       == ["01-07T18:02:30", "01-07T18:05:00"].map(time => "{(utc(time) + shift).seconds()}")
   })
-}
-
-// With so few of each, generated steps often meet the same name, process or hour.
-type Job = film | scrub
-type Worker = Int where 70 <= it <= 71
-type Hours = Int where 0 <= it <= 3
-type LongestSleep = Int where 2 <= it <= 4  // in hours
-
-// It starts from 08:00 to 11:00, on each day or each Monday. The first day is a Monday.
-data Pattern { is_weekly: Bool, after_eight: Hours, length: Hours, is_throughout: Bool }
-
-type Step =
-  | busy(Job, Worker)
-  | done(Job, Worker)
-  | die(Worker)
-  | wake(Job, opens_in: Hours, length: Hours)
-  | every(Job, Pattern)
-  | run_on(Job, was_busy: Bool)  // It may be a job that has a claim of that name already.
-  | cancel(Job)
-  | restart
-  | restart_two_days_later
-  | restart_with(LongestSleep)  // The other restarts leave the option out.
-  | fill_or_free_disk
-  | idle     // until the warning, if one is to come
-  | move_on  // to the next alarm if the machine sleeps, or else to the next hour
-
-type Steps = List<Step> where it.size <= 12
-
-// What clients have been promised, written from NOTES.md. Times are hours from the first midnight.
-type Model {
-  hour: Int = 9,
-  claims: List<(Job, Worker)> = [],
-  windows: List<(Job, Int, Int)> = [],
-  alarms: List<Text> = [],
-  longest_sleep: LongestSleep? = none,
-  is_disk_full: Bool = false,
-  saved_claims: List<(Job, Worker)> = [],
-  schedules: List<Repeating> = [],
-  saved_schedules: List<Repeating> = [],
-  waiting: List<Job> = [],
-  exits: List<(Job, Int)> = [],  // of each `run --on` that has ended
-}
-
-data Repeating {
-  job: Job,
-  pattern: Pattern,
-  next: Int,
-  stays_until: Int = 0,
-  is_on_offer: Bool = false,
-}
-
-fn Pattern.period(self) -> Int {
-  if @is_weekly { 7 * 24 } else { 24 }
-}
-
-fn Pattern.words(self, flag: Str) -> Text {
-  times = [0, @length].map(hours => "{(8 + @after_eight + hours).zero_pad(2)}:00").join(" ")
-  "{if @is_weekly { "mon" } else { "daily" }} {times}{if @is_throughout { flag } else { "" }}"
-}
-
-fn Model.book(edit self, job: Job, pattern: Pattern) {
-  if @schedules.any(it => it.job == job and it.pattern == pattern) { return }
-  var next = 8 + pattern.after_eight
-  while next + pattern.length <= @hour { next += pattern.period() }
-  @schedules.retain(it => it.job != job)
-  @schedules.push(Repeating { job, pattern, next })
-  @schedules.sort_by(it => it.job.name)
-}
-
-// Opens what's due, and starts or refuses the runs that needn't wait any longer.
-fn Model.start_jobs(edit self) {
-  for edit it in @schedules {
-    while it.next <= @hour {
-      it.is_on_offer = true
-      if it.pattern.is_throughout { it.stays_until = it.next + it.pattern.length }
-      it.next += it.pattern.period()
-    }
-
-    if it.is_on_offer and @waiting.find(it.job) is some(at) {
-      it.is_on_offer = false
-      _ = @waiting.remove(at)
-      @exits.push((it.job, got_to_start))
-    }
-  }
-
-  for job in @waiting {
-    if not @schedules.any(it => it.job == job) { @exits.push((job, 1)) }
-  }
-
-  @waiting.retain(job => @schedules.any(it => it.job == job))
-}
-
-// Each pending window, and the last hour at which a waking would serve it.
-fn Model.pending(self) -> List<(Job, Int, Int, Int)> {
-  @windows.map(((job, from, until)) => (job, from, until, until)) + @schedules.map(it => {
-    until = it.next + it.pattern.length
-    (it.job, it.next, until, if it.pattern.is_throughout { it.next } else { until })
-  })
-}
-
-fn at_hour(hour: Int) -> Moment { utc("03-01T00:00:00") + 1h * hour }
-
-fn shown(hour: Int) -> Text { zone.format("%Y-%m-%dT%H:%M:%S+00:00", at_hour(hour)) }
-
-// When all are open that can share a waking with the window that closes first.
-fn first_waking(windows: [(Job, Int, Int, Int)]) -> Int? {
-  first_close = try windows.map(window => window.3).min()
-  windows.map(window => window.1).filter(from => from <= first_close).max()
-}
-
-// What `status` should print after its first line, and any `unsaved` line.
-fn Model.listing(self) -> List<Text> {
-  var lines = @claims.map(((job, pid)) => "claim {job.name} by process {pid}")
-  for it in @schedules {
-    lines.push("schedule {it.job.name} {it.pattern.words(" throughout")}")
-  }
-
-  var left = @pending().sorted_by(window => window.1)
-  while first_waking(left) is some(waking) {
-    lines.push("waking {shown(waking)}")
-    for (job, from, until, _) in left.filter(window => window.1 <= waking) {
-      lines.push("window {job.name} from {shown(from)} until {shown(until)}")
-    }
-
-    left.retain(window => window.1 > waking)
-  }
-
-  lines
-}
-
-// The break-even time is 90 minutes, so a waking in the next hour is too soon to sleep for.
-fn Model.reason_to_stay_up(self) -> Text? {
-  if @claims.first() is some((job, _)) { return "{job.name} is busy" }
-  if @schedules.min_by(it => -it.stays_until) is some(last) and last.stays_until > @hour {
-    return "{last.job.name} is scheduled until {shown(last.stays_until)}"
-  }
-
-  waking = try first_waking(@pending())
-  if waking > @hour + 1 { return none }
-  "a sleep before the waking at {shown(waking)} would be under the break-even time of 1h30m0s"
-}
-
-fn Model.idle(self) {
-  if @reason_to_stay_up() is some(reason) {
-    wait(20s)
-    expect status().starts_with("awake because {reason}\n")
-  } else {
-    expect becomes_true(11s, () => status().starts_with("warning"))
-  }
-}
-
-fn Model.sleep(edit self) {
-  var last_awake = machine_date()
-  expect becomes_true(6s, () => {
-    date = machine_date()
-    is_asleep = status().starts_with("sleeping")
-    if not is_asleep { last_awake = date }
-    is_asleep
-  })
-
-  waking = first_waking(@pending())
-  if @longest_sleep is some(hours) and not (waking is some(due) and due <= @hour + hours) {
-    // The model only knows that the sleep started between its last two looks.
-    first_asleep = machine_date()
-    expect becomes_true(1s, () => alarms().size > @alarms.size)
-    alarm = alarms()[@alarms.size].to_int() else panic("there has to be an alarm")
-    expect last_awake.seconds() <= alarm - 3600 * hours <= first_asleep.seconds()
-    @alarms.push("{alarm}")
-    @hour += hours
-  } else {
-    @alarms.push(if waking is some(hour) { "{at_hour(hour).seconds() - 45}" } else { "none" })
-    @hour = waking else @hour + 1
-  }
-}
-
-fn Model.move_on(edit self) {
-  @idle()
-  if @reason_to_stay_up() is none { @sleep() } else { @hour += 1 }
-
-  main_host().move_clock(at_hour(@hour) - machine_date())
-  wait(1100ms)
-  expect becomes_true(20s, () => not status().starts_with("sleeping"))
-}
-
-fn compare_with_model(steps: List<Step>) {
-  with_machine(has_own_ids: true, () => {
-    options = "--break-even 90m --resume-time 45s"
-    var daemon = start_daemon(options), model = Model {}
-    var runs = List<(Job, Int, HostProcess)>(), ended = Set<Int>()
-    for pid in [70, 71] { spawn(pid) }
-    wait(500ms)  // An occurrence that ends at 09:00 is over by now.
-    for number, step in steps + [:move_on] {
-      match step {
-        :busy(job, pid) => {
-          expect_ok("busy {job.name} --pid {pid}")
-          model.claims.push_unique((job, pid))
-        }
-        :done(job, pid) => {
-          exit_code = run_command("done {job.name} --pid {pid}").exit_code
-          expect exit_code == if model.claims.has((job, pid)) { 0 } else { 1 }
-          model.claims.retain(held => held != (job, pid))
-        }
-        :die(pid) => {
-          spawn(pid, start_time: 2 + number)
-          if model.claims.any(held => held.1 == pid) { wait(1600ms) }
-          model.claims.retain(held => held.1 != pid)
-          model.saved_claims.retain(held => held.1 != pid)
-        }
-        :wake(job, opens_in, length) => {
-          // This hour has begun, so a window can't end on it.
-          from = model.hour + opens_in
-          until = max(from + length, model.hour + 1)
-          request = "wake {job.name} {shown(from)} {shown(until)}"
-          if model.is_disk_full {
-            expect run_command(request).exit_code == 1
-          } else {
-            expect_ok(request)
-            model.windows.push_unique((job, from, until))
-          }
-        }
-        :every(job, pattern) => {
-          exit_code = run_command("every {job.name} {pattern.words(" --throughout")}").exit_code
-          expect exit_code == if model.is_disk_full { 1 } else { 0 }
-          if not model.is_disk_full { model.book(job, pattern) }
-        }
-        :run_on(job, was_busy) => {
-          pid = 100 + number
-          spawn(pid)
-
-          // A run that's to be refused would keep the claim, and any other gives it up or uses it.
-          if was_busy and model.schedules.any(it => it.job == job) {
-            expect_ok("busy {job.name} --pid {pid}")
-          }
-
-          runs.push((job, pid, start_command("PID={pid} run --on {job.name} restic")))
-          model.waiting.push(job)
-        }
-        :cancel(job) => {
-          can_cancel = not model.is_disk_full and model.pending().any(window => window.0 == job)
-          expect run_command("cancel {job.name}").exit_code == if can_cancel { 0 } else { 1 }
-          if can_cancel {
-            model.windows.retain(window => window.0 != job)
-            model.schedules.retain(it => it.job != job)
-          }
-        }
-        :restart | :restart_two_days_later | :restart_with(_) => {
-          daemon.signal(:kill)
-          if step is :restart_two_days_later {
-            main_host().move_clock(49h)
-            model.hour += 49
-          }
-
-          model.longest_sleep = if step is :restart_with(hours) { hours } else { none }
-          limit = model.longest_sleep.map(hours => "--longest-sleep {hours}h") else ""
-          daemon = start_daemon("{options} {limit}")
-          if not model.waiting.is_empty() { wait(1s) }
-          model.claims = model.saved_claims
-          model.schedules = model.saved_schedules
-        }
-        :fill_or_free_disk => {
-          model.is_disk_full = not model.is_disk_full
-          scenarios.set_disk_fault(if model.is_disk_full { :full } else { :ok }, optional: true)
-          if not model.is_disk_full { expect becomes_true(5s, () => not is_unsaved()) }
-        }
-        :idle => model.idle()
-        :move_on => model.move_on()
-      }
-
-      model.windows.retain(window => window.1 > model.hour)
-      wait(100ms)
-      model.start_jobs()
-      for (job, pid, run) in runs {
-        if run.exit_code() == got_to_start and not ended.has(pid) {
-          expect_ok("done {job.name} --pid {pid}")
-          ended.add(pid)
-        }
-      }
-
-      exits = runs.filter_map(((job, _, run)) => run.exit_code().map(code => (job.name, code)))
-      expect exits.sorted() == model.exits.map(((job, code)) => (job.name, code)).sorted()
-
-      if not model.is_disk_full {
-        model.saved_claims = model.claims
-        model.saved_schedules = model.schedules
-      }
-
-      var lines = status().lines()[1..].map(line => "{line}")
-      if model.is_disk_full and is_unsaved() {
-        _ = lines.remove(0)
-      } else {
-        expect model.saved_claims == model.claims and model.saved_schedules == model.schedules
-      }
-
-      expect lines == model.listing()
-      expect alarms() == model.alarms
-    }
-  })
-}
-
-test "the daemon agrees with a plain model, through deaths, restarts and sleeps" (steps: Steps) {
-  compare_with_model(steps)
-}
-
-test "the daemon agrees with a plain model once its disk has filled" (before: Step, after: Steps) {
-  compare_with_model([before, :fill_or_free_disk] + after)
-}
-
-test "the daemon agrees with a plain model when jobs wait for two schedules" (
-  film: Pattern,
-  scrub: Pattern,
-  steps: Steps,
-) {
-  compare_with_model(
-    [:every(:film, film), :every(:scrub, scrub), :run_on(:film, false), :run_on(:film, true)]
-      + steps
-  )
-}
-
-test "the daemon agrees with a plain model when it has a longest sleep" (
-  hours: LongestSleep,
-  pattern: Pattern,
-  steps: Steps,
-) {
-  compare_with_model([:restart_with(hours), :every(:film, pattern)] + steps)
 }

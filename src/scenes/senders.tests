@@ -3,7 +3,7 @@
 // is told that.
 import net { ConnId, Net }
 import sockets { Credentials, Sockets }
-import ./main
+import /src/main
 
 pub fn main_with_own_id(default_pid: u8) -> u8 {
   pid = u8(Env.get("PID")?.to_int() else default_pid)

@@ -4,8 +4,8 @@ import net
 import tasks
 import unix
 import zone { Zone }
-import ./helpers { Place, unix_time, utc }
-import ./main
+import /src/helpers { Place, unix_time, utc }
+import /src/main
 import ./senders
 import server/scenarios {
   CommandResult, HostProcess, becomes_true, main_host, run_command, start_command, wait,
