@@ -1,53 +1,53 @@
 #!/usr/bin/env python3
 """Runs jobs that end by becoming the `run` that waits for their next time."""
-import os
-import subprocess
 import time
 
-from harness import claims, daemon, running, sleeps, status, wait_for
+from harness import (
+    Daemon, claims, daily_in, expect_ok, run_checks, start, status, wait_for, write_script,
+)
+
+BOOK_A_CHORE = 'exec bedtime run --between +1h +2h "$0"'
 
 
-def start(*options, first_line="", last_line):
+def start_job(*options, first_line="", last_line):
     """The job prints the claims that it runs under."""
-    with open("job", "w") as script:
-        script.write(f"#!/bin/sh\n{first_line}\necho ran $(bedtime status | grep ^claim)\n{last_line}\n")
-    os.chmod("job", 0o755)
-    return running("bedtime", "run", *options, "./job", stdout=subprocess.PIPE)
+    write_script("job", first_line, "echo ran $(bedtime status | grep ^claim)", last_line)
+    return start("bedtime", "run", *options, "./job")
 
 
-def offer_occurrence():
-    """It replaces the schedule, which stands in for waiting a day."""
-    ends = [time.strftime("%H:%M:%S", time.gmtime(time.time() + shift)) for shift in (-60, 60)]
-    subprocess.run(["bedtime", "every", "b", "daily", *ends], check=True)
+def waits_for_the_next_occurrence():
+    daemon = Daemon()
+    expect_ok(f"every b {daily_in(-60, length=120)}")
+    job = start_job("--on", "b", last_line='exec bedtime run --on b "$0"')
+    assert job.output.next() == f"ran claim b by process {job.pid}"
+    daemon.wait_for_sleep()
+    assert claims() == []
+
+    # Replacing the schedule stands in for waiting a day.
+    expect_ok(f"every b {daily_in(-60, length=121)}")
+    assert job.output.next() == f"ran claim b by process {job.pid}"
+    daemon.wait_for_sleep()
+    expect_ok("cancel b")
+    assert job.wait(20) == 1 and job.output.rest() == ""
 
 
-def wait_for_sleep():
-    slept = sleeps()
-    wait_for(lambda: sleeps() > slept)
+def waits_for_a_window():
+    daemon = Daemon()
+    job = start_job(last_line=BOOK_A_CHORE)
+    assert job.output.next() == f"ran claim job by process {job.pid}"
+    daemon.wait_for_sleep()
+    _phase, _waking, window = status()
+    assert window.startswith("window job ") and window.endswith(f" for process {job.pid}")
 
 
-with daemon():
-    offer_occurrence()
-    with start("--on", "b", last_line='exec bedtime run --on b "$0"') as job:
-        assert job.stdout.readline() == f"ran claim b by process {job.pid}\n"
-        wait_for_sleep()
-        assert claims() == []
-        offer_occurrence()
-        assert job.stdout.readline() == f"ran claim b by process {job.pid}\n"
-        wait_for_sleep()
-        subprocess.run(["bedtime", "cancel", "b"], check=True)
-        assert job.wait(20) == 1 and job.stdout.read() == ""
+def keeps_a_claim_of_another_name():
+    daemon = Daemon()
+    job = start_job(first_line="bedtime busy other", last_line=BOOK_A_CHORE)
+    job.output.next()
+    wait_for(lambda: claims() == [f"claim other by process {job.pid}"])
+    slept = daemon.sleeps()
+    time.sleep(4)
+    assert daemon.sleeps() == slept and status()[0] == "awake because other is busy"
 
-    rebook = 'exec bedtime run --between +1h +2h "$0"'
-    with start(last_line=rebook) as job:
-        assert job.stdout.readline() == f"ran claim job by process {job.pid}\n"
-        wait_for_sleep()
-        _, waking, window = status()
-        assert window.startswith("window job ") and window.endswith(f" for process {job.pid}")
 
-    with start(first_line="bedtime busy other", last_line=rebook) as job:
-        job.stdout.readline()
-        wait_for(lambda: claims() == [f"claim other by process {job.pid}"])
-        slept = sleeps()
-        time.sleep(4)
-        assert sleeps() == slept and status()[0] == "awake because other is busy"
+run_checks(waits_for_the_next_occurrence, waits_for_a_window, keeps_a_claim_of_another_name)

@@ -1,8 +1,6 @@
 #!/usr/bin/env python3
 """Has real shells call `done`, which they may run in their own process if it's the last command."""
-import subprocess
-
-from harness import daemon
+from harness import Daemon, run, run_checks
 
 NESTED = """
 set -e
@@ -21,8 +19,13 @@ bedtime done x; echo $?
 bedtime done x; echo $?
 """
 
-with daemon():
-    for shell in ["dash", "bash"]:
-        subprocess.run([shell, "-xc", NESTED], check=True)
-        subprocess.run([shell, "-c", "bedtime busy x && sleep 1 && bedtime done x"], check=True)
-        assert subprocess.check_output([shell, "-c", TWICE]).split() == [b"0", b"0", b"1"]
+
+def done_releases_the_nearest_claim(shell):
+    Daemon()
+    for script in [NESTED, "bedtime busy x && sleep 1 && bedtime done x"]:
+        result = run(shell, "-xc", script)
+        assert result.returncode == 0, result
+    assert run(shell, "-c", TWICE, check=True).stdout.split() == ["0", "0", "1"]
+
+
+run_checks(*[(done_releases_the_nearest_claim, shell) for shell in ["dash", "bash"]])
