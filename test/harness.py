@@ -4,6 +4,7 @@ A check starts in an empty folder, with `bedtime` on the PATH and UTC as the tim
 has a time limit, and whatever the check started is killed when it ends.
 """
 import concurrent.futures
+import multiprocessing
 import os
 import resource
 import signal
@@ -29,7 +30,8 @@ def run_checks(*checks, side_by_side=False):
     resource.setrlimit(resource.RLIMIT_NOFILE, (hard_limit, hard_limit))
 
     calls = [check if isinstance(check, tuple) else (check,) for check in checks]
-    with concurrent.futures.ProcessPoolExecutor(len(calls) if side_by_side else 1) as pool:
+    workers = len(calls) if side_by_side else 1
+    with concurrent.futures.ProcessPoolExecutor(workers, multiprocessing.get_context("fork")) as pool:
         for outcome in [pool.submit(_run_check, os.getcwd(), *call) for call in calls]:
             outcome.result()
 
@@ -47,9 +49,8 @@ def _run_check(top, check, *arguments):
         signal.alarm(0)
         while _started:
             process = _started.pop()
-            if process.poll() is None:
-                os.killpg(process.pid, signal.SIGKILL)
-                process.wait()
+            process.kill()
+            process.wait()
 
 
 def wait_for(condition, seconds=WAIT_SECONDS):
@@ -108,7 +109,7 @@ class Lines:
 def start(*command, **options):
     """Starts a process in the background. Its `output` has the lines that it prints."""
     descriptor, path = tempfile.mkstemp(dir=".")
-    process = subprocess.Popen(command, stdout=descriptor, start_new_session=True, **options)
+    process = subprocess.Popen(command, stdout=descriptor, **options)
     _started.append(process)
     os.close(descriptor)
     process.output = Lines(open(path, "rb", buffering=0))
@@ -204,7 +205,6 @@ class Daemon:
         """How many sleeps it has started."""
         return sum(line.startswith("sleeping") for line in read_file("log").splitlines())
 
-    def wait_for_sleep(self):
-        """Waits until it starts another sleep."""
+    def wait_for_next_sleep(self):
         slept = self.sleeps()
         wait_for(lambda: self.sleeps() > slept)

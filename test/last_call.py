@@ -1,30 +1,11 @@
 #!/usr/bin/env python3
 """Makes a claim hard to read before the warning ends, and checks that it still stops the sleep."""
-import os
-import resource
-import signal
-import socket
-import subprocess
 import time
+
+from harness import Daemon, ask, connect, run_checks, send
 
 MAX_CONNECTIONS = 4096
 WARNING_SECONDS = 3
-
-hard_limit = resource.getrlimit(resource.RLIMIT_NOFILE)[1]
-resource.setrlimit(resource.RLIMIT_NOFILE, (hard_limit, hard_limit))
-
-
-def connect():
-    connection = socket.socket(socket.AF_UNIX)
-    connection.connect("socket")
-    connection.settimeout(30)
-    return connection
-
-
-def send(request):
-    with connect() as connection:
-        connection.sendall(request.encode() + b"\n")
-        return connection.makefile()
 
 
 def claim_behind_silent_clients(_daemon):
@@ -37,37 +18,36 @@ def claim_behind_silent_clients(_daemon):
 
 
 def claim_behind_two_stalls(daemon):
-    daemon.send_signal(signal.SIGSTOP)
+    daemon.freeze()
     backlog = [send("status") for _ in range(500)]
     claim = send("busy film")
     time.sleep(WARNING_SECONDS)
 
     # It stalls again when it has only read a part of the backlog.
-    daemon.send_signal(signal.SIGCONT)
+    daemon.thaw()
     time.sleep(0.002)
-    daemon.send_signal(signal.SIGSTOP)
+    daemon.freeze()
     time.sleep(1.5)
-    daemon.send_signal(signal.SIGCONT)
+    daemon.thaw()
     assert all(reply.read().endswith("\nok\n") for reply in backlog)
     return claim
 
 
-for make_claim in [claim_behind_silent_clients, claim_behind_two_stalls]:
-    state = make_claim.__name__
-    options = f"serve --sleep true --state {state} --linger 0s --warning {WARNING_SECONDS}s"
-    command = [os.environ["PROGRAM"], "--socket", "socket", *options.split()]
-    daemon = subprocess.Popen(command, stderr=subprocess.PIPE, text=True)
-    try:
-        assert daemon.stderr.readline().startswith("awake")
-        assert daemon.stderr.readline().startswith("warning")
-        assert make_claim(daemon).read() == "ok\n"
-        event = daemon.stderr.readline()
-        assert event == "awake because film is busy\n", f"{state}: {event}"
+def claim_stops_the_sleep(make_claim):
+    daemon = Daemon(f"--linger 0s --warning {WARNING_SECONDS}s")
+    assert daemon.log.next().startswith("awake")
+    assert daemon.log.next().startswith("warning")
+    assert make_claim(daemon).read() == "ok\n"
+    event = daemon.log.next()
+    assert event == "awake because film is busy", f"{make_claim.__name__}: {event}"
 
-        # Once it has caught up, it sleeps as usual.
-        assert send("done film").read() == "ok\n"
-        assert daemon.stderr.readline().startswith("warning")
-        assert daemon.stderr.readline().startswith("sleeping")
-    finally:
-        daemon.kill()
-        daemon.wait()
+    # Once it has caught up, it sleeps as usual.
+    assert ask("done film") == "ok\n"
+    assert daemon.log.next().startswith("warning")
+    assert daemon.log.next().startswith("sleeping")
+
+
+run_checks(
+    (claim_stops_the_sleep, claim_behind_silent_clients),
+    (claim_stops_the_sleep, claim_behind_two_stalls),
+)

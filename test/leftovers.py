@@ -1,11 +1,10 @@
 #!/usr/bin/env python3
 """Ends a sleep command in every way, and checks that only a success leaves its helpers running."""
-import concurrent.futures
 import os
 import signal
-import subprocess
-import tempfile
 import time
+
+from harness import Daemon, expect_ok, is_running, read_file, run_checks, write_script
 
 # Each is a way to start a helper, which notes its process ID and then waits.
 HELPERS = [
@@ -28,65 +27,52 @@ ENDINGS = {
     "sleep 60": "the sleep command took too long",
 }
 
-
-def write_script(path, lines):
-    with open(path, "w") as script:
-        script.write("\n".join(["#!/bin/sh", *lines, ""]))
-    os.chmod(path, 0o755)
+# In a development build, Stet's runtime adds this to the log. It isn't one of the daemon's events.
+RUNTIME_NOTE = "Exec: a child started with group: :tree exited"
 
 
-def is_running(pid):
+def read_pids(path):
+    return [int(line) for line in read_file(path).splitlines()]
+
+
+def next_event(daemon):
+    line = daemon.log.next()
+    return daemon.log.next() if line.startswith(RUNTIME_NOTE) else line
+
+
+def sleep_once(daemon, ending):
+    """Returns the helpers that the command started, once a claim has been accepted after it."""
+    open("pids", "w").close()
+    wait = f"until [ $(wc -l < pids) = {len(HELPERS)} ]; do sleep 0.02; done"
+    write_script("suspend", *HELPERS, wait, ending)
+    expect_ok("done film")
+    daemon.log.skip_past("sleeping")
+    expect_ok("busy film")
+
+    started = read_pids("pids")
+    running = list(filter(is_running, started))
+    assert len(started) == len(HELPERS)
+    assert running == (started if ending == "exit 0" else []), f"{ending} left {running}"
+    assert next_event(daemon) == f"awake because {ENDINGS[ending]}", ending
+    return started
+
+
+def only_a_success_leaves_helpers(ending):
+    write_script("helper", "echo $$ >> all_pids", "echo $$ >> pids", "exec sleep 60")
+    open("all_pids", "w").close()
+    daemon = Daemon("--linger 2s --warning 1s --sleep-timeout 8s", sleep="./suspend")
+    assert daemon.log.next().startswith("awake")
+    expect_ok("busy film")
     try:
-        with open(f"/proc/{pid}/stat") as stat:
-            return stat.read().rpartition(")")[2].split()[0] != "Z"
-    except (FileNotFoundError, ProcessLookupError):
-        return False
-
-
-def check(ending):
-    folder = tempfile.mkdtemp(dir=".")
-    write_script(f"{folder}/helper", ["echo $$ >> pids", "exec sleep 60"])
-    program = [os.environ["PROGRAM"], "--socket", "socket"]
-    helpers = []
-
-    def sleep_once(last_line):
-        """Returns the helpers that the command started, once a claim has been accepted after it."""
-        open(f"{folder}/pids", "w").close()
-        wait = f"until [ $(wc -l < pids) = {len(HELPERS)} ]; do sleep 0.02; done"
-        write_script(f"{folder}/suspend", [*HELPERS, wait, last_line])
-        subprocess.run([*program, "done", "film"], cwd=folder, check=True)
-        assert any(line.startswith("sleeping") for line in daemon.stderr)
-        subprocess.run([*program, "busy", "film"], cwd=folder, check=True)
-        with open(f"{folder}/pids") as file:
-            started = [int(line) for line in file]
-        helpers.extend(started)
-        running = list(filter(is_running, started))
-        assert len(started) == len(HELPERS)
-        assert running == (started if last_line == "exit 0" else []), f"{last_line} left {running}"
-        assert f"awake because {ENDINGS[last_line]}\n" == daemon.stderr.readline(), last_line
-        return started
-
-    options = "serve --sleep ./suspend --state state --linger 2s --warning 1s --sleep-timeout 8s"
-    daemon = subprocess.Popen(
-        [*program, *options.split()], cwd=folder, stderr=subprocess.PIPE, text=True
-    )
-    try:
-        assert daemon.stderr.readline().startswith("awake")
-        subprocess.run([*program, "busy", "film"], cwd=folder, check=True)
-
         # What a successful command left outlasts the next one, and the daemon.
-        services = sleep_once("exit 0")
-        sleep_once(ending)
+        services = sleep_once(daemon, "exit 0")
+        sleep_once(daemon, ending)
         daemon.kill()
-        daemon.wait()
         time.sleep(0.5)
         assert all(map(is_running, services)), ending
     finally:
-        daemon.kill()
-        for pid in filter(is_running, helpers):
+        for pid in filter(is_running, read_pids("all_pids")):
             os.kill(pid, signal.SIGKILL)
 
 
-if __name__ == "__main__":
-    with concurrent.futures.ProcessPoolExecutor(len(ENDINGS)) as pool:
-        list(pool.map(check, ENDINGS))
+run_checks(*[(only_a_success_leaves_helpers, ending) for ending in ENDINGS], side_by_side=True)

@@ -20,13 +20,13 @@ def waits_for_the_next_occurrence():
     expect_ok(f"every b {daily_in(-60, length=120)}")
     job = start_job("--on", "b", last_line='exec bedtime run --on b "$0"')
     assert job.output.next() == f"ran claim b by process {job.pid}"
-    daemon.wait_for_sleep()
+    daemon.wait_for_next_sleep()
     assert claims() == []
 
     # Replacing the schedule stands in for waiting a day.
     expect_ok(f"every b {daily_in(-60, length=121)}")
     assert job.output.next() == f"ran claim b by process {job.pid}"
-    daemon.wait_for_sleep()
+    daemon.wait_for_next_sleep()
     expect_ok("cancel b")
     assert job.wait(20) == 1 and job.output.rest() == ""
 
@@ -35,7 +35,7 @@ def waits_for_a_window():
     daemon = Daemon()
     job = start_job(last_line=BOOK_A_CHORE)
     assert job.output.next() == f"ran claim job by process {job.pid}"
-    daemon.wait_for_sleep()
+    daemon.wait_for_next_sleep()
     _phase, _waking, window = status()
     assert window.startswith("window job ") and window.endswith(f" for process {job.pid}")
 

@@ -1,93 +1,50 @@
 #!/usr/bin/env python3
-"""Runs real jobs on schedules, and then fills the quota of schedules and the waiting room."""
-import os
-import resource
-import signal
-import socket
-import subprocess
+"""Runs real jobs on schedules, and fills the quota of schedules and the waiting room."""
 import time
 
+from harness import Daemon, ask, daily_in, expect_ok, long_name, run_checks, send, start
+
 QUOTA = 1000
-PROGRAM = [os.environ["PROGRAM"], "--socket", "socket"]
-
-hard_limit = resource.getrlimit(resource.RLIMIT_NOFILE)[1]
-resource.setrlimit(resource.RLIMIT_NOFILE, (hard_limit, hard_limit))
-processes = []
-
-
-def start(*arguments, **options):
-    processes.append(subprocess.Popen([*PROGRAM, *arguments], text=True, **options))
-    return processes[-1]
 
 
 def start_job(*command):
-    job = start("run", "--on", "backup", *command, stdout=subprocess.PIPE)
+    job = start("bedtime", "run", "--on", "backup", *command)
     time.sleep(0.3)
     return job
 
 
-def bedtime(arguments):
-    return subprocess.run([*PROGRAM, *arguments.split()], capture_output=True, text=True)
+def run_waits_through_a_replacement_and_a_restart():
+    daemon = Daemon("--linger 1h")
+    expect_ok(f"every backup {daily_in(3600)}")
+    job = start_job("bedtime", "status")
+    expect_ok(f"every backup {daily_in(3)}")
+    daemon.restart()
+    job.wait(20)
+    assert f"\nclaim backup by process {job.pid}\n" in job.output.rest()
 
 
-def start_daemon():
-    options = "serve --sleep true --state state --linger 1h"
-    started = start(*options.split(), stderr=subprocess.DEVNULL, env={**os.environ, "TZ": "UTC0"})
-    deadline = time.monotonic() + 20
-    while bedtime("status").returncode != 0:
-        assert time.monotonic() < deadline, "it took too long"
-        time.sleep(0.05)
-    return started
-
-
-def send(request):
-    with socket.socket(socket.AF_UNIX) as connection:
-        connection.connect("socket")
-        connection.sendall(request.encode() + b"\n")
-        connection.settimeout(120)
-        return connection.makefile()
-
-
-def ask(request):
-    with send(request) as reply:
-        return reply.read()
-
-
-def daily_in(seconds):
-    """The days and times of a schedule whose first occurrence starts that far from now."""
-    ends = [time.gmtime(time.time() + seconds + length) for length in (0, 3600)]
-    return "daily " + " ".join(time.strftime("%H:%M:%S", end) for end in ends)
-
-
-def long_name(number):
-    return f"{number:x>200}"
-
-
-try:
-    # A run waits through a replacement and a restart, and its program holds the claim.
-    daemon = start_daemon()
-    assert bedtime(f"every backup {daily_in(3600)}").returncode == 0
-    job = start_job(*PROGRAM, "status")
-    assert bedtime(f"every backup {daily_in(3)}").returncode == 0
-    daemon.kill()
-    daemon.wait()
-    daemon = start_daemon()
-    assert f"\nclaim backup by process {job.pid}\n" in job.communicate(timeout=20)[0]
-
-    # One that's killed while the daemon is stalled doesn't use up the occurrence. And a job that
-    # becomes another run doesn't get the same occurrence again.
+def occurrence_goes_to_one_live_run():
+    daemon = Daemon("--linger 1h")
+    expect_ok(f"every backup {daily_in(3600)}")
     killed = start_job("echo", "wrong")
-    again = start_job("sh", "-c", 'echo first; exec "$@" run --on backup echo wrong', "-", *PROGRAM)
-    assert bedtime(f"every backup {daily_in(3)}").returncode == 0
-    daemon.send_signal(signal.SIGSTOP)
+    again = start_job("sh", "-c", "echo first; exec bedtime run --on backup echo wrong")
+
+    # A run that's killed while the daemon is stalled doesn't use up the occurrence.
+    expect_ok(f"every backup {daily_in(3)}")
+    daemon.freeze()
     killed.kill()
     time.sleep(3)
-    daemon.send_signal(signal.SIGCONT)
-    assert again.stdout.readline() == "first\n"
-    time.sleep(1)
-    assert bedtime("cancel backup").returncode == 0
-    assert again.wait(20) == 1 and again.stdout.read() == ""
+    daemon.thaw()
+    assert again.output.next() == "first"
 
+    # A job that becomes another run doesn't get the same occurrence again.
+    time.sleep(1)
+    expect_ok("cancel backup")
+    assert again.wait(20) == 1 and again.output.rest() == ""
+
+
+def every_schedule_can_have_a_waiting_client():
+    Daemon("--linger 1h")
     began = time.monotonic()
     later = daily_in(3600)
     for number in range(QUOTA):
@@ -110,6 +67,10 @@ try:
         assert waiter.read() == "ok\n"
     assert ask("status").count("\nclaim ") == QUOTA
     print(f"replacing, opening and taking each took {time.monotonic() - began:.2f} s")
-finally:
-    for process in processes:
-        process.kill()
+
+
+run_checks(
+    run_waits_through_a_replacement_and_a_restart,
+    occurrence_goes_to_one_live_run,
+    every_schedule_can_have_a_waiting_client,
+)
