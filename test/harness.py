@@ -134,6 +134,10 @@ def status():
     return bedtime("status").stdout.splitlines()
 
 
+def wait_for_status(line_start):
+    wait_for(lambda: any(line.startswith(line_start) for line in status()))
+
+
 def claims():
     return [line for line in status() if line.startswith("claim ")]
 
@@ -208,3 +212,29 @@ class Daemon:
     def wait_for_next_sleep(self):
         slept = self.sleeps()
         wait_for(lambda: self.sleeps() > slept)
+
+
+class SleepingDaemon(Daemon):
+    """Its machine is "asleep" until `wake` is called, and its sleep command has a helper process."""
+
+    def __init__(self):
+        write_script(
+            "suspend",
+            'echo "$1" > alarm',
+            "(while [ -e alarm ] || [ -e asleep ]; do sleep 0.05; done) &",
+            "echo $! > helper",
+            "mv alarm asleep",
+            "wait",
+        )
+        super().__init__("--linger 0s --warning 2s --break-even 1s --resume-time 0s", "./suspend")
+
+    def is_asleep(self):
+        return os.path.exists("asleep")
+
+    def wait_until_asleep(self):
+        """Returns the alarm that the sleep command was given."""
+        wait_for(self.is_asleep)
+        return read_file("asleep").strip()
+
+    def wake(self):
+        os.remove("asleep")
