@@ -1,6 +1,6 @@
 // The command line, and what stops a daemon from starting. The other tests of the whole program are
 // in scenes/.
-import server/scenarios { run_command }
+import server/scenarios { CommandResult, run_command }
 import ./scenes/machine { boot_at, send_raw, start_daemon, status, with_machine }
 
 with scenarios
@@ -58,5 +58,18 @@ test "a run needs a schedule to be on, and can't also have a window or a name" {
     expect run_command("run --on nothing true").exit_code == 1
     expect run_command("run --on backup {each("--between now +1h", "--name other")} true").exit_code
       == 2
+  })
+}
+
+test "a window or a cancel that makes no sense is refused, and says why" {
+  (arguments, message) = each(
+    ("wake w +2h +1h", "the window ends before it starts"),
+    ("wake w soon +1h", "\"soon\" isn't a time. Write now, +90m, 02:30 or 2027-03-01T02:30:00Z"),
+    ("cancel w", "no window named w is pending"),
+  )
+  with_machine(() => {
+    _ = start_daemon("--linger 1h")
+    expect run_command(arguments) == CommandResult { exit_code: 1, stderr: "bedtime: {message}\n" }
+    expect status() == "awake because the daemon has just started\n"
   })
 }

@@ -5,8 +5,8 @@ import subprocess
 import time
 
 from harness import (
-    Daemon, SleepingDaemon, bedtime, claims, expect_ok, run_checks, start, status, timestamp,
-    wait_for, wait_for_status,
+    Daemon, SleepingDaemon, bedtime, claims, daily_in, expect_ok, run, run_checks, start, status,
+    timestamp, wait_for, wait_for_status, write_script,
 )
 
 
@@ -40,9 +40,33 @@ def claim_is_named_after_the_program():
     wait_for(lambda: claims() == [f"claim sleep by process {job.pid}"])
 
 
+def program_with_a_space_in_its_name_needs_a_name():
+    Daemon("--linger 1h")
+    write_script("my job", "echo ran")
+    refusal = run("bedtime", "run", "./my job")
+    message = "bedtime: the program's name won't do for a claim, so give a --name\n"
+    assert (refusal.returncode, refusal.stdout, refusal.stderr) == (1, "", message), refusal
+    named = run("bedtime", "run", "--name", "j", "./my job")
+    assert (named.returncode, named.stdout) == (0, "ran\n"), named
+
+
 def missing_program_exits_with_127():
     Daemon()
     assert bedtime("run ./missing").returncode == 127
+
+
+def script_with_no_interpreter_line_uses_up_the_offer_and_does_not_run():
+    Daemon("--linger 1h")
+    expect_ok(f"every b {daily_in(-60)}")
+    with open("job", "w") as script:
+        script.write("echo ran\n")
+    os.chmod("job", 0o755)
+    failure = bedtime("run --on b ./job")
+    assert (failure.returncode, failure.stdout) == (127, ""), failure
+
+    following = start("bedtime", "run", "--on", "b", "true")
+    time.sleep(2)
+    assert following.poll() is None and claims() == []
 
 
 def canceled_or_killed_chore_never_runs_and_needs_no_waking():
@@ -78,7 +102,9 @@ def chores_wait_through_a_restart_and_share_a_waking():
 run_checks(
     job_waits_for_the_machine_and_takes_over_the_process,
     claim_is_named_after_the_program,
+    program_with_a_space_in_its_name_needs_a_name,
     missing_program_exits_with_127,
+    script_with_no_interpreter_line_uses_up_the_offer_and_does_not_run,
     canceled_or_killed_chore_never_runs_and_needs_no_waking,
     chores_wait_through_a_restart_and_share_a_waking,
 )

@@ -1,6 +1,8 @@
 #!/usr/bin/env python3
-"""Has real shells call `done`, which they may run in their own process if it's the last command."""
-from harness import Daemon, run, run_checks
+"""Has real shells call `busy` and `done`, which needn't run as the shell's own child."""
+import time
+
+from harness import Daemon, claims, run, run_checks, start
 
 NESTED = """
 set -e
@@ -19,8 +21,15 @@ bedtime done x; echo $?
 bedtime done x; echo $?
 """
 
+WRAPPED = """
+timeout 5 bedtime busy a; echo $?
+timeout 5 bedtime busy b --pid $$; echo $?
+exec sleep 60
+"""
+
 
 def done_releases_the_nearest_claim(shell):
+    """A shell may run its last command in its own process."""
     Daemon()
     for script in [NESTED, "bedtime busy x && sleep 1 && bedtime done x"]:
         result = run(shell, "-xc", script)
@@ -28,4 +37,16 @@ def done_releases_the_nearest_claim(shell):
     assert run(shell, "-c", TWICE, check=True).stdout.split() == ["0", "0", "1"]
 
 
-run_checks(*[(done_releases_the_nearest_claim, shell) for shell in ["dash", "bash"]])
+def wrapped_busy_claims_for_the_wrapper_unless_given_a_pid():
+    Daemon("--linger 1h")
+    script = start("sh", "-c", WRAPPED)
+    assert [script.output.next(), script.output.next()] == ["0", "0"]
+    time.sleep(2)
+    assert claims() == [f"claim b by process {script.pid}"]
+
+
+run_checks(
+    (done_releases_the_nearest_claim, "dash"),
+    (done_releases_the_nearest_claim, "bash"),
+    wrapped_busy_claims_for_the_wrapper_unless_given_a_pid,
+)

@@ -160,3 +160,18 @@ test "over the socket, a chore is accepted after a sleep just if it came before 
     expect reply == if left >= 0 { "ok\n" } else { "error the window is already over\n" }
   })
 }
+
+test "over the socket, a chore is judged by the time that it says it was given" {
+  with_machine(() => {
+    daemon = start_daemon("--linger 1h")
+    spawn(sender)
+    expect send_raw("chore a 100 200 given 201\n") == "error the window is already over\n"
+    for request in ["chore a 100 200 given 200", "wait a"] {
+      expect send_raw("{request}\n") == "ok\n"
+    }
+
+    expect openings(daemon) == [
+      "late a from 1970-01-01T00:01:40+00:00 until 1970-01-01T00:03:20+00:00 for process {sender}",
+    ]
+  })
+}

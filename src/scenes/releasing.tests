@@ -120,6 +120,23 @@ test "a claim that's made for a run while it waits is kept" {
   })
 }
 
+test "a run that waits for an offer gives up a claim that was made for it if the daemon restarts" {
+  with_machine(() => {
+    first = boot_at("01-07T12:00:00", "--linger 1h")
+    expect_ok("every b daily 14:00 15:00")
+    job = start_command("run --on b true")
+    wait(100ms)
+    expect_ok("busy b --pid {sender}")
+    wait(2s)
+    expect claims() == [claim_line("b", sender)]
+
+    first.signal(:kill)
+    _ = start_daemon("--linger 1h")
+    wait(2500ms)
+    expect not has_started(job) and claims() == []
+  })
+}
+
 test "over the socket, only a sender that says it's idle gives up its claim" {
   with_machine(() => {
     _ = boot_at("01-07T12:00:00")

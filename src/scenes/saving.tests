@@ -1,10 +1,10 @@
 // What outlasts the daemon, and what a full or failing disk does.
 import tasks
 import server/scenarios { HostProcess, main_host, run_command, wait }
-import /src/helpers { unix_time }
+import /src/helpers { unix_time, utc }
 import ./machine {
-  alarms, boot_id_file, end_process, expect_ok, got_to_start, is_unsaved, send_raw, sender, spawn,
-  start_daemon, status, with_machine,
+  alarms, boot_id_file, end_process, expect_ok, got_to_start, is_unsaved, machine_date, send_raw,
+  sender, set_date, spawn, start_daemon, status, with_machine,
 }
 
 with scenarios
@@ -59,6 +59,36 @@ test "a window that was served isn't served again after a restart" {
     first.signal(:kill)
     wait(1s)
     expect not start_daemon().stderr().contains("backup")
+  })
+}
+
+// An earlier version wrote this. Its boot and its process have been changed to this machine's.
+const earlier_ledger: [u8] = embed "earlier_ledger.json"
+
+test "an earlier version's state file gives the same status and answers, and is saved the same" {
+  with_machine(() => {
+    main_host().write_file("state/ledger.json", earlier_ledger)
+    set_date("01-07T20:07:00")
+    spawn(sender)
+    _ = start_daemon("--linger 1h")
+    expect status() == """
+      awake because a is busy
+      claim a by process 2
+      schedule a daily 20:05:11 21:05:11
+      schedule b daily 20:05:11 21:05:11
+      waking 2027-01-07T22:06:11+00:00
+      window w from 2027-01-07T22:06:11+00:00 until 2027-01-07T22:36:11+00:00
+      window c from 2027-01-07T22:06:11+00:00 until 2027-01-07T22:36:11+00:00 for process 2
+      waking 2027-01-08T20:05:11+00:00
+      window a from 2027-01-08T20:05:11+00:00 until 2027-01-08T21:05:11+00:00
+      window b from 2027-01-08T20:05:11+00:00 until 2027-01-08T21:05:11+00:00
+
+      """
+
+    // This is a repeat, so it saves the ledger unchanged.
+    expect send_raw("take a k\n") == "ok\n"
+    expect main_host().read_file("state/ledger.json") == earlier_ledger.utf8_lossy()
+    expect send_raw("take b k\n") == "ok\n" and machine_date() < utc("01-07T20:07:01")
   })
 }
 
