@@ -7,5 +7,5 @@ limits src/main.stet
   may edit $--state, /var/lib/bedtime
   may connect to $--socket, $BEDTIME_SOCKET, /run/bedtime/socket
   may listen on $--socket, $BEDTIME_SOCKET, /run/bedtime/socket
-  only src/chore may use exec.any_program
+  only src/job may use exec.any_program
   only src/sleeper may use exec.start

@@ -16,7 +16,7 @@ pub type Update =
   | release(Name, Pid)
   | book(Booking, is_idle: Bool)  // An idle owner gives up its claim of the booking's name.
   | schedule(Name, Recurrence)
-  | job(Receipt)
+  | take_offer(Receipt)
   | cancel(Name)
 
 // Fails with a Refusal if there's no such process.
@@ -33,8 +33,8 @@ pub fn resolve(change: Change, sender: Pid?) -> Update {
       :book(Booking { name, window: span.window(), owner }, is_idle)
     }
     :schedule(name, recurrence) => :schedule(name, recurrence)
-    :job(name, key, _) =>
-      :job(Receipt { held: Claim { name, owner: processes.owner(:sender, sender) }, key })
+    :take_offer(name, key, _) =>
+      :take_offer(Receipt { held: Claim { name, owner: processes.owner(:sender, sender) }, key })
     :cancel(name) => :cancel(name)
   }
 }
@@ -61,7 +61,7 @@ pub spec fn is_asked_for(update: Update, change: Change, sender: Pid?) -> Bool {
       and sender == owner.pid
       and processes.was_running(owner)
     :schedule(name, recurrence) => update == :schedule(name, recurrence)
-    :job(name, key, _) => update is :job(receipt)
+    :take_offer(name, key, _) => update is :take_offer(receipt)
       and receipt.held.name == name
       and receipt.key == key
       and sender == receipt.held.owner.pid
@@ -107,7 +107,7 @@ pub fn apply(take ledger: Ledger, update: Update, date: Moment, local: Zone) -> 
 
       ledger.put_schedule(Schedule.new(name, recurrence, date, local))
     }
-    :job(receipt) => start_job(edit ledger, receipt)
+    :take_offer(receipt) => take_offer(edit ledger, receipt)
     :cancel(name) => {
       if not ledger.bookings.any(booking => booking.name == name)
           and not ledger.schedules.any(each => each.name == name) {
@@ -127,7 +127,7 @@ pub spec fn is_updated(was: Ledger, update: Update, now: Ledger) -> Bool {
   (every held: Claim {
     now.claims.has(held)
       == (update == :hold(held)
-        or (update is :job(receipt) and receipt.held == held)
+        or (update is :take_offer(receipt) and receipt.held == held)
         or (was.claims.has(held) and not update.releases(held)))
   })
     and (every booking: Booking {
@@ -138,10 +138,10 @@ pub spec fn is_updated(was: Ledger, update: Update, now: Ledger) -> Bool {
     and are_schedules_updated(was, update, now)
     and every receipt: Receipt {
       now.receipts.has(receipt)
-        == (update == :job(receipt)
+        == (update == :take_offer(receipt)
           or (was.receipts.has(receipt)
             and not update.releases(receipt.held)
-            and not (update is :job(later) and later.held == receipt.held)))
+            and not (update is :take_offer(later) and later.held == receipt.held)))
     }
 }
 
@@ -165,7 +165,8 @@ spec fn are_schedules_updated(was: Ledger, update: Update, now: Ledger) -> Bool 
       and added.progress is :unopened(_)
       and not added.is_on_offer
       and now.schedules == was.schedules.filter(each => each.name != name) + [added]
-    :job(receipt) if not was.receipts.has(receipt) => now.schedules.size == was.schedules.size
+    :take_offer(receipt) if not was.receipts.has(receipt) => now.schedules.size
+        == was.schedules.size
       and every i in 0..was.schedules.size {
         had = was.schedules[i]
         now.schedules[i]
@@ -190,7 +191,7 @@ spec fn is_refused(ledger: Ledger, update: Update, date: Moment) -> Bool {
           or any other in ledger.bookings { are_namesakes(booking, other) }))
     :schedule(name, recurrence) => not ledger.has_schedule(name, recurrence)
       and ledger.schedules.count(each => each.name != name) >= 1000
-    :job(receipt) => (are_claims_full and not ledger.claims.has(receipt.held))
+    :take_offer(receipt) => (are_claims_full and not ledger.claims.has(receipt.held))
       or not (ledger.receipts.has(receipt)
         or any each in ledger.schedules { each.name == receipt.held.name and each.is_on_offer })
     :cancel(name) => (every booking in ledger.bookings { booking.name != name })
@@ -216,14 +217,14 @@ fn hold(edit ledger: Ledger, held: Claim) {
 }
 
 // The offer goes and the claim comes in one change, so there's no sleep or restart between them.
-fn start_job(edit ledger: Ledger, receipt: Receipt) {
+fn take_offer(edit ledger: Ledger, receipt: Receipt) {
   name = receipt.held.name
   if not ledger.receipts.has(receipt) {
     if not ledger.schedules.any(each => each.name == name and each.is_on_offer) {
       fail Refusal { message: "no schedule named {name} has an occurrence to take" }
     }
 
-    ledger.take_offer(name)
+    ledger.use_up_offer(name)
   }
 
   hold(edit ledger, receipt.held)

@@ -80,10 +80,10 @@ test "there's room for 1,000 schedules, and a repeat or a replacement needs none
   expect with_schedule(ledger, "job7", "sun").schedules.size == 1000
 }
 
-test "a job needs room for its claim, and its receipt goes when that claim does" {
+test "a take needs room for its claim, and its receipt goes when that claim does" {
   var ledger = with_schedule(Ledger.new(), "backup")
   _ = ledger.advance_schedules(Moment.epoch() + 2h, Zone.new_utc())
-  update = resolve(:job("backup", "key", is_idle: false), job.pid)
+  update = resolve(:take_offer("backup", "key", is_idle: false), job.pid)
   var taken = apply(copy ledger, update, Moment.epoch(), Zone.new_utc())
   expect apply(copy taken, update, Moment.epoch(), Zone.new_utc()) == taken
   if each(true, false) {

@@ -216,7 +216,7 @@ fn Daemon.answer_questions(edit self) {
       :watch => @callers.subscribe(call.id, @reporter.phase(@phase))
       :wait(name) => @answer_wait(call, name, chores)
 
-      // These are only left if the sleep command is running, or a job is waiting for an offer.
+      // These are only left if the sleep command is running, or a `take` is waiting for an offer.
       :object(_) => @callers.refuse(call.id, "it's too late, as the machine is going to sleep")
       :change(_) => {}
     }
@@ -246,7 +246,7 @@ fn Daemon.update_ledger(edit self) {
   prove keeps_accepted(@ledger)
   @serve_due()
   @advance_schedules()
-  @start_jobs()
+  @hand_out_offers()
 }
 
 // An idle client gives up its claim once it has been left to wait for an offer, and not refused.
@@ -267,7 +267,7 @@ fn Daemon.release_idle(edit self, calls: [Call]) {
         == ((old @ledger).claims.has(held) and not is_given_up(held, calls[..at]))
     }
 
-    :change(:job(name, _, true)) = call.request else continue
+    :change(:take_offer(name, _, true)) = call.request else continue
     if call.sender is some(pid) and @ledger.has_claim(name, pid) {
       _ = @make_change(:done(name, :sender), pid) catch Refusal(_) {
         panic("a claim that's held can be released")
@@ -293,7 +293,8 @@ fn Daemon.take_requests(edit self) {
     invariant keeps(old @ledger, @ledger) and keeps_accepted(@ledger)
 
     match call.request {
-      :change(:job(_, _, _)) => continue  // These come after any occurrence that's due has opened.
+      // These come after any occurrence that's due has opened.
+      :change(:take_offer(_, _, _)) => continue
       :change(change) => _ = @make_change(change, call.sender) catch Refusal(refusal) {
         @callers.refuse(call.id, refusal.message)
         continue
@@ -303,35 +304,35 @@ fn Daemon.take_requests(edit self) {
     }
 
     @callers.answer(call)
-    if call.request is :change(:cancel(name)) { @refuse_jobs(name, calls[..at]) }
+    if call.request is :change(:cancel(name)) { @refuse_takes(name, calls[..at]) }
   }
 }
 
-// This can't be left to `start_jobs`, since the name may be booked again in the same turn.
-fn Daemon.refuse_jobs(edit self, canceled: Name, calls: [Call]) {
+// This can't be left to `hand_out_offers`, since the name may be booked again in the same turn.
+fn Daemon.refuse_takes(edit self, canceled: Name, calls: [Call]) {
   for call in calls {
-    if call.request is :change(:job(name, _, _)) and name == canceled {
+    if call.request is :change(:take_offer(name, _, _)) and name == canceled {
       @callers.refuse(call.id, "the schedule {name} was canceled")
     }
   }
 }
 
 // Gives each offer to the client that has waited longest for it, and leaves the others unanswered.
-fn Daemon.start_jobs(edit self) {
+fn Daemon.hand_out_offers(edit self) {
   proved require @phase is not :sleeping(_)
   claim @phase is :awake(_) or (@phase == old @phase and is_phase_untouched())
   claim keeps(old @ledger, @ledger) and keeps_accepted(@ledger)
 
   var with_no_offer = @ledger.names_with_no_offer()
-  started = @ledger.jobs()
+  receipts = @ledger.receipt_keys()
   for call in copy @callers.calls {
     invariant keeps(old @ledger, @ledger) and keeps_accepted(@ledger)
 
-    :change(:job(name, key, is_idle)) = call.request else continue
-    is_repeat = call.sender is some(pid) and started.has((name, pid, key))
+    :change(:take_offer(name, key, is_idle)) = call.request else continue
+    is_repeat = call.sender is some(pid) and receipts.has((name, pid, key))
     if (with_no_offer.has(name) and not is_repeat) or @callers.has_hung_up(call.id) { continue }
 
-    _ = @make_change(:job(name, key, is_idle), call.sender) catch Refusal(refusal) {
+    _ = @make_change(:take_offer(name, key, is_idle), call.sender) catch Refusal(refusal) {
       @callers.refuse(call.id, refusal.message)
       continue
     }
@@ -341,8 +342,8 @@ fn Daemon.start_jobs(edit self) {
   }
 }
 
-// A window or a schedule is only booked or canceled once that's saved. A claim, a release or a job
-// takes effect anyway.
+// A window or a schedule is only booked or canceled once that's saved. A claim, a release or a
+// `take` takes effect anyway.
 fn Daemon.make_change(edit self, change: Change, sender: Pid?) -> Update {
   proved require @phase is not :sleeping(_)
   claim @phase is :awake(_) or (@phase == old @phase and is_phase_untouched())
@@ -365,7 +366,7 @@ fn Daemon.make_change(edit self, change: Change, sender: Pid?) -> Update {
   }
 
   // No disk can keep a program from saying that it's busy or done, or from taking an occurrence.
-  claim if fails and change is :busy(_, _) | :done(_, _) | :job(_, _, _) {
+  claim if fails and change is :busy(_, _) | :done(_, _) | :take_offer(_, _, _) {
     changes.resolve failed _ or changes.apply failed _
   }
 
@@ -387,7 +388,7 @@ fn Daemon.make_change(edit self, change: Change, sender: Pid?) -> Update {
   date = if change is :chore(_, _, given, _) { Moment.from_seconds(given) } else { Clock.now() }
   changed = changes.apply(copy @ledger, update, date, @reporter.zone)
   match update {
-    :hold(_) | :release(_, _) | :job(_) => @store.save_when_possible(changed)
+    :hold(_) | :release(_, _) | :take_offer(_) => @store.save_when_possible(changed)
     :book(_, _) | :schedule(_, _) | :cancel(_) => @store.save_or_undo(@ledger, changed) catch e {
       // Somebody wants the machine, and may try again.
       @stay_up(:save_failed)

@@ -71,7 +71,7 @@ spec fn is_carried_out(call: Call) -> Bool {
 
 spec fn was_tried(call: Call) -> Bool {
   match call.request {
-    :change(:job(_, _, _)) => true  // It may have to wait for an offer.
+    :change(:take_offer(_, _, _)) => true  // It may have to wait for an offer.
     :change(change) => Daemon.make_change(change: change, sender: call.sender) called
     :object(name) => Daemon.stay_up(cause: :objection(name)) called
     :status | :watch | :wait(_) => true
@@ -81,7 +81,7 @@ spec fn was_tried(call: Call) -> Bool {
 // Its process has asked for an occurrence of the claim's name, and is idle until it gets one.
 spec fn is_given_up(held: Claim, calls: [Call]) -> Bool {
   any call in calls {
-    call.request is :change(:job(name, _, true))
+    call.request is :change(:take_offer(name, _, true))
       and name == held.name
       and call.sender == held.owner.pid
   }
@@ -124,13 +124,13 @@ spec fn keeps_schedule(ledger: Ledger, name: Name, recurrence: Recurrence) -> Bo
   ledger.has_schedule(name, recurrence) or is_withdrawn(name, recurrence)
 }
 
-// An offer only goes with its schedule, or if a job takes it.
+// An offer only goes with its schedule, or if it's taken.
 spec fn keeps_offer(ledger: Ledger, name: Name, recurrence: Recurrence) -> Bool {
   (any each in ledger.schedules {
     each.name == name and each.recurrence == recurrence and each.is_on_offer
   })
     or is_withdrawn(name, recurrence)
-    or any Daemon.make_change returned :job(receipt) { receipt.held.name == name }
+    or any Daemon.make_change returned :take_offer(receipt) { receipt.held.name == name }
 }
 
 spec fn is_withdrawn(name: Name, recurrence: Recurrence) -> Bool {
@@ -152,7 +152,9 @@ spec fn keeps(was: Ledger, now: Ledger) -> Bool {
 // Only what happened after a change was accepted can excuse its loss.
 spec fn keeps_accepted(ledger: Ledger) -> Bool {
   (after Daemon.make_change returned :hold(held) { keeps_claim(ledger, held) })
-    and (after Daemon.make_change returned :job(receipt) { keeps_claim(ledger, receipt.held) })
+    and (after Daemon.make_change returned :take_offer(receipt) {
+      keeps_claim(ledger, receipt.held)
+    })
     and (after Daemon.make_change returned :book(booking, _) { keeps_booking(ledger, booking) })
     and after Daemon.make_change returned :schedule(name, recurrence) {
       keeps_schedule(ledger, name, recurrence)

@@ -111,7 +111,7 @@ pub fn Ledger.put_schedule(edit self, added: Schedule) {
   @schedules.push(added)
 }
 
-pub fn Ledger.take_offer(edit self, name: Str) {
+pub fn Ledger.use_up_offer(edit self, name: Str) {
   @schedules = @schedules.map(each => if each.name == name {
     Schedule { ..each, is_on_offer: false }
   } else {
@@ -130,7 +130,7 @@ pub fn Ledger.names_with_no_offer(self) -> Set<Name> {
 }
 
 // The name, process and key of each receipt.
-pub fn Ledger.jobs(self) -> Set<(Name, Pid, Name)> {
+pub fn Ledger.receipt_keys(self) -> Set<(Name, Pid, Name)> {
   Set.of(@receipts.map(receipt => (receipt.held.name, receipt.held.owner.pid, receipt.key)))
 }
 

@@ -4,9 +4,9 @@ import io
 import settings
 import system
 import zone
-import ./chore
 import ./client
 import ./daemon
+import ./job
 import ./ledger { Name, Pid }
 import ./policy { Timing }
 import ./protocol { Refusal, Span, Whose }
@@ -87,7 +87,7 @@ fn read_span(from: Str, until: Str) -> Span {
   times.span(from, until, Clock.now(), zone.local(system.time_zone()))
 }
 
-fn Run.when(self) -> chore.When {
+fn Run.when(self) -> job.When {
   if @between is some((from, until)) { return :between(read_span(from, until)) }
   if @on is none { :at_once } else { :on_schedule }
 }
@@ -131,7 +131,7 @@ fn perform(bedtime: Bedtime) {
     :object(name) => client.ask(socket, :object(name))
     :run(program, arguments, options) => {
       name = options.on else options.name else name_after(program.text())
-      chore.run(socket, name, options.when(), program, arguments.texts())
+      job.run(socket, name, options.when(), program, arguments.texts())
     }
     :supervise(options) => sleeper.supervise(options.sleep, options.alarm)
   }
@@ -147,7 +147,7 @@ fn main() -> u8 {
     return match e {
       cli.Error(problem) => cli.report(problem)
       client.Unreachable(problem) => complain(3, "no answer from the daemon: {problem.why}")
-      chore.CannotRun(problem) => complain(127, problem.message)
+      job.CannotRun(problem) => complain(127, problem.message)
       else => complain(1, "{e}")
     }
   }

@@ -15,8 +15,8 @@ pub type Change =
   | done(Name, Whose)
   | wake(Name, Span)
   | chore(Name, Span, given: Second, is_idle: Bool)  // It's too late if it was over when given.
-  | schedule(Name, Recurrence)
-  | job(Name, key: Name, is_idle: Bool)  // This takes an occurrence, and waits if none is on offer.
+  | schedule(Name, Recurrence)  // This is `every`.
+  | take_offer(Name, key: Name, is_idle: Bool)  // This is `take`. It waits if there's no offer.
   | cancel(Name)
 
 // The daemon finds the sender and its parent itself, so those are right even for a client in a
@@ -86,7 +86,7 @@ pub fn Request.parse(line: [u8], now: Moment) -> Request {
       :change(:schedule(parse_name(name), Recurrence.parse(days, from, until, is_throughout: true)))
     }
     ["take", name, key, ..] =>
-      :change(:job(parse_name(name), parse_name(key), parse_idle(words[3..])))
+      :change(:take_offer(parse_name(name), parse_name(key), parse_idle(words[3..])))
     ["cancel", name] => :change(:cancel(parse_name(name)))
     else => fail Refusal { message: unknown_request }
   }
@@ -134,7 +134,7 @@ pub fn Request.line(self) -> Text {
       "chore {name} {span.from} {span.until} given {given}{idle_suffix(is_idle)}\n"
     }
     :change(:schedule(name, recurrence)) => "every {name} {recurrence.words()}\n"
-    :change(:job(name, key, is_idle)) => "take {name} {key}{idle_suffix(is_idle)}\n"
+    :change(:take_offer(name, key, is_idle)) => "take {name} {key}{idle_suffix(is_idle)}\n"
     :change(:cancel(name)) => "cancel {name}\n"
   }
 }

@@ -45,13 +45,15 @@ fn parse_days(text: Str) -> Days {
 }
 
 fn parse_time(text: Str) -> ClockTime {
-  if not text.has('.') and TimeOfDay.parse(text) is some(parsed) { return clock_time(parsed) }
+  if not text.has('.') and TimeOfDay.parse(text) is some(parsed) { return to_clock_time(parsed) }
   fail Refusal { message: "a schedule's times have to be times of day, such as 02:30 or 02:30:15" }
 }
 
-fn clock_time(shown: TimeOfDay) -> ClockTime { shown.ms_since_midnight() / 1000 }
+fn to_clock_time(shown: TimeOfDay) -> ClockTime { shown.ms_since_midnight() / 1000 }
 
-fn time_of_day(seconds: ClockTime) -> TimeOfDay { TimeOfDay.from_ms_since_midnight(seconds * 1000) }
+fn to_time_of_day(seconds: ClockTime) -> TimeOfDay {
+  TimeOfDay.from_ms_since_midnight(seconds * 1000)
+}
 
 // As `status` prints it, and as it's sent.
 pub fn Recurrence.words(self) -> Text {
@@ -66,7 +68,7 @@ pub fn Recurrence.words(self) -> Text {
 }
 
 fn time_word(seconds: ClockTime) -> Text {
-  shown = time_of_day(seconds)
+  shown = to_time_of_day(seconds)
   minute = "{shown.hour.zero_pad(2)}:{shown.minute.zero_pad(2)}"
   if shown.second == 0 { minute } else { "{minute}:{shown.second.zero_pad(2)}" }
 }
@@ -74,7 +76,7 @@ fn time_word(seconds: ClockTime) -> Text {
 pub fn Recurrence.on(self, date: Date, local: Zone) -> Occurrence {
   claim result.date == date
 
-  window = times.window_on(date, time_of_day(@from), time_of_day(@until), local)
+  window = times.window_on(date, to_time_of_day(@from), to_time_of_day(@until), local)
     else panic("Linux's clock ends in 2262")
   Occurrence { date, window }
 }

@@ -51,7 +51,7 @@ fn watch_for_end(recurrence: Recurrence, date: Date, start: Moment, local: Zone)
   var moment = start
   loop {
     wall = local.to_local(moment)
-    if (wall.date, wall.time) >= (end_date, time_of_day(recurrence.until)) { return moment }
+    if (wall.date, wall.time) >= (end_date, to_time_of_day(recurrence.until)) { return moment }
     moment += 1m
   }
 }
@@ -62,7 +62,7 @@ fn watch_for_occurrences(recurrence: Recurrence, start: Moment, local: Zone) -> 
   var moment = start - 48h
   while moment < start + 24h * 20 {
     wall = local.to_local(moment)
-    if (wall.date, wall.time) >= (date, time_of_day(recurrence.from)) {
+    if (wall.date, wall.time) >= (date, to_time_of_day(recurrence.from)) {
       weekday = zone.format("%a", date.start_of_day()).lower_ascii()
       if recurrence.words().contains(weekday) or recurrence.words().starts_with("daily") {
         until = watch_for_end(recurrence, date, moment, local)
@@ -92,8 +92,8 @@ test "around any change of the clocks, occurrences are those seen by watching th
   wall = local.to_local(change).time
   recurrence = Recurrence {
     days,
-    from: clock_time(wall.plus(15m * from)),
-    until: clock_time(wall.plus(15m * until)),
+    from: to_clock_time(wall.plus(15m * from)),
+    until: to_clock_time(wall.plus(15m * until)),
     is_throughout: false,
   }
 
@@ -117,8 +117,8 @@ test "a change of the clocks alters the length of an occurrence or a window by n
   times_of_day = List.filled_by(13, i => local.to_local(change).time.plus(15m * (i - 6)))
   for from in times_of_day {
     for until in times_of_day {
-      usual = 1s * (clock_time(until) - clock_time(from)).floor_mod(86_400)
-      daily = read("daily", time_word(clock_time(from)), time_word(clock_time(until)))
+      usual = 1s * (to_clock_time(until) - to_clock_time(from)).floor_mod(86_400)
+      daily = read("daily", time_word(to_clock_time(from)), time_word(to_clock_time(until)))
       for now in [change - 36h, change - 12h, change + 12h] {
         window = times.span("{from}", "{until}", now, local).window()
         expect usual - moved <= window.until - window.from <= usual + moved

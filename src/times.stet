@@ -10,7 +10,7 @@ type Edge = start | end
 pub fn span(from: Str, until: Str, now: Moment, local: Zone) -> Span {
   // A time of day is the next one to come, so a chore can book tomorrow's window in today's.
   soonest = now.round_down(1s) + 1s
-  if (time_of_day(from), time_of_day(until)) is (some(start), some(end)) {
+  if (parse_time_of_day(from), parse_time_of_day(until)) is (some(start), some(end)) {
     window = next_window(start, end, soonest, local)
       else fail Refusal { message: protocol.out_of_range }
     return Span.between(window.from.seconds(), window.until.seconds())
@@ -22,7 +22,7 @@ pub fn span(from: Str, until: Str, now: Moment, local: Zone) -> Span {
 }
 
 // A fraction of a second is dropped, so that it can't put an end on the next date.
-fn time_of_day(text: Str) -> TimeOfDay? {
+fn parse_time_of_day(text: Str) -> TimeOfDay? {
   shown = try TimeOfDay.parse(text)
   TimeOfDay.from_ms_since_midnight(shown.ms_since_midnight() / 1000 * 1000)
 }
@@ -34,7 +34,7 @@ fn moment(text: Str, edge: Edge, now: Moment, not_before: Moment, local: Zone) -
   }
 
   if time.parse(text) is some(exact) { return exact }
-  wanted = time_of_day(text) else fail Refusal {
+  wanted = parse_time_of_day(text) else fail Refusal {
     message: "\"{text}\" isn't a time. Write now, +90m, 02:30 or 2027-03-01T02:30:00Z",
   }
 

@@ -1,4 +1,5 @@
-// `bedtime run`: runs a command under a busy claim, now, in a window or on a schedule.
+// `bedtime run`: runs the user's program, which is the job, under a claim. It starts at once, in a
+// window or on a schedule. Only the second of those is a chore.
 import cli
 import clock
 import exec
@@ -25,7 +26,7 @@ pub fn run(socket: Path, name: Name, when: When, program: cli.Setting, arguments
         and last client.ask(_, request) returned _
         and request == :wait(name)
       :on_schedule => last client.ask(_, request) returned _
-        and request is :change(:job(taken, _, _))
+        and request is :change(:take_offer(taken, _, _))
         and taken == name
     }
   }
@@ -53,7 +54,10 @@ pub fn run(socket: Path, name: Name, when: When, program: cli.Setting, arguments
 
     // The process ID won't do as a key, since a job may end by becoming another `run`.
     :on_schedule => {
-      ask_through_restarts(socket, :change(:job(name, "{clock.random_id(1 << 62)}", is_idle: true)))
+      ask_through_restarts(
+        socket,
+        :change(:take_offer(name, "{clock.random_id(1 << 62)}", is_idle: true)),
+      )
     }
   }
 
