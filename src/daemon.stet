@@ -9,7 +9,7 @@ import tasks
 import zone
 import ./callers { Call, Callers }
 import ./changes { Update }
-import ./ledger { Booking, Claim, Ledger, Name, Pid }
+import ./ledger { Booking, Claim, Ledger, Name, NamedWindow, Pid }
 import ./policy { Cause, Linger, Now, Phase, Timing }
 import ./processes
 import ./protocol { Change, Refusal }
@@ -432,7 +432,7 @@ fn Daemon.serve_due(edit self) {
   now = Clock.now()
   due = @ledger.serve_due(now)
   if not due.is_empty() { @store.save_when_possible(@ledger) }
-  @announce_due(due, now)
+  @announce_due(due.map(booking => NamedWindow.booking(booking)), now)
 }
 
 fn Daemon.advance_schedules(edit self) {
@@ -449,10 +449,10 @@ fn Daemon.advance_schedules(edit self) {
   @announce_due(due, now)
 }
 
-fn Daemon.announce_due(edit self, due: [Booking], now: Moment) {
+fn Daemon.announce_due(edit self, due: [NamedWindow], now: Moment) {
   first = due.first() else return
-  for booking in due { @announce(@reporter.due(booking, now)) }
-  @stay_up(:window_due(first.name))
+  for opened in due { @announce(@reporter.due(opened, now)) }
+  @stay_up(:window_due(first.name()))
 }
 
 fn Daemon.decide(edit self, is_last_call: Bool) {

@@ -14,8 +14,12 @@ pub data Owner { pid: Pid, start_time: Int }
 // The machine has to stay awake until this is released, or its owner dies.
 pub data Claim { name: Name, owner: Owner }
 
-// A pending window. One that has an owner is a chore, and becomes that owner's claim when it's due.
+// A window that a client has booked for one time. With no owner, it's a plain window. With one,
+// it's a chore, and becomes that owner's claim when it's due.
 pub data Booking { name: Name, window: Window, owner: Owner? = none }
+
+// Any of the things that the machine is woken for, as it's listed or announced.
+pub type NamedWindow = booking(Booking) | occurrence(Name, Window)
 
 // Records which request took an occurrence, for as long as the claim that it made is held. If its
 // answer is lost in a restart, the key tells a repeat of it from a request for the next occurrence.
@@ -33,6 +37,20 @@ pub Ledger is Json
 fn is_name(text: Str) -> Bool {
   1 <= text.size <= 200
     and text.char_list().all(c => not c.is_space() and not c.is_unsafe_to_print())
+}
+
+pub fn NamedWindow.name(self) -> read Name {
+  match self {
+    :booking(booking) => booking.name
+    :occurrence(name, _) => name
+  }
+}
+
+pub fn NamedWindow.window(self) -> Window {
+  match self {
+    :booking(booking) => booking.window
+    :occurrence(_, window) => window
+  }
 }
 
 pub fn Ledger.new() -> Ledger { Ledger {} }
@@ -198,16 +216,16 @@ pub fn Ledger.serve_due(edit self, now: Moment) -> List<Booking> {
   due
 }
 
-// The same for the schedules. It returns the occurrences that have opened.
-pub fn Ledger.advance_schedules(edit self, now: Moment, local: Zone) -> List<Booking> {
+// Brings each schedule up to `now`, and returns the occurrences that have opened.
+pub fn Ledger.advance_schedules(edit self, now: Moment, local: Zone) -> List<NamedWindow> {
   // No day's occurrence is offered a second time, or after a later one.
   claim @schedules.size == (old @schedules).size and every i in 0..@schedules.size {
     @schedules[i].offers_nothing_twice((old @schedules)[i], now)
   }
 
-  var opened = List<Booking>()
+  var opened = List<NamedWindow>()
   for edit each in @schedules {
-    if each.advance(now, local) is some(window) { opened.push(Booking { name: each.name, window }) }
+    if each.advance(now, local) is some(window) { opened.push(:occurrence(each.name, window)) }
   }
 
   opened

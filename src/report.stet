@@ -1,7 +1,7 @@
 // Words what the daemon is doing. Each line's first word says what kind of line it is.
 import time
 import zone { Zone }
-import ./ledger { Booking, Ledger }
+import ./ledger { Ledger, NamedWindow }
 import ./policy { Cause, Phase, Reason, Timing }
 import ./store { Unsaved }
 
@@ -12,32 +12,37 @@ pub fn Reporter.status(self, phase: Phase, ledger: Ledger, unsaved: Unsaved?) ->
   if unsaved is some(failure) { lines += "unsaved because {failure.reason}\n" }
   for held in ledger.claims { lines += "claim {held.name} by process {held.owner.pid}\n" }
 
-  var pending = copy ledger.bookings
+  var pending = ledger.bookings.map(booking => NamedWindow.booking(booking))
   for each in ledger.schedules.sorted_by(it => it.name[..]) {
     lines += "schedule {each.name} {each.recurrence.words()}\n"
-    pending.push(Booking { name: each.name, window: each.next.window })
+    pending.push(:occurrence(each.name, each.next.window))
   }
 
   // Each window comes after the waking that it will be served at.
-  pending.sort_by(booking => booking.window.from)
-  var bookings = pending[..]
+  pending.sort_by(named => named.window().from)
+  var left = pending[..]
   for waking in ledger.wakings() {
     lines += "waking {@date(waking)}\n"
-    served = bookings.partition_point(booking => booking.window.from <= waking)
-    for booking in bookings[..served] { lines += "window {@booking(booking)}\n" }
-    bookings = bookings[served..]
+    served = left.partition_point(named => named.window().from <= waking)
+    for named in left[..served] { lines += "window {@window(named)}\n" }
+    left = left[served..]
   }
 
   lines
 }
 
-pub fn Reporter.due(self, booking: Booking, now: Moment) -> Text {
-  "{if booking.window.is_over(now) { "late" } else { "due" }} {@booking(booking)}"
+pub fn Reporter.due(self, opened: NamedWindow, now: Moment) -> Text {
+  "{if opened.window().is_over(now) { "late" } else { "due" }} {@window(opened)}"
 }
 
-fn Reporter.booking(self, booking: Booking) -> Text {
-  owner = if booking.owner is some(process) { " for process {process.pid}" } else { "" }
-  "{booking.name} from {@date(booking.window.from)} until {@date(booking.window.until)}{owner}"
+fn Reporter.window(self, named: NamedWindow) -> Text {
+  owner = if named is :booking(booking) and booking.owner is some(process) {
+    " for process {process.pid}"
+  } else {
+    ""
+  }
+
+  "{named.name()} from {@date(named.window().from)} until {@date(named.window().until)}{owner}"
 }
 
 // The line stays the same for as long as the phase does.
