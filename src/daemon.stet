@@ -8,18 +8,14 @@ import system
 import tasks
 import zone
 import ./callers { Call, Callers }
-import ./changes { Update }
-import ./ledger { Booking, Claim, Ledger, Name, NamedWindow, Pid }
+import ./keeper { CannotSave, Keeper, Openings, keeps, keeps_accepted }
+import ./ledger { Claim, Name, Pid }
 import ./policy { Cause, Linger, Now, Phase, Timing }
 import ./processes
 import ./protocol { Change, Refusal }
-import ./recurrence { Recurrence }
 import ./report { Reporter }
 import ./sleeper { Sleeper }
 import ./store { Store }
-
-// The least time between two checks of every owner, however many requests come.
-const death_check_interval = 500ms
 
 pub data Options {
   timing: Timing,
@@ -34,18 +30,13 @@ type Daemon {
   reporter: Reporter,
   callers: Callers,
   sleeper: Sleeper,
-  store: Store,
-  ledger: Ledger,
+  keeper: Keeper,
   linger: Linger,
   phase: Phase,
-  next_death_check: MonotonicTime = MonotonicTime.distant_past(),
 }
   // Nothing that's accepted while the sleep command runs can make that sleep a wrong one.
-  claim if @phase is :sleeping(alarm) { policy.is_safe_to_sleep(@timing, @ledger, alarm) }
+  claim if @phase is :sleeping(alarm) { policy.is_safe_to_sleep(@timing, @keeper.ledger, alarm) }
   claim every method { @timing == old @timing }
-
-  // The disk holds the ledger, unless the store says that it's unsaved.
-  claim @store.accounts_for(@ledger)
 
 pub fn run(socket: Path, state: Path, options: Options) {
   claim never uses Sleeper.start except [Daemon.order_sleep]
@@ -69,7 +60,7 @@ pub fn run(socket: Path, state: Path, options: Options) {
   }
 
   // No change is accepted while the sleep command runs.
-  claim before Daemon.make_change { has_sleep_ended() }
+  claim before Keeper.make_change { has_sleep_ended() }
 
   // A request is only answered `ok` once it has been carried out.
   claim before Callers.answer(_, call, _) { is_carried_out(call) }
@@ -79,24 +70,23 @@ pub fn run(socket: Path, state: Path, options: Options) {
     keeps_accepted(held) and last Store.load returned loaded and keeps(loaded, held)
   }
 
-  var saved = Store.open(state)
-  ledger = saved.load()
-  spec at_start = ledger
+  local = zone.local(system.time_zone())
+  loaded = Keeper.load(state, local)
+  spec at_start = loaded.ledger
   var daemon = Daemon {
     timing: options.timing,
     linger_time: options.linger,
-    reporter: Reporter { timing: options.timing, zone: zone.local(system.time_zone()) },
+    reporter: Reporter { timing: options.timing, zone: local },
     callers: Callers.listen(socket),
     sleeper: Sleeper.new(options.sleep_program, options.sleep_timeout),
-    store: saved,
-    ledger,
+    keeper: loaded,
     linger: Linger { cause: :started, ends: Clock.monotonic() + options.linger },
     phase: :awake(:lingering(:started)),
   }
 
   daemon.announce(daemon.reporter.phase(daemon.phase))
   while not tasks.is_canceled() {
-    invariant keeps(at_start, daemon.ledger) and keeps_accepted(daemon.ledger)
+    invariant keeps(at_start, daemon.keeper.ledger) and keeps_accepted(daemon.keeper.ledger)
     invariant daemon.is_warning_on_record()
     invariant daemon.phase is :sleeping(_) or has_sleep_ended()
 
@@ -124,14 +114,17 @@ fn Daemon.take_turn(edit self) {
       and (old @phase is not :sleeping(_) or Sleeper.outcome returned some(_))
   }
 
-  claim before Daemon.make_change {
+  claim before Keeper.make_change {
     Sleeper.start never called
       and (old @phase is not :sleeping(_) or Sleeper.outcome returned some(_))
   }
 
   // Nothing that was held or accepted is lost.
-  claim before policy.decide(_, held, _, _, _) { keeps(old @ledger, held) and keeps_accepted(held) }
-  claim keeps(old @ledger, @ledger) and keeps_accepted(@ledger)
+  claim before policy.decide(_, held, _, _, _) {
+    keeps(old @keeper.ledger, held) and keeps_accepted(held)
+  }
+
+  claim keeps(old @keeper.ledger, @keeper.ledger) and keeps_accepted(@keeper.ledger)
 
   // The last call: once the warning is over, it reads the socket and acts on that before it sleeps.
   claim before Callers.catch_up {
@@ -151,9 +144,9 @@ fn Daemon.take_turn(edit self) {
   // warning was still running when the turn began, or the socket may hold more.
   claim old @phase is :sleeping(_) or policy.decide called
   claim before policy.decide {
-    Daemon.drop_dead returned _
-      and Daemon.serve_due returned _
-      and Daemon.advance_schedules returned _
+    Keeper.drop_dead returned _
+      and Keeper.serve_due returned _
+      and Keeper.advance_schedules returned _
   }
 
   claim not policy.decide returned :sleeping(_)
@@ -161,7 +154,7 @@ fn Daemon.take_turn(edit self) {
     or (old @phase is :warning(ends) and any Clock.monotonic returned now { now < ends })
     or Callers.catch_up returned false
 
-  @store.retry(@ledger)
+  @keeper.retry_save()
   _ = @callers.receive()
   @callers.refuse_silent()
   if @sleeper.outcome() is some(cause) {
@@ -200,19 +193,22 @@ fn Daemon.answer_questions(edit self) {
   // A chore is only told to start once its process holds the claim.
   claim before Callers.answer(_, call, _) {
     if call.request is :wait(name) {
-      any held in (old @ledger).claims { held.name == name and call.sender == held.owner.pid }
+      any held in (old @keeper.ledger).claims {
+        held.name == name and call.sender == held.owner.pid
+      }
     }
   }
 
   // `status` has an `unsaved` line whenever the store has one to give.
   claim before Reporter.status(_, _, ledger, unsaved) {
-    ledger == old @ledger and unsaved == old @store.unsaved
+    ledger == old @keeper.ledger and unsaved == old @keeper.store.unsaved
   }
 
-  chores = @ledger.chores()
+  chores = @keeper.ledger.chores()
   for call in copy @callers.calls {
     match call.request {
-      :status => @callers.answer(call, @reporter.status(@phase, @ledger, @store.unsaved))
+      :status =>
+        @callers.answer(call, @reporter.status(@phase, @keeper.ledger, @keeper.store.unsaved))
       :watch => @callers.subscribe(call.id, @reporter.phase(@phase))
       :wait(name) => @answer_wait(call, name, chores)
 
@@ -227,7 +223,7 @@ fn Daemon.answer_questions(edit self) {
 fn Daemon.answer_wait(edit self, call: Call, name: Name, chores: Set<(Name, Pid)>) {
   if call.sender is some(pid) {
     if chores.has((name, pid)) { return }
-    if @ledger.has_claim(name, pid) { return @callers.answer(call) }
+    if @keeper.ledger.has_claim(name, pid) { return @callers.answer(call) }
   }
 
   @callers.refuse(call.id, "the chore {name} was canceled, or never booked")
@@ -235,41 +231,42 @@ fn Daemon.answer_wait(edit self, call: Call, name: Name, chores: Set<(Name, Pid)
 
 fn Daemon.update_ledger(edit self) {
   proved require @phase is not :sleeping(_)
-  claim @phase is :awake(_) or (@phase == old @phase and is_phase_untouched())
-  claim keeps(old @ledger, @ledger) and keeps_accepted(@ledger)
+  claim at_most_puts_off_sleep(old @phase, @phase)
+  claim keeps(old @keeper.ledger, @keeper.ledger) and keeps_accepted(@keeper.ledger)
 
   // This comes first, so that it can't release a claim that's made in this turn.
   @release_idle(copy @callers.newly_waiting)
   @take_requests()
-  @drop_dead()
-  prove keeps(old @ledger, @ledger)
-  prove keeps_accepted(@ledger)
-  @serve_due()
-  @advance_schedules()
+  @keeper.drop_dead()
+  prove keeps(old @keeper.ledger, @keeper.ledger)
+  prove keeps_accepted(@keeper.ledger)
+  @announce_openings(@keeper.serve_due())
+  @announce_openings(@keeper.advance_schedules())
   @hand_out_offers()
 }
 
 // An idle client gives up its claim once it has been left to wait for an offer, and not refused.
 fn Daemon.release_idle(edit self, calls: [Call]) {
   proved require @phase is not :sleeping(_)
-  claim @phase is :awake(_) or (@phase == old @phase and is_phase_untouched())
-  claim keeps(old @ledger, @ledger) and keeps_accepted(@ledger)
+  claim at_most_puts_off_sleep(old @phase, @phase)
+  claim keeps(old @keeper.ledger, @keeper.ledger) and keeps_accepted(@keeper.ledger)
 
   // Those claims go, and no others do.
   claim every held: Claim {
-    @ledger.claims.has(held) == ((old @ledger).claims.has(held) and not is_given_up(held, calls))
+    @keeper.ledger.claims.has(held)
+      == ((old @keeper.ledger).claims.has(held) and not is_given_up(held, calls))
   }
 
   for at, call in calls {
-    invariant keeps(old @ledger, @ledger) and keeps_accepted(@ledger)
+    invariant keeps(old @keeper.ledger, @keeper.ledger) and keeps_accepted(@keeper.ledger)
     invariant every held: Claim {
-      @ledger.claims.has(held)
-        == ((old @ledger).claims.has(held) and not is_given_up(held, calls[..at]))
+      @keeper.ledger.claims.has(held)
+        == ((old @keeper.ledger).claims.has(held) and not is_given_up(held, calls[..at]))
     }
 
     :change(:take_offer(name, _, true)) = call.request else continue
-    if call.sender is some(pid) and @ledger.has_claim(name, pid) {
-      _ = @make_change(:done(name, :sender), pid) catch Refusal(_) {
+    if call.sender is some(pid) and @keeper.ledger.has_claim(name, pid) {
+      _ = @keeper.make_change(:done(name, :sender), pid) catch _ {
         panic("a claim that's held can be released")
       }
     }
@@ -278,8 +275,8 @@ fn Daemon.release_idle(edit self, calls: [Call]) {
 
 fn Daemon.take_requests(edit self) {
   proved require @phase is not :sleeping(_)
-  claim @phase is :awake(_) or (@phase == old @phase and is_phase_untouched())
-  claim keeps(old @ledger, @ledger) and keeps_accepted(@ledger)
+  claim at_most_puts_off_sleep(old @phase, @phase)
+  claim keeps(old @keeper.ledger, @keeper.ledger) and keeps_accepted(@keeper.ledger)
 
   // No change or objection is passed over, and an objection calls off the warning.
   claim every call in old @callers.calls { was_tried(call) }
@@ -290,21 +287,20 @@ fn Daemon.take_requests(edit self) {
     invariant every earlier in (old @callers.calls)[..at] { was_tried(earlier) }
 
     // A later request in the same turn only undoes an earlier one by naming it.
-    invariant keeps(old @ledger, @ledger) and keeps_accepted(@ledger)
+    invariant keeps(old @keeper.ledger, @keeper.ledger) and keeps_accepted(@keeper.ledger)
 
     match call.request {
       // These come after any occurrence that's due has opened.
       :change(:take_offer(_, _, _)) => continue
-      :change(change) => _ = @make_change(change, call.sender) catch Refusal(refusal) {
-        @callers.refuse(call.id, refusal.message)
-        continue
+      :change(change) => if @try_change(call, change) and change is :cancel(name) {
+        @refuse_takes(name, calls[..at])
       }
-      :object(name) => @stay_up(:objection(name))
-      :status | :watch | :wait(_) => continue
+      :object(name) => {
+        @stay_up(:objection(name))
+        @callers.answer(call)
+      }
+      :status | :watch | :wait(_) => {}
     }
-
-    @callers.answer(call)
-    if call.request is :change(:cancel(name)) { @refuse_takes(name, calls[..at]) }
   }
 }
 
@@ -320,138 +316,55 @@ fn Daemon.refuse_takes(edit self, canceled: Name, calls: [Call]) {
 // Gives each offer to the client that has waited longest for it, and leaves the others unanswered.
 fn Daemon.hand_out_offers(edit self) {
   proved require @phase is not :sleeping(_)
-  claim @phase is :awake(_) or (@phase == old @phase and is_phase_untouched())
-  claim keeps(old @ledger, @ledger) and keeps_accepted(@ledger)
+  claim at_most_puts_off_sleep(old @phase, @phase)
+  claim keeps(old @keeper.ledger, @keeper.ledger) and keeps_accepted(@keeper.ledger)
 
-  var with_no_offer = @ledger.names_with_no_offer()
-  receipts = @ledger.receipt_keys()
+  var with_no_offer = @keeper.ledger.names_with_no_offer()
+  receipts = @keeper.ledger.receipt_keys()
   for call in copy @callers.calls {
-    invariant keeps(old @ledger, @ledger) and keeps_accepted(@ledger)
+    invariant keeps(old @keeper.ledger, @keeper.ledger) and keeps_accepted(@keeper.ledger)
 
     :change(:take_offer(name, key, is_idle)) = call.request else continue
     is_repeat = call.sender is some(pid) and receipts.has((name, pid, key))
     if (with_no_offer.has(name) and not is_repeat) or @callers.has_hung_up(call.id) { continue }
 
-    _ = @make_change(:take_offer(name, key, is_idle), call.sender) catch Refusal(refusal) {
-      @callers.refuse(call.id, refusal.message)
-      continue
+    if @try_change(call, :take_offer(name, key, is_idle)) and not is_repeat {
+      with_no_offer.add(name)
     }
-
-    @callers.answer(call)
-    if not is_repeat { with_no_offer.add(name) }
   }
 }
 
-// A window or a schedule is only booked or canceled once that's saved. A claim, a release or a
-// `take` takes effect anyway.
-fn Daemon.make_change(edit self, change: Change, sender: Pid?) -> Update {
+// Makes the call's change and answers it, or else refuses it and returns false.
+fn Daemon.try_change(edit self, call: Call, change: Change) -> Bool {
+  proved require call.request == :change(change)
   proved require @phase is not :sleeping(_)
-  claim @phase is :awake(_) or (@phase == old @phase and is_phase_untouched())
-  claim if succeeds { changes.is_asked_for(result, change, sender) }
-  claim if succeeds {
-    changes.is_updated(old @ledger, result, @ledger)
-  } else {
-    @ledger == old @ledger
-  }
-
-  claim if succeeds and change is :wake(_, _) | :chore(_, _, _, _) | :schedule(_, _) | :cancel(_) {
-    last Store.save(_, saved) returned _ and saved == @ledger
-  }
-
-  claim if succeeds { Store.save(ledger: @ledger) called }
-
-  // It's only refused for its process, by the ledger's rules, or by the disk.
-  claim if fails {
-    changes.resolve failed _ or changes.apply failed _ or Store.save failed _
-  }
-
-  // No disk can keep a program from saying that it's busy or done, or from taking an occurrence.
-  claim if fails and change is :busy(_, _) | :done(_, _) | :take_offer(_, _, _) {
-    changes.resolve failed _ or changes.apply failed _
-  }
+  claim at_most_puts_off_sleep(old @phase, @phase)
+  claim keeps(old @keeper.ledger, @keeper.ledger) and keeps_accepted(@keeper.ledger)
+  claim Keeper.make_change(change: change, sender: call.sender) called
 
   // A change that's refused for the disk calls off the warning, and no other puts off the sleep.
-  claim Daemon.stay_up called == (fails and Store.save failed _)
+  claim Daemon.stay_up called == (not result and Store.save failed _)
 
-  // A chore is judged by when it was given, so it loses nothing by waiting for a sleep to end.
-  claim before changes.apply(ledger, update, date, _) {
-    ledger == old @ledger
-      and last changes.resolve returned update
-      and if change is :chore(_, _, given, _) {
-        date.micros() == given * 1_000_000
-      } else {
-        last Clock.now returned date
+  _ = @keeper.make_change(change, call.sender) catch e {
+    match e {
+      Refusal(refusal) => @callers.refuse(call.id, refusal.message)
+      CannotSave(failure) => {
+        // Somebody wants the machine, and may try again.
+        @stay_up(:save_failed)
+        @callers.refuse(call.id, "the daemon can't save: {failure.reason}")
       }
-  }
-
-  update = changes.resolve(change, sender)
-  date = if change is :chore(_, _, given, _) { Moment.from_seconds(given) } else { Clock.now() }
-  changed = changes.apply(copy @ledger, update, date, @reporter.zone)
-  match update {
-    :hold(_) | :release(_, _) | :take_offer(_) => @store.save_when_possible(changed)
-    :book(_, _) | :schedule(_, _) | :cancel(_) => @store.save_or_undo(@ledger, changed) catch e {
-      // Somebody wants the machine, and may try again.
-      @stay_up(:save_failed)
-      fail Refusal { message: "the daemon can't save: {e}" }
     }
+
+    return false
   }
 
-  @ledger = changed
-  update
+  @callers.answer(call)
+  true
 }
 
-fn Daemon.drop_dead(edit self) {
-  proved require @phase is not :sleeping(_)
-  claim @phase is :awake(_) or (@phase == old @phase and is_phase_untouched())
-  claim keeps(old @ledger, @ledger)
-
-  // Unless it's too soon to check again, every claim and chore that's left has a live owner.
-  claim (any Clock.monotonic returned now { now < old @next_death_check })
-    or has_live_owners(@ledger)
-  claim @next_death_check == old @next_death_check
-    or any Clock.monotonic returned now { @next_death_check <= now + 500ms }
-
-  now = Clock.monotonic()
-  if now < @next_death_check { return }
-  @next_death_check = now + death_check_interval
-
-  dead = processes.dead_among(@ledger.owners())
-  if dead.is_empty() { return }
-  @ledger.drop_owners(dead)
-  @store.save_when_possible(@ledger)
-}
-
-fn Daemon.serve_due(edit self) {
-  proved require @phase is not :sleeping(_)
-  claim @phase is :awake(_) or (@phase == old @phase and is_phase_untouched())
-  claim keeps(old @ledger, @ledger)
-  claim any Clock.now returned date {
-    every booking in @ledger.bookings { date < booking.window.from }
-  }
-
-  now = Clock.now()
-  due = @ledger.serve_due(now)
-  if not due.is_empty() { @store.save_when_possible(@ledger) }
-  @announce_due(due.map(booking => NamedWindow.booking(booking)), now)
-}
-
-fn Daemon.advance_schedules(edit self) {
-  proved require @phase is not :sleeping(_)
-  claim @phase is :awake(_) or (@phase == old @phase and is_phase_untouched())
-  claim keeps(old @ledger, @ledger)
-  claim Ledger.advance_schedules called
-  claim before Ledger.advance_schedules(_, date, _) { last Clock.now returned date }
-
-  now = Clock.now()
-  before = copy @ledger.schedules
-  due = @ledger.advance_schedules(now, @reporter.zone)
-  if @ledger.schedules != before { @store.save_when_possible(@ledger) }
-  @announce_due(due, now)
-}
-
-fn Daemon.announce_due(edit self, due: [NamedWindow], now: Moment) {
-  first = due.first() else return
-  for opened in due { @announce(@reporter.due(opened, now)) }
+fn Daemon.announce_openings(edit self, openings: Openings) {
+  first = openings.windows.first() else return
+  for opened in openings.windows { @announce(@reporter.due(opened, openings.date)) }
   @stay_up(:window_due(first.name()))
 }
 
@@ -459,7 +372,7 @@ fn Daemon.decide(edit self, is_last_call: Bool) {
   // The decision is made from the daemon's own state and the clocks.
   claim before policy.decide(timing, ledger, linger, warning_ends, now) {
     timing == old @timing
-      and ledger == old @ledger
+      and ledger == old @keeper.ledger
       and linger == old @linger
       and warning_ends == if old @phase is :warning(ends) { some(ends) } else { none }
       and last Clock.now returned now.date
@@ -475,7 +388,7 @@ fn Daemon.decide(edit self, is_last_call: Bool) {
 
   now = Now { date: Clock.now(), steady: Clock.monotonic() }
   warning_ends = if @phase is :warning(ends) { ends } else { none }
-  next = policy.decide(@timing, @ledger, @linger, warning_ends, now)
+  next = policy.decide(@timing, @keeper.ledger, @linger, warning_ends, now)
   match next {
     :awake(_) => @enter(next)
     :warning(_) => if warning_ends is none { @phase = :warning(@send_warning() + @timing.warning) }
@@ -498,9 +411,9 @@ fn Daemon.send_warning(edit self) -> MonotonicTime {
 }
 
 fn Daemon.order_sleep(edit self, alarm: Moment?) {
-  proved require policy.is_safe_to_sleep(@timing, @ledger, alarm)
-  proved require policy.is_for_first_waking(@timing, @ledger, alarm)
-    or policy.is_brought_forward(@timing, @ledger, alarm)
+  proved require policy.is_safe_to_sleep(@timing, @keeper.ledger, alarm)
+  proved require policy.is_for_first_waking(@timing, @keeper.ledger, alarm)
+    or policy.is_brought_forward(@timing, @keeper.ledger, alarm)
   proved require @phase is :warning(_)
   claim before Sleeper.start(_, given) { given == alarm }
   claim Sleeper.start.calls.size == 1
@@ -523,7 +436,9 @@ fn Daemon.stay_up(edit self, cause: Cause) {
 // A warning has to start through `send_warning`, and every other phase starts here.
 fn Daemon.enter(edit self, phase: Phase) {
   proved require phase is not :warning(_)
-  proved require if phase is :sleeping(alarm) { policy.is_safe_to_sleep(@timing, @ledger, alarm) }
+  proved require if phase is :sleeping(alarm) {
+    policy.is_safe_to_sleep(@timing, @keeper.ledger, alarm)
+  }
 
   if phase != @phase { @announce(@reporter.phase(phase)) }
   @phase = phase
