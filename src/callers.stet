@@ -5,7 +5,7 @@ import net
 import sockets
 import tasks
 import ./ledger { Pid }
-import ./protocol { Refusal, Request }
+import ./protocol { Idler, Refusal, Request }
 
 // Watchers and calls that wait can't use up the connections, so they can't keep a claim out.
 const max_connections = 4096
@@ -17,8 +17,8 @@ const request_timeout = 10s
 
 pub type CallId = distinct Int
 
-// A request that hasn't been answered yet. It's waiting once `trim` has let it stay.
-pub data Call { id: CallId, request: Request, sender: Pid?, is_waiting: Bool = false }
+// A request that hasn't been answered yet.
+pub data Call { id: CallId, request: Request, sender: Pid? }
 
 // A connection whose request hasn't all arrived.
 type Arrival { sender: Pid?, deadline: MonotonicTime, bytes: List<u8> = [] }
@@ -29,8 +29,7 @@ pub type Callers {
   connection_count: Int = 0,
   open_count: Int = 0,
   arrivals: Map<CallId, Arrival> = Map(),
-  pub readonly calls: List<Call> = [],          // oldest first
-  pub readonly newly_waiting: List<Call> = [],  // as of the last `trim`
+  pub readonly calls: List<Call> = [],  // oldest first
   watchers: List<CallId> = [],
   hung_up: List<CallId> = [],
 }
@@ -159,9 +158,30 @@ pub fn Callers.trim(edit self) {
   while @calls.size > max_waiting_calls {
     @refuse(@calls[@calls.size - 1].id, "too many clients are waiting")
   }
+}
 
-  @newly_waiting = @calls.filter(call => not call.is_waiting)
-  for edit call in @calls { call.is_waiting = true }
+// Returns the idlers whose `take` is unanswered. Each gives up its claim only once, so from then on
+// its `take` is a plain one.
+pub fn Callers.pop_idlers(edit self) -> List<Idler> {
+  claim every idler: Idler {
+    result.has(idler) == any call in old @calls {
+      call.request is :change(:take_offer(name, _, true))
+        and name == idler.name
+        and call.sender == idler.pid
+    }
+  }
+
+  idlers = @calls.filter_map(call => call.idler_in_take())
+  for edit call in @calls {
+    if edit call.request is :change(:take_offer(_, _, is_idle)) { is_idle = false }
+  }
+
+  idlers
+}
+
+fn Call.idler_in_take(self) -> Idler? {
+  :change(change) = @request else return none
+  if change is :take_offer(_, _, _) { change.idler(try @sender) } else { none }
 }
 
 // Sends `first_line`, and from then on each line that's broadcast.

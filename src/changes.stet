@@ -2,7 +2,7 @@
 import zone { Zone }
 import ./ledger { Booking, Claim, Ledger, Name, Pid, Receipt }
 import ./processes
-import ./protocol { Change, Refusal, Whose }
+import ./protocol { Change, Idler, Refusal, Whose }
 import ./recurrence { Recurrence }
 import ./schedule { Schedule }
 
@@ -14,7 +14,8 @@ const schedule_quota = 1000
 pub type Update =
   | hold(Claim)
   | release(Name, Pid)
-  | book(Booking, is_idle: Bool)  // An idle owner gives up its claim of the booking's name.
+  | book_window(Booking)
+  | book_chore(Booking, given: Moment, idler: Idler?)
   | schedule(Name, Recurrence)
   | take_offer(Receipt)
   | cancel(Name)
@@ -27,12 +28,15 @@ pub fn resolve(change: Change, sender: Pid?) -> Update {
   match change {
     :busy(name, whose) => :hold(Claim { name, owner: processes.owner(whose, sender) })
     :done(name, whose) => :release(name, processes.pid_of(whose, sender))
-    :wake(name, span) => :book(Booking { name, window: span.window() }, is_idle: false)
-    :chore(name, span, _, is_idle) => {
+    :wake(name, span) => :book_window(Booking { name, window: span.window() })
+    :chore(name, span, given, _) => {
       owner = processes.owner(:sender, sender)
-      :book(Booking { name, window: span.window(), owner }, is_idle)
+      chore = Booking { name, window: span.window(), owner }
+      :book_chore(chore, Moment.from_seconds(given), change.idler(owner.pid))
     }
     :schedule(name, recurrence) => :schedule(name, recurrence)
+
+    // Once a `take` is carried out, its wait is over, so its sender is no idler.
     :take_offer(name, key, _) =>
       :take_offer(Receipt { held: Claim { name, owner: processes.owner(:sender, sender) }, key })
     :cancel(name) => :cancel(name)
@@ -49,17 +53,18 @@ pub spec fn is_asked_for(update: Update, change: Change, sender: Pid?) -> Bool {
     :done(name, whose) => update is :release(released, pid)
       and released == name
       and processes.is_meant(pid, whose, sender)
-    :wake(name, span) => update is :book(booking, false)
+    :wake(name, span) => update is :book_window(booking)
       and booking.name == name
       and span.is_same_as(booking.window)
       and booking.owner is none
-    :chore(name, span, _, is_idle) => update is :book(booking, gives_up)
-      and gives_up == is_idle
+    :chore(name, span, second, is_idle) => update is :book_chore(booking, given, idler)
+      and given.micros() == second * 1_000_000
       and booking.name == name
       and span.is_same_as(booking.window)
       and booking.owner is some(owner)
       and sender == owner.pid
       and processes.was_running(owner)
+      and idler == if is_idle { some(Idler { name, pid: owner.pid }) } else { none }
     :schedule(name, recurrence) => update == :schedule(name, recurrence)
     :take_offer(name, key, _) => update is :take_offer(receipt)
       and receipt.held.name == name
@@ -70,13 +75,14 @@ pub spec fn is_asked_for(update: Update, change: Change, sender: Pid?) -> Bool {
   }
 }
 
-// Returns the ledger as the update leaves it, or fails with a Refusal. It's judged as of `date`.
-pub fn apply(take ledger: Ledger, update: Update, date: Moment, local: Zone) -> Ledger {
+// Returns the ledger as the update leaves it, or fails with a Refusal.
+pub fn apply(take ledger: Ledger, update: Update, now: Moment, local: Zone) -> Ledger {
   claim if succeeds { is_updated(old ledger, update, result) }
 
-  // A request is refused just if there's nothing for it to do, it would go over a quota, or it's
-  // for a chore whose name its process is using for another.
-  claim fails == is_refused(old ledger, update, date)
+  // A request is refused just if there's nothing for it to release, take or cancel, it would go
+  // over a quota, its window is over, or it's for a chore whose name its process is using for
+  // another.
+  claim fails == is_refused(old ledger, update, now)
   claim if succeeds and is_within_quotas(old ledger) { is_within_quotas(result) }
 
   // `wait` only gives a name, so no chore is added that could be taken for another.
@@ -96,16 +102,20 @@ pub fn apply(take ledger: Ledger, update: Update, date: Moment, local: Zone) -> 
 
       ledger.release(name, pid)
     }
-    :book(booking, is_idle) => {
-      book(edit ledger, booking, date)
-      if is_idle and booking.owner is some(owner) { ledger.release(booking.name, owner.pid) }
+    :book_window(booking) => book(edit ledger, booking, now)
+    :book_chore(booking, given, idler) => {
+      // It's judged by when it was given, so it loses nothing by waiting for a sleep to end.
+      book(edit ledger, booking, given)
+
+      // Being booked is what lets it wait, so the claim goes in the same change.
+      if idler is some(waiting) { give_up(edit ledger, waiting) }
     }
     :schedule(name, recurrence) => if not ledger.has_schedule(name, recurrence) {
       if ledger.schedules.count(each => each.name != name) >= schedule_quota {
         fail Refusal { message: "there are too many schedules" }
       }
 
-      ledger.put_schedule(Schedule.new(name, recurrence, date, local))
+      ledger.put_schedule(Schedule.new(name, recurrence, now, local))
     }
     :take_offer(receipt) => take_offer(edit ledger, receipt)
     :cancel(name) => {
@@ -132,7 +142,7 @@ pub spec fn is_updated(was: Ledger, update: Update, now: Ledger) -> Bool {
   })
     and (every booking: Booking {
       now.bookings.has(booking)
-        == ((update is :book(added, _) and added == booking)
+        == (update.books(booking)
           or (was.bookings.has(booking) and update != :cancel(booking.name)))
     })
     and are_schedules_updated(was, update, now)
@@ -145,14 +155,17 @@ pub spec fn is_updated(was: Ledger, update: Update, now: Ledger) -> Bool {
     }
 }
 
-// A process gives up a claim by releasing it, or by booking a chore of its name and going idle.
+pub spec fn Update.books(self, booking: Booking) -> Bool {
+  self == :book_window(booking) or (self is :book_chore(chore, _, _) and chore == booking)
+}
+
 pub spec fn Update.releases(self, held: Claim) -> Bool {
   self == :release(held.name, held.owner.pid)
-    or (self is :book(booking, true)
-      and booking.name == held.name
-      and booking.owner is some(owner)
-      and owner.pid == held.owner.pid)
+    or (self is :book_chore(_, _, idler) and idler == idler_of(held))
 }
+
+// The idler that would give up this claim.
+pub spec fn idler_of(held: Claim) -> Idler { Idler { name: held.name, pid: held.owner.pid } }
 
 // An exact repeat changes nothing, and any other schedule starts afresh as the only one of its
 // name.
@@ -177,27 +190,33 @@ spec fn are_schedules_updated(was: Ledger, update: Update, now: Ledger) -> Bool 
   }
 }
 
-spec fn is_refused(ledger: Ledger, update: Update, date: Moment) -> Bool {
-  are_claims_full = ledger.claims_to_be() >= 10_000
+spec fn is_refused(ledger: Ledger, update: Update, now: Moment) -> Bool {
   match update {
-    :hold(held) => are_claims_full and not ledger.claims.has(held)
+    :hold(held) => are_claims_full(ledger) and not ledger.claims.has(held)
     :release(name, pid) => not any held in ledger.claims {
       held.name == name and held.owner.pid == pid
     }
-    :book(booking, _) => date.micros() - booking.window.until.micros() >= 1_000_000
-      or (not ledger.bookings.has(booking)
-        and (ledger.bookings.size >= 10_000
-          or (booking.owner is not none and are_claims_full)
-          or any other in ledger.bookings { are_namesakes(booking, other) }))
+    :book_window(booking) => is_booking_refused(ledger, booking, now)
+    :book_chore(booking, given, _) => is_booking_refused(ledger, booking, given)
     :schedule(name, recurrence) => not ledger.has_schedule(name, recurrence)
       and ledger.schedules.count(each => each.name != name) >= 1000
-    :take_offer(receipt) => (are_claims_full and not ledger.claims.has(receipt.held))
+    :take_offer(receipt) => (are_claims_full(ledger) and not ledger.claims.has(receipt.held))
       or not (ledger.receipts.has(receipt)
         or any each in ledger.schedules { each.name == receipt.held.name and each.is_on_offer })
     :cancel(name) => (every booking in ledger.bookings { booking.name != name })
       and every each in ledger.schedules { each.name != name }
   }
 }
+
+spec fn is_booking_refused(ledger: Ledger, booking: Booking, date: Moment) -> Bool {
+  date.micros() - booking.window.until.micros() >= 1_000_000
+    or (not ledger.bookings.has(booking)
+      and (ledger.bookings.size >= 10_000
+        or (booking.owner is not none and are_claims_full(ledger))
+        or any other in ledger.bookings { are_namesakes(booking, other) }))
+}
+
+spec fn are_claims_full(ledger: Ledger) -> Bool { ledger.claims_to_be() >= 10_000 }
 
 // They're chores of one process, with one name.
 spec fn are_namesakes(a: Booking, b: Booking) -> Bool {
@@ -215,6 +234,8 @@ fn hold(edit ledger: Ledger, held: Claim) {
   check_room_for_claim(ledger)
   ledger.add_claim(held)
 }
+
+pub fn give_up(edit ledger: Ledger, idler: Idler) { ledger.release(idler.name, idler.pid) }
 
 // The offer goes and the claim comes in one change, so there's no sleep or restart between them.
 fn take_offer(edit ledger: Ledger, receipt: Receipt) {

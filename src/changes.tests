@@ -29,11 +29,13 @@ test "a claim is for the sender, its parent or the process that it names" {
   expect resolve(:done("film", whose), job.pid) == :release("film", owner.pid)
 }
 
+fn as_chore(booking: Booking) -> Update { :book_chore(booking, Moment.epoch(), none) }
+
 test "a chore is its sender's, and a plain window is nobody's" {
   plain = Booking { name: "scrub", window: span.window() }
-  expect resolve(:wake("scrub", span), job.pid) == :book(plain, false)
+  expect resolve(:wake("scrub", span), job.pid) == :book_window(plain)
   expect resolve(:chore("scrub", span, given: 0, is_idle: false), job.pid)
-    == :book(Booking { ..plain, owner: job }, false)
+    == as_chore(Booking { ..plain, owner: job })
 }
 
 test "a claim that could never be dropped is refused" {
@@ -48,7 +50,7 @@ test "a claim that could never be dropped is refused" {
 }
 
 test "a window can be booked until its last second is over" {
-  update = Update.book(Booking { name: "scrub", window: span.window() }, false)
+  update = Update.book_window(Booking { name: "scrub", window: span.window() })
   expect apply(Ledger.new(), update, Moment.from_ms(120_999), Zone.new_utc()) succeeds
   expect apply(Ledger.new(), update, Moment.from_ms(121_000), Zone.new_utc()) fails Refusal { .. }
 }
@@ -56,15 +58,13 @@ test "a window can be booked until its last second is over" {
 test "only the same process's chore stands in the way of another of its name" {
   first = Booking { name: "a", window: span.window(), owner: job }
   later = Booking { ..first, window: Span { from: 180, until: 240 }.window() }
-  ledger = apply(Ledger.new(), :book(first, false), Moment.epoch(), Zone.new_utc())
-  expect apply(copy ledger, :book(later, false), Moment.epoch(), Zone.new_utc()) fails Refusal {
-    ..,
-  }
+  ledger = apply(Ledger.new(), as_chore(first), Moment.epoch(), Zone.new_utc())
+  expect apply(copy ledger, as_chore(later), Moment.epoch(), Zone.new_utc()) fails Refusal { .. }
 
   heir = Owner { pid: job.pid, start_time: 300 }
   other = Booking { ..later, owner: each(some(shell), some(heir), none) }
-  expect apply(ledger, :book(other, false), Moment.epoch(), Zone.new_utc()).bookings
-    == [first, other]
+  update = if other.owner is none { Update.book_window(other) } else { as_chore(other) }
+  expect apply(ledger, update, Moment.epoch(), Zone.new_utc()).bookings == [first, other]
 }
 
 fn with_schedule(take ledger: Ledger, name: Name, days: Str = "daily") -> Ledger {

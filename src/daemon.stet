@@ -9,10 +9,10 @@ import tasks
 import zone
 import ./callers { Call, Callers }
 import ./keeper { CannotSave, Keeper, Openings, keeps, keeps_accepted }
-import ./ledger { Claim, Name, Pid }
+import ./ledger { Name, Pid }
 import ./policy { Cause, Linger, Now, Phase, Timing }
 import ./processes
-import ./protocol { Change, Refusal }
+import ./protocol { Change, Idler, Refusal }
 import ./report { Reporter }
 import ./sleeper { Sleeper }
 import ./store { Store }
@@ -154,6 +154,10 @@ fn Daemon.take_turn(edit self) {
     or (old @phase is :warning(ends) and any Clock.monotonic returned now { now < ends })
     or Callers.catch_up returned false
 
+  // These are from the last turn, since a `take` is only known to be waiting once `trim` has let it
+  // stay. The delay costs nothing, as their claims go before the next decision or `status`.
+  idlers = @callers.pop_idlers()
+
   @keeper.retry_save()
   _ = @callers.receive()
   @callers.refuse_silent()
@@ -169,7 +173,7 @@ fn Daemon.take_turn(edit self) {
     // A claim that was sent during the warning counts, even if the daemon was slow to read it.
     is_last_call = @phase is :warning(ends) and Clock.monotonic() >= ends and @callers.catch_up()
 
-    @update_ledger()
+    @update_ledger(idlers)
     @decide(is_last_call)
   }
 
@@ -229,13 +233,13 @@ fn Daemon.answer_wait(edit self, call: Call, name: Name, chores: Set<(Name, Pid)
   @callers.refuse(call.id, "the chore {name} was canceled, or never booked")
 }
 
-fn Daemon.update_ledger(edit self) {
+fn Daemon.update_ledger(edit self, idlers: [Idler]) {
   proved require @phase is not :sleeping(_)
   claim at_most_puts_off_sleep(old @phase, @phase)
   claim keeps(old @keeper.ledger, @keeper.ledger) and keeps_accepted(@keeper.ledger)
 
   // This comes first, so that it can't release a claim that's made in this turn.
-  @release_idle(copy @callers.newly_waiting)
+  @keeper.give_up_claims(idlers)
   @take_requests()
   @keeper.drop_dead()
   prove keeps(old @keeper.ledger, @keeper.ledger)
@@ -243,34 +247,6 @@ fn Daemon.update_ledger(edit self) {
   @announce_openings(@keeper.serve_due())
   @announce_openings(@keeper.advance_schedules())
   @hand_out_offers()
-}
-
-// An idle client gives up its claim once it has been left to wait for an offer, and not refused.
-fn Daemon.release_idle(edit self, calls: [Call]) {
-  proved require @phase is not :sleeping(_)
-  claim at_most_puts_off_sleep(old @phase, @phase)
-  claim keeps(old @keeper.ledger, @keeper.ledger) and keeps_accepted(@keeper.ledger)
-
-  // Those claims go, and no others do.
-  claim every held: Claim {
-    @keeper.ledger.claims.has(held)
-      == ((old @keeper.ledger).claims.has(held) and not is_given_up(held, calls))
-  }
-
-  for at, call in calls {
-    invariant keeps(old @keeper.ledger, @keeper.ledger) and keeps_accepted(@keeper.ledger)
-    invariant every held: Claim {
-      @keeper.ledger.claims.has(held)
-        == ((old @keeper.ledger).claims.has(held) and not is_given_up(held, calls[..at]))
-    }
-
-    :change(:take_offer(name, _, true)) = call.request else continue
-    if call.sender is some(pid) and @keeper.ledger.has_claim(name, pid) {
-      _ = @keeper.make_change(:done(name, :sender), pid) catch _ {
-        panic("a claim that's held can be released")
-      }
-    }
-  }
 }
 
 fn Daemon.take_requests(edit self) {

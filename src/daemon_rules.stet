@@ -83,12 +83,3 @@ spec fn was_tried(call: Call) -> Bool {
     :status | :watch | :wait(_) => true
   }
 }
-
-// Its process has asked for an occurrence of the claim's name, and is idle until it gets one.
-spec fn is_given_up(held: Claim, calls: [Call]) -> Bool {
-  any call in calls {
-    call.request is :change(:take_offer(name, _, true))
-      and name == held.name
-      and call.sender == held.owner.pid
-  }
-}

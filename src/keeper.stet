@@ -3,10 +3,10 @@
 part keeper_rules
 
 import zone { Zone }
-import ./changes { Update }
+import ./changes { Update, idler_of }
 import ./ledger { Booking, Claim, Ledger, Name, NamedWindow, Pid }
 import ./processes
-import ./protocol { Change }
+import ./protocol { Change, Idler }
 import ./recurrence { Recurrence }
 import ./store { Store }
 
@@ -71,29 +71,47 @@ pub fn Keeper.make_change(edit self, change: Change, sender: Pid?) -> Update {
   // The failure says whether the disk was to blame.
   claim (fails CannotSave { .. }) == (fails and Store.save failed _)
 
-  // A chore is judged by when it was given, so it loses nothing by waiting for a sleep to end.
+  // The update is applied to the daemon's own ledger, by the latest reading of the date.
   claim before changes.apply(ledger, update, date, _) {
-    ledger == old @ledger
-      and last changes.resolve returned update
-      and if change is :chore(_, _, given, _) {
-        date.micros() == given * 1_000_000
-      } else {
-        last Clock.now returned date
-      }
+    ledger == old @ledger and last changes.resolve returned update and last Clock.now returned date
   }
 
   update = changes.resolve(change, sender)
-  date = if change is :chore(_, _, given, _) { Moment.from_seconds(given) } else { Clock.now() }
-  changed = changes.apply(copy @ledger, update, date, @zone)
+  changed = changes.apply(copy @ledger, update, Clock.now(), @zone)
   match update {
     :hold(_) | :release(_, _) | :take_offer(_) => @store.save_when_possible(changed)
-    :book(_, _) | :schedule(_, _) | :cancel(_) => @store.save_or_undo(@ledger, changed) catch e {
-      fail CannotSave { reason: "{e}" }
+    :book_window(_) | :book_chore(_, _, _) | :schedule(_, _) | :cancel(_) => {
+      @store.save_or_undo(@ledger, changed) catch e { fail CannotSave { reason: "{e}" } }
     }
   }
 
   @ledger = changed
   update
+}
+
+pub fn Keeper.give_up_claims(edit self, idlers: [Idler]) {
+  claim keeps(old @ledger, @ledger)
+
+  // Their claims go, and no others do.
+  claim every held: Claim {
+    @ledger.claims.has(held) == ((old @ledger).claims.has(held) and not idlers.has(idler_of(held)))
+  }
+
+  for at, idler in idlers {
+    invariant keeps(old @ledger, @ledger)
+    invariant every held: Claim {
+      @ledger.claims.has(held)
+        == ((old @ledger).claims.has(held) and not idlers[..at].has(idler_of(held)))
+    }
+
+    @give_up(idler)
+  }
+}
+
+fn Keeper.give_up(edit self, idler: Idler) {
+  if not @ledger.has_claim(idler.name, idler.pid) { return }
+  changes.give_up(edit @ledger, idler)
+  @store.save_when_possible(@ledger)
 }
 
 pub fn Keeper.drop_dead(edit self) {

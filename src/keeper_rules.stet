@@ -9,10 +9,11 @@ spec fn has_live_owners(ledger: Ledger) -> Bool {
     }
 }
 
-// A claim only goes if its process gives it up, or is found dead.
+// A claim only goes if its process releases it or gives it up, or is found dead.
 spec fn keeps_claim(ledger: Ledger, held: Claim) -> Bool {
   ledger.claims.has(held)
     or (any Keeper.make_change returned update { update.releases(held) })
+    or Keeper.give_up(idler: idler_of(held)) returned _
     or processes.is_dead(held.owner) returned true
 }
 
@@ -70,7 +71,10 @@ pub spec fn keeps_accepted(ledger: Ledger) -> Bool {
     and (after Keeper.make_change returned :take_offer(receipt) {
       keeps_claim(ledger, receipt.held)
     })
-    and (after Keeper.make_change returned :book(booking, _) { keeps_booking(ledger, booking) })
+    and (after Keeper.make_change returned :book_window(booking) { keeps_booking(ledger, booking) })
+    and (after Keeper.make_change returned :book_chore(chore, _, _) {
+      keeps_booking(ledger, chore)
+    })
     and after Keeper.make_change returned :schedule(name, recurrence) {
       keeps_schedule(ledger, name, recurrence)
     }

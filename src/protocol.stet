@@ -8,8 +8,7 @@ pub const max_request_bytes = 1024
 
 pub type Request = change(Change) | object(Name) | wait(Name) | status | watch
 
-// The requests that edit the ledger. A sender that's idle has nothing to do until its turn comes,
-// so it gives up any claim that it has of that name.
+// The requests that edit the ledger.
 pub type Change =
   | busy(Name, Whose)
   | done(Name, Whose)
@@ -18,6 +17,11 @@ pub type Change =
   | schedule(Name, Recurrence)  // This is `every`.
   | take_offer(Name, key: Name, is_idle: Bool)  // This is `take`. It waits if there's no offer.
   | cancel(Name)
+
+// A sender that has nothing to do until its chore opens or it gets an offer. Once the daemon has
+// agreed to let it wait, it gives up any claim that it has of this name. One that's refused keeps
+// it.
+pub data Idler { name: Name, pid: Pid }
 
 // The daemon finds the sender and its parent itself, so those are right even for a client in a
 // container, where process IDs are different.
@@ -39,6 +43,13 @@ Refusal is Shown {
 
 // How a `done` is refused if there's nothing to release, after the words that name the process.
 pub fn lacks_claim(name: Name) -> Text { "has no claim named {name}" }
+
+pub fn Change.idler(self, sender: Pid) -> Idler? {
+  match self {
+    :chore(name, _, _, true) | :take_offer(name, _, true) => Idler { name, pid: sender }
+    else => none
+  }
+}
 
 pub fn Span.between(start: Int, end: Int) -> Span {
   (some(from), some(until)) = (Second.of(start), Second.of(end))
