@@ -1,6 +1,6 @@
 // The event loop. It alone owns the ledger, so no claim can be accepted between a decision to sleep
 // and the start of the sleep command.
-part daemon_rules
+part daemon_requests, daemon_rules
 
 import cli
 import io
@@ -12,7 +12,7 @@ import ./keeper { CannotSave, Keeper, Openings, keeps, keeps_accepted }
 import ./ledger { Name, Pid }
 import ./policy { Cause, Linger, Now, Phase, Timing }
 import ./processes
-import ./protocol { Change, Idler, Refusal }
+import ./protocol { Change, Idler, Refusal, Request }
 import ./report { Reporter }
 import ./sleeper { Sleeper }
 import ./store { Store }
@@ -134,7 +134,7 @@ fn Daemon.take_turn(edit self) {
   claim before Sleeper.start {
     Sleeper.outcome never returned some(_)
       and Callers.catch_up returned _
-      and after Callers.catch_up returned _ { Daemon.take_requests returned _ }
+      and after Callers.catch_up returned _ { Daemon.carry_out_orders returned _ }
   }
 
   // It never sleeps on a request that it hasn't read.
@@ -169,7 +169,9 @@ fn Daemon.take_turn(edit self) {
   }
 
   // While the sleep command runs, it's too late to promise anything. Changes wait until it ends.
-  if @phase is not :sleeping(_) {
+  if @phase is :sleeping(_) {
+    @refuse_objections()
+  } else {
     // A claim that was sent during the warning counts, even if the daemon was slow to read it.
     is_last_call = @phase is :warning(ends) and Clock.monotonic() >= ends and @callers.catch_up()
 
@@ -193,46 +195,6 @@ fn Daemon.wait(edit self) {
   })
 }
 
-fn Daemon.answer_questions(edit self) {
-  // A chore is only told to start once its process holds the claim.
-  claim before Callers.answer(_, call, _) {
-    if call.request is :wait(name) {
-      any held in (old @keeper.ledger).claims {
-        held.name == name and call.sender == held.owner.pid
-      }
-    }
-  }
-
-  // `status` has an `unsaved` line whenever the store has one to give.
-  claim before Reporter.status(_, _, ledger, unsaved) {
-    ledger == old @keeper.ledger and unsaved == old @keeper.store.unsaved
-  }
-
-  chores = @keeper.ledger.chores()
-  for call in copy @callers.calls {
-    match call.request {
-      :status =>
-        @callers.answer(call, @reporter.status(@phase, @keeper.ledger, @keeper.store.unsaved))
-      :watch => @callers.subscribe(call.id, @reporter.phase(@phase))
-      :wait(name) => @answer_wait(call, name, chores)
-
-      // These are only left if the sleep command is running, or a `take` is waiting for an offer.
-      :object(_) => @callers.refuse(call.id, "it's too late, as the machine is going to sleep")
-      :change(_) => {}
-    }
-  }
-}
-
-// Leaves the call unanswered for as long as the sender's chore is pending.
-fn Daemon.answer_wait(edit self, call: Call, name: Name, chores: Set<(Name, Pid)>) {
-  if call.sender is some(pid) {
-    if chores.has((name, pid)) { return }
-    if @keeper.ledger.has_claim(name, pid) { return @callers.answer(call) }
-  }
-
-  @callers.refuse(call.id, "the chore {name} was canceled, or never booked")
-}
-
 fn Daemon.update_ledger(edit self, idlers: [Idler]) {
   proved require @phase is not :sleeping(_)
   claim at_most_puts_off_sleep(old @phase, @phase)
@@ -240,102 +202,13 @@ fn Daemon.update_ledger(edit self, idlers: [Idler]) {
 
   // This comes first, so that it can't release a claim that's made in this turn.
   @keeper.give_up_claims(idlers)
-  @take_requests()
+  @carry_out_orders()
   @keeper.drop_dead()
   prove keeps(old @keeper.ledger, @keeper.ledger)
   prove keeps_accepted(@keeper.ledger)
   @announce_openings(@keeper.serve_due())
   @announce_openings(@keeper.advance_schedules())
   @hand_out_offers()
-}
-
-fn Daemon.take_requests(edit self) {
-  proved require @phase is not :sleeping(_)
-  claim at_most_puts_off_sleep(old @phase, @phase)
-  claim keeps(old @keeper.ledger, @keeper.ledger) and keeps_accepted(@keeper.ledger)
-
-  // No change or objection is passed over, and an objection calls off the warning.
-  claim every call in old @callers.calls { was_tried(call) }
-  claim @phase is :awake(_) or Daemon.stay_up never called
-
-  calls = copy @callers.calls
-  for at, call in calls {
-    invariant every earlier in (old @callers.calls)[..at] { was_tried(earlier) }
-
-    // A later request in the same turn only undoes an earlier one by naming it.
-    invariant keeps(old @keeper.ledger, @keeper.ledger) and keeps_accepted(@keeper.ledger)
-
-    match call.request {
-      // These come after any occurrence that's due has opened.
-      :change(:take_offer(_, _, _)) => continue
-      :change(change) => if @try_change(call, change) and change is :cancel(name) {
-        @refuse_takes(name, calls[..at])
-      }
-      :object(name) => {
-        @stay_up(:objection(name))
-        @callers.answer(call)
-      }
-      :status | :watch | :wait(_) => {}
-    }
-  }
-}
-
-// This can't be left to `hand_out_offers`, since the name may be booked again in the same turn.
-fn Daemon.refuse_takes(edit self, canceled: Name, calls: [Call]) {
-  for call in calls {
-    if call.request is :change(:take_offer(name, _, _)) and name == canceled {
-      @callers.refuse(call.id, "the schedule {name} was canceled")
-    }
-  }
-}
-
-// Gives each offer to the client that has waited longest for it, and leaves the others unanswered.
-fn Daemon.hand_out_offers(edit self) {
-  proved require @phase is not :sleeping(_)
-  claim at_most_puts_off_sleep(old @phase, @phase)
-  claim keeps(old @keeper.ledger, @keeper.ledger) and keeps_accepted(@keeper.ledger)
-
-  var with_no_offer = @keeper.ledger.names_with_no_offer()
-  receipts = @keeper.ledger.receipt_keys()
-  for call in copy @callers.calls {
-    invariant keeps(old @keeper.ledger, @keeper.ledger) and keeps_accepted(@keeper.ledger)
-
-    :change(:take_offer(name, key, is_idle)) = call.request else continue
-    is_repeat = call.sender is some(pid) and receipts.has((name, pid, key))
-    if (with_no_offer.has(name) and not is_repeat) or @callers.has_hung_up(call.id) { continue }
-
-    if @try_change(call, :take_offer(name, key, is_idle)) and not is_repeat {
-      with_no_offer.add(name)
-    }
-  }
-}
-
-// Makes the call's change and answers it, or else refuses it and returns false.
-fn Daemon.try_change(edit self, call: Call, change: Change) -> Bool {
-  proved require call.request == :change(change)
-  proved require @phase is not :sleeping(_)
-  claim at_most_puts_off_sleep(old @phase, @phase)
-  claim keeps(old @keeper.ledger, @keeper.ledger) and keeps_accepted(@keeper.ledger)
-  claim Keeper.make_change(change: change, sender: call.sender) called
-
-  // A change that's refused for the disk calls off the warning, and no other puts off the sleep.
-  claim Daemon.stay_up called == (not result and Store.save failed _)
-
-  _ = @keeper.make_change(change, call.sender) catch e {
-    match e {
-      Refusal(refusal) => @callers.refuse(call.id, refusal.message)
-      CannotSave(failure) => {
-        // Somebody wants the machine, and may try again.
-        @stay_up(:save_failed)
-        @callers.refuse(call.id, "the daemon can't save: {failure.reason}")
-      }
-    }
-
-    return false
-  }
-
-  @callers.answer(call)
-  true
 }
 
 fn Daemon.announce_openings(edit self, openings: Openings) {
