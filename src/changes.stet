@@ -2,7 +2,7 @@
 import zone { Zone }
 import ./ledger { Booking, Claim, Ledger, Name, Pid, Receipt }
 import ./processes
-import ./protocol { Change, Idler, Refusal, Whose }
+import ./protocol { Change, Idler, NoSuchClaim, Refusal, Whose }
 import ./recurrence { Recurrence }
 import ./schedule { Schedule }
 
@@ -96,9 +96,7 @@ pub fn apply(take ledger: Ledger, update: Update, now: Moment, local: Zone) -> L
   match update {
     :hold(held) => hold(edit ledger, held)
     :release(name, pid) => {
-      if not ledger.has_claim(name, pid) {
-        fail Refusal { message: "process {pid} {protocol.lacks_claim(name)}" }
-      }
+      if not ledger.has_claim(name, pid) { fail Refusal { message: "{NoSuchClaim { name, pid }}" } }
 
       ledger.release(name, pid)
     }

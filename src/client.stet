@@ -4,7 +4,7 @@ import net
 import streams
 import system
 import ./ledger { Name }
-import ./protocol { Refusal, Request }
+import ./protocol { NoSuchClaim, Refusal, Request }
 
 // The daemon isn't there, or went away before it answered.
 pub data Unreachable { why: Text, was_connected: Bool }
@@ -24,8 +24,7 @@ pub fn ask(socket: Path, request: Request) {
 // Releases this process's claim, or else its parent's. A shell may run its last command in its own
 // process, which then still has the shell's claims.
 pub fn release_nearest(socket: Path, name: Name) {
-  ask(socket, :change(:done(name, :sender))) catch Refusal(refusal) {
-    if not refusal.message.ends_with(protocol.lacks_claim(name)) { fail refusal }
+  ask(socket, :change(:done(name, :sender))) catch NoSuchClaim(_) {
     ask(socket, :change(:done(name, :parent)))
   }
 }
@@ -36,7 +35,11 @@ fn exchange(connection: net.Conn, request: Request) {
   while connection.next_line(edit lines) {
     line = lines.line().utf8_lossy()
     if line == "ok" { return }
-    if line.strip_prefix("error ") is some(message) { fail Refusal { message } }
+    if line.strip_prefix("error ") is some(message) {
+      if NoSuchClaim.parse(message) is some(missing) { fail missing }
+      fail Refusal { message }
+    }
+
     Console.print(line)
   }
 

@@ -41,8 +41,18 @@ Refusal is Shown {
   fn text(self) -> Text { @message }
 }
 
-// How a `done` is refused if there's nothing to release, after the words that name the process.
-pub fn lacks_claim(name: Name) -> Text { "has no claim named {name}" }
+// Why a `done` is refused if there's nothing to release. A client acts on this one, so its message
+// is part of the protocol, and reads back.
+pub data NoSuchClaim { name: Name, pid: Pid }
+
+NoSuchClaim is Shown {
+  fn text(self) -> Text { "process {@pid} has no claim named {@name}" }
+}
+
+pub fn NoSuchClaim.parse(message: Str) -> NoSuchClaim? {
+  ["process", pid, "has", "no", "claim", "named", name] = message.words().list() else return none
+  NoSuchClaim { name: try Name.of(name), pid: try Pid.of(try pid.parse_digits(10)) }
+}
 
 pub fn Change.idler(self, sender: Pid) -> Idler? {
   match self {

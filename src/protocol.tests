@@ -27,3 +27,12 @@ test "the only word that may end a chore or a take is idle" {
   expect read("{request} idle") != read(request)
   expect read("{request} {each("busy", "given", "idle idle", "idle given 3")}") fails Refusal { .. }
 }
+
+test "the refusal of a done that has nothing to release reads back" (missing: NoSuchClaim) {
+  expect NoSuchClaim.parse("{missing}") == missing
+}
+
+test "no other refusal passes for that one" {
+  message = each("process 7 isn't running", "the daemon can't save: process 7 has no claim named a")
+  expect NoSuchClaim.parse(message) is none
+}
