@@ -61,6 +61,7 @@ pub fn run(socket: Path, state: Path, options: Options) {
 
   // No change is accepted while the sleep command runs.
   claim before Keeper.make_change { has_sleep_ended() }
+  claim before Keeper.give_up_claims { has_sleep_ended() }
 
   // A request is only answered `ok` once it has been carried out.
   claim before Callers.answer(_, call, _) { is_carried_out(call) }
@@ -119,6 +120,11 @@ fn Daemon.take_turn(edit self) {
       and (old @phase is not :sleeping(_) or Sleeper.outcome returned some(_))
   }
 
+  claim before Keeper.give_up_claims {
+    Sleeper.start never called
+      and (old @phase is not :sleeping(_) or Sleeper.outcome returned some(_))
+  }
+
   // Nothing that was held or accepted is lost.
   claim before policy.decide(_, held, _, _, _) {
     keeps(old @keeper.ledger, held) and keeps_accepted(held)
@@ -170,7 +176,7 @@ fn Daemon.take_turn(edit self) {
 
   // While the sleep command runs, it's too late to promise anything. Changes wait until it ends.
   if @phase is :sleeping(_) {
-    @refuse_objections()
+    refuse_objections(edit @callers)
   } else {
     // A claim that was sent during the warning counts, even if the daemon was slow to read it.
     is_last_call = @phase is :warning(ends) and Clock.monotonic() >= ends and @callers.catch_up()
@@ -199,19 +205,31 @@ fn Daemon.update_ledger(edit self, idlers: [Idler]) {
   proved require @phase is not :sleeping(_)
   claim at_most_puts_off_sleep(old @phase, @phase)
   claim keeps(old @keeper.ledger, @keeper.ledger) and keeps_accepted(@keeper.ledger)
+  claim Daemon.carry_out_orders returned _
+    and Keeper.drop_dead returned _
+    and Keeper.serve_due returned _
+    and Keeper.advance_schedules returned _
 
   // This comes first, so that it can't release a claim that's made in this turn.
   @keeper.give_up_claims(idlers)
   @carry_out_orders()
+  prove keeps(old @keeper.ledger, @keeper.ledger)
   @keeper.drop_dead()
   prove keeps(old @keeper.ledger, @keeper.ledger)
   prove keeps_accepted(@keeper.ledger)
   @announce_openings(@keeper.serve_due())
+  prove keeps(old @keeper.ledger, @keeper.ledger)
+  prove keeps_accepted(@keeper.ledger)
   @announce_openings(@keeper.advance_schedules())
+  prove keeps(old @keeper.ledger, @keeper.ledger)
+  prove keeps_accepted(@keeper.ledger)
   @hand_out_offers()
 }
 
 fn Daemon.announce_openings(edit self, openings: Openings) {
+  claim at_most_puts_off_sleep(old @phase, @phase)
+  claim @keeper.ledger == old @keeper.ledger
+
   first = openings.windows.first() else return
   for opened in openings.windows { @announce(@reporter.due(opened, openings.date)) }
   @stay_up(:window_due(first.name()))

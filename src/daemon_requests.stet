@@ -40,6 +40,7 @@ fn Daemon.carry_out_orders(edit self) {
   calls = copy @callers.calls
   for at, call in calls {
     invariant every earlier in (old @callers.calls)[..at] { was_tried(earlier) }
+    invariant @phase is :awake(_) or Daemon.stay_up never called
 
     // A later request in the same turn only undoes an earlier one by naming it.
     invariant keeps(old @keeper.ledger, @keeper.ledger) and keeps_accepted(@keeper.ledger)
@@ -47,7 +48,7 @@ fn Daemon.carry_out_orders(edit self) {
     :order(order) = route(call.request) else continue
     match order {
       :change(change) => if @try_change(call, change) and change is :cancel(name) {
-        @refuse_takes(name, calls[..at])
+        refuse_takes(edit @callers, name, calls[..at])
       }
       :object(name) => {
         @stay_up(:objection(name))
@@ -58,10 +59,10 @@ fn Daemon.carry_out_orders(edit self) {
 }
 
 // This can't be left to `hand_out_offers`, since the name may be booked again in the same turn.
-fn Daemon.refuse_takes(edit self, canceled: Name, calls: [Call]) {
+fn refuse_takes(edit callers: Callers, canceled: Name, calls: [Call]) {
   for call in calls {
     if call.request is :change(:take_offer(name, _, _)) and name == canceled {
-      @callers.refuse(call.id, "the schedule {name} was canceled")
+      callers.refuse(call.id, "the schedule {name} was canceled")
     }
   }
 }
@@ -97,6 +98,7 @@ fn Daemon.try_change(edit self, call: Call, change: Change) -> Bool {
 
   // A change that's refused for the disk calls off the warning, and no other puts off the sleep.
   claim Daemon.stay_up called == (not result and Store.save failed _)
+  claim @phase is :awake(_) or Daemon.stay_up never called
 
   _ = @keeper.make_change(change, call.sender) catch e {
     match e {
@@ -115,13 +117,17 @@ fn Daemon.try_change(edit self, call: Call, change: Change) -> Bool {
   true
 }
 
-fn Daemon.refuse_objections(edit self) {
-  for call in @callers.calls.filter(it => it.request is :object(_)) {
-    @callers.refuse(call.id, "it's too late, as the machine is going to sleep")
+fn refuse_objections(edit callers: Callers) {
+  for call in callers.calls.filter(it => it.request is :object(_)) {
+    callers.refuse(call.id, "it's too late, as the machine is going to sleep")
   }
 }
 
 fn Daemon.answer_questions(edit self) {
+  // It only reports, and never says `ok` to a request that asks for more.
+  claim @phase == old @phase and @keeper.ledger == old @keeper.ledger
+  claim before Callers.answer(_, call, _) { call.request is :status | :wait(_) }
+
   // A chore is only told to start once its process holds the claim.
   claim before Callers.answer(_, call, _) {
     if call.request is :wait(name) {

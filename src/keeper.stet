@@ -92,7 +92,8 @@ pub fn Keeper.make_change(edit self, change: Change, sender: Pid?) -> Update {
 pub fn Keeper.give_up_claims(edit self, idlers: [Idler]) {
   claim keeps(old @ledger, @ledger)
 
-  // Their claims go, and no others do.
+  // Their claims go, and nothing else does.
+  claim @ledger.bookings == old @ledger.bookings and @ledger.schedules == old @ledger.schedules
   claim every held: Claim {
     @ledger.claims.has(held) == ((old @ledger).claims.has(held) and not idlers.has(idler_of(held)))
   }
