@@ -213,7 +213,6 @@ fn Daemon.update_ledger(edit self, idlers: [Idler]) {
   // This comes first, so that it can't release a claim that's made in this turn.
   @keeper.give_up_claims(idlers)
   @carry_out_orders()
-  prove keeps(old @keeper.ledger, @keeper.ledger)
   @keeper.drop_dead()
   prove keeps(old @keeper.ledger, @keeper.ledger)
   prove keeps_accepted(@keeper.ledger)

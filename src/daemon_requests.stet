@@ -39,6 +39,7 @@ fn Daemon.carry_out_orders(edit self) {
 
   calls = copy @callers.calls
   for at, call in calls {
+    // The prover can find these two for itself, but takes much longer.
     invariant every earlier in (old @callers.calls)[..at] { was_tried(earlier) }
     invariant @phase is :awake(_) or Daemon.stay_up never called
 

@@ -98,15 +98,7 @@ pub fn Keeper.give_up_claims(edit self, idlers: [Idler]) {
     @ledger.claims.has(held) == ((old @ledger).claims.has(held) and not idlers.has(idler_of(held)))
   }
 
-  for at, idler in idlers {
-    invariant keeps(old @ledger, @ledger)
-    invariant every held: Claim {
-      @ledger.claims.has(held)
-        == ((old @ledger).claims.has(held) and not idlers[..at].has(idler_of(held)))
-    }
-
-    @give_up(idler)
-  }
+  for idler in idlers { @give_up(idler) }
 }
 
 fn Keeper.give_up(edit self, idler: Idler) {
