@@ -1,4 +1,4 @@
-// Carries out the requests that edit the ledger.
+// Works out what a request that edits the ledger does to it, or why it's refused.
 import zone { Zone }
 import ./ledger { Booking, Claim, Ledger, Name, Pid, Receipt }
 import ./processes
@@ -6,8 +6,8 @@ import ./protocol { Change, Idler, NoSuchClaim, Refusal, Whose }
 import ./recurrence { Recurrence }
 import ./schedule { Schedule }
 
-// The most claims, windows and schedules that clients may have between them.
-const quota = 10_000
+// The most that clients may have between them.
+const quota = 10_000  // of claims, and also of windows
 const schedule_quota = 1000
 
 // A change, once the process that it's for has been looked up.
@@ -20,7 +20,7 @@ pub type Update =
   | take_offer(Receipt)
   | cancel(Name)
 
-// Fails with a Refusal if there's no such process.
+// Fails with a Refusal if the process can't be found or inspected.
 pub fn resolve(change: Change, sender: Pid?) -> Update {
   claim if succeeds { is_asked_for(result, change, sender) }
   claim if fails { processes.owner failed _ or processes.pid_of failed _ }

@@ -1,5 +1,5 @@
-// The event loop. It alone owns the ledger, so no claim can be accepted between a decision to sleep
-// and the start of the sleep command.
+// The event loop, which takes one turn after another. The ledger is only changed in a turn, so no
+// claim can be accepted between a decision to sleep and the start of the sleep command.
 part daemon_requests, daemon_rules
 
 import cli
@@ -34,7 +34,8 @@ type Daemon {
   linger: Linger,
   phase: Phase,
 }
-  // Nothing that's accepted while the sleep command runs can make that sleep a wrong one.
+  // Nothing that happens while the sleep command runs can make that sleep a wrong one. That's why
+  // each method that may change the ledger requires another phase.
   claim if @phase is :sleeping(alarm) { policy.is_safe_to_sleep(@timing, @keeper.ledger, alarm) }
   claim every method { @timing == old @timing }
 
@@ -59,7 +60,7 @@ pub fn run(socket: Path, state: Path, options: Options) {
       and is_warning_in_force()
   }
 
-  // No change is accepted while the sleep command runs.
+  // No change is accepted while the sleep command runs, and no claim is given up.
   claim before Keeper.make_change { has_sleep_ended() }
   claim before Keeper.give_up_claims { has_sleep_ended() }
 
@@ -146,7 +147,7 @@ fn Daemon.take_turn(edit self) {
   // It never sleeps on a request that it hasn't read.
   claim before Sleeper.start { is_socket_drained() }
 
-  // Every turn that's spent awake ends in a decision. One to sleep is carried out, unless the
+  // Every turn that starts awake makes a decision. One to sleep is carried out, unless the
   // warning was still running when the turn began, or the socket may hold more.
   claim old @phase is :sleeping(_) or policy.decide called
   claim before policy.decide {

@@ -33,7 +33,7 @@ fn Daemon.carry_out_orders(edit self) {
   claim at_most_puts_off_sleep(old @phase, @phase)
   claim keeps(old @keeper.ledger, @keeper.ledger) and keeps_accepted(@keeper.ledger)
 
-  // No change or objection is passed over, and an objection calls off the warning.
+  // No order is passed over, and an objection calls off the warning.
   claim every call in old @callers.calls { was_tried(call) }
   claim @phase is :awake(_) or Daemon.stay_up never called
 

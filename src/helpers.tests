@@ -13,6 +13,12 @@ pub table Place | rule: Str {
 
 pub fn Place.zone(self) -> Zone { zone.parse_posix(@rule) else panic("it's a valid rule") }
 
+// The moment at which its clocks go forward or back in 2027.
+pub fn Place.change(self, is_autumn: Bool) -> Moment {
+  after = moment_at(if is_autumn { "2027-07-01T00:00:00Z" } else { "2027-01-01T00:00:00Z" })
+  @zone().next_change(after) else panic("the clocks change twice a year")
+}
+
 pub fn berlin() -> Zone { Place.berlin.zone() }
 
 pub fn moment_at(timestamp: Str) -> Moment { time.parse(timestamp) else panic("it's a timestamp") }
@@ -25,12 +31,6 @@ pub fn unix_time(time: Str) -> Text { "{utc(time).seconds()}" }
 
 // For the tests that don't care about the date.
 pub fn hour(number: Int) -> Moment { Moment.epoch() + 1h * number }
-
-// The moment at which its clocks go forward or back in 2027.
-pub fn Place.change(self, is_autumn: Bool) -> Moment {
-  after = moment_at(if is_autumn { "2027-07-01T00:00:00Z" } else { "2027-01-01T00:00:00Z" })
-  @zone().next_change(after) else panic("the clocks change twice a year")
-}
 
 // Watches the clock a minute at a time, until it shows this time or is seen to jump over it.
 pub fn watch_clock_for(wanted: time.TimeOfDay, start: Moment, local: Zone) -> Moment {

@@ -11,7 +11,7 @@ pub type Pid = Int where 1 <= it <= 0x7fff_ffff
 // One process. Its start time tells it from a later one that's given the same ID.
 pub data Owner { pid: Pid, start_time: Int }
 
-// The machine has to stay awake until this is released, or its owner dies.
+// The machine has to stay awake until this is released or given up, or its owner dies.
 pub data Claim { name: Name, owner: Owner }
 
 // A window that a client has booked for one time. With no owner, it's a plain window. With one,

@@ -61,14 +61,6 @@ pub fn decide(
 ) -> Phase {
   // A claim keeps the machine awake, whenever it was made.
   claim (result is :awake(:busy(_))) == (ledger.claims.size > 0)
-  claim if result is :sleeping(alarm) { is_safe_to_sleep(timing, ledger, alarm) }
-
-  // The alarm is the planned one, unless that would be too far off. Then it's as late as it may be.
-  claim if result is :sleeping(alarm) { is_within_limit(timing, now.date, alarm) }
-  claim if result is :sleeping(alarm) {
-    is_for_first_waking(timing, ledger, alarm)
-      or (is_brought_forward(timing, ledger, alarm) and is_latest_allowed(timing, now.date, alarm))
-  }
 
   // So does an occurrence that's `throughout`. The reason names the one that ends last.
   claim if result is :sleeping(_) { is_clear_of_occurrences(ledger, now.date) }
@@ -85,6 +77,16 @@ pub fn decide(
       and every each in ledger.schedules { not stays_up_after(each, until) }
   }
 
+  // It only sleeps if nobody is busy, and with an alarm that's in time for every window.
+  claim if result is :sleeping(alarm) { is_safe_to_sleep(timing, ledger, alarm) }
+
+  // The alarm is the planned one, unless that would be too far off. Then it's as late as it may be.
+  claim if result is :sleeping(alarm) { is_within_limit(timing, now.date, alarm) }
+  claim if result is :sleeping(alarm) {
+    is_for_first_waking(timing, ledger, alarm)
+      or (is_brought_forward(timing, ledger, alarm) and is_latest_allowed(timing, now.date, alarm))
+  }
+
   // No sleep is shorter than the break-even time.
   claim if result is :sleeping(some(alarm)) {
     alarm.micros() - now.date.micros() >= timing.break_even.micros()
@@ -95,7 +97,7 @@ pub fn decide(
   claim if result is :warning(ends) { ends == (warning_ends else now.steady + timing.warning) }
   claim if now.steady < linger.ends { result is :awake(_) }
 
-  // The machine is only awake for a true reason, and a warning doesn't outlast its end.
+  // The machine is only awake for a true reason.
   claim if result is :awake(:busy(name)) { ledger.claims.any(held => held.name == name) }
   claim if result is :awake(:lingering(cause)) {
     now.steady < linger.ends and cause == linger.cause
@@ -112,6 +114,7 @@ pub fn decide(
         and waking.micros() - start < enough)
   }
 
+  // A warning doesn't outlast its end.
   claim if result is :warning(_) and warning_ends is some(ends) { now.steady < ends }
 
   if ledger.claims.first() is some(held) { return :awake(:busy(held.name)) }

@@ -1,4 +1,4 @@
-// Asks the kernel about the processes that own claims.
+// Asks the kernel about the processes that own claims and chores.
 import unix
 import ./ledger { Owner, Pid }
 import ./protocol { Refusal, Whose }

@@ -71,7 +71,7 @@ fn Sleeper.read_report(edit self) -> Text? {
   bytes?.utf8_lossy()
 }
 
-// The supervisor's whole job. It only returns if the command succeeds.
+// All that the supervisor does. It only returns if the command succeeds.
 pub fn supervise(sleep_program: cli.Setting, alarm: Int?) {
   program = sleep_program.setting()
   command: Command = if alarm is some(at) { "{program} {at}" } else { "{program} none" }

@@ -1,4 +1,4 @@
-// Keeps the ledger in a file, so that a restart forgets nothing that was accepted.
+// Keeps the ledger in a file for a restart to load, and says when the file may be out of date.
 import file_details
 import io
 import json { Json }

@@ -58,7 +58,8 @@ pub fn window_on(date: Date, from: TimeOfDay, until: TimeOfDay, local: Zone) -> 
   }
 }
 
-// Returns the moment and the date that it's for, which isn't the clock's if that skipped midnight.
+// Returns the date that it's for and the moment. The clock shows another date if it skipped
+// midnight.
 fn next_showing(wanted: TimeOfDay, edge: Edge, not_before: Moment, local: Zone) -> (Date, Moment)? {
   // When the clocks change across midnight, a time of the day before may still be to come.
   today = local.to_local(not_before).date

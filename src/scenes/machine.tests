@@ -15,7 +15,7 @@ with scenarios
 
 pub const boot_id_file = "/proc/sys/kernel/random/boot_id"
 
-// The process that the simulated kernel gives as every request's sender.
+// The process that the simulated kernel gives as a request's sender, but see `with_machine`.
 pub const sender = 2
 
 // What `run` exits with when it tries to start its program, since this machine doesn't have it.
