@@ -19,7 +19,7 @@ pub fn Reporter.status(self, phase: Phase, ledger: Ledger, unsaved: Unsaved?) ->
   }
 
   // Each window comes after the waking that it will be served at.
-  pending.sort_by(named => named.window().from)
+  pending.sort_by_int(named => named.window().from.micros())
   var left = pending[..]
   for waking in ledger.wakings() {
     lines += "waking {@date(waking)}\n"
@@ -42,7 +42,8 @@ fn Reporter.window(self, named: NamedWindow) -> Text {
     ""
   }
 
-  "{named.name()} from {@date(named.window().from)} until {@date(named.window().until)}{owner}"
+  window = named.window()
+  "{named.name()} from {@date(window.from)} until {@date(window.until)}{owner}"
 }
 
 // The line stays the same for as long as the phase does.
