@@ -164,7 +164,7 @@ For alarms and wakings, a schedule's next occurrence counts as a pending window,
 - With no longest sleep, the alarm is the resume time before the first planned waking, rounded down to the second. There's no alarm only if no window is pending.
 - With a longest sleep, there's always an alarm within that limit. It's the planned alarm if that fits, and otherwise the last whole second that does.
 - The whole warning time has passed, with no objection accepted and no other sleep since it began.
-- After the warning, the daemon read its socket until it found nothing more, and acted on each change and objection.
+- After the warning, the daemon read its socket until it found nothing more, and acted on each objection, and on each change but a `take`.
 
 **Wakings.**
 - Every pending window contains a planned waking, and no plan could do that with fewer. A longest sleep's extra alarms aren't counted.

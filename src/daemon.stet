@@ -126,6 +126,9 @@ fn Daemon.take_turn(edit self) {
       and (old @phase is not :sleeping(_) or Sleeper.outcome returned some(_))
   }
 
+  // The only claims that are given up are those of the clients that were left waiting.
+  claim before Keeper.give_up_claims(_, idlers) { last Callers.pop_idlers returned idlers }
+
   // Nothing that was held or accepted is lost.
   claim before policy.decide(_, held, _, _, _) {
     keeps(old @keeper.ledger, held) and keeps_accepted(held)

@@ -96,6 +96,7 @@ fn Daemon.try_change(edit self, call: Call, change: Change) -> Bool {
   claim at_most_puts_off_sleep(old @phase, @phase)
   claim keeps(old @keeper.ledger, @keeper.ledger) and keeps_accepted(@keeper.ledger)
   claim Keeper.make_change(change: change, sender: call.sender) called
+  claim result == (Keeper.make_change returned _)
 
   // A change that's refused for the disk calls off the warning, and no other puts off the sleep.
   claim Daemon.stay_up called == (not result and Store.save failed _)
