@@ -1,5 +1,5 @@
 #!/usr/bin/env python3
-"""Checks that a change is withdrawn if its client hangs up while the daemon is frozen in a sleep."""
+"""Checks that a change is withdrawn if its client hangs up during a sleep, unseen by the daemon."""
 import itertools
 import os
 import time

@@ -17,6 +17,8 @@ WAIT_SECONDS = 20
 REPLY_SECONDS = 120  # A request may be behind a thousand others.
 CHECK_SECONDS = 600  # This ends any wait that has no limit of its own.
 
+QUICK_TO_SLEEP = "--linger 1s --warning 1s --break-even 1s"
+
 _started = []
 
 
@@ -31,7 +33,8 @@ def run_checks(*checks, side_by_side=False):
 
     calls = [check if isinstance(check, tuple) else (check,) for check in checks]
     workers = len(calls) if side_by_side else 1
-    with concurrent.futures.ProcessPoolExecutor(workers, multiprocessing.get_context("fork")) as pool:
+    by_forking = multiprocessing.get_context("fork")
+    with concurrent.futures.ProcessPoolExecutor(workers, by_forking) as pool:
         for outcome in [pool.submit(_run_check, os.getcwd(), *call) for call in calls]:
             outcome.result()
 
@@ -144,8 +147,8 @@ def claims():
 
 def daily_in(seconds, length=3600):
     """The days and times of a schedule that has an occurrence starting that far from now."""
-    start_time = time.time() + seconds
-    ends = [time.strftime("%H:%M:%S", time.gmtime(end)) for end in (start_time, start_time + length)]
+    first = time.time() + seconds
+    ends = [time.strftime("%H:%M:%S", time.gmtime(end)) for end in (first, first + length)]
     return "daily " + " ".join(ends)
 
 
@@ -179,7 +182,7 @@ def ask(request):
 class Daemon:
     """A running `bedtime serve`. Its `log` has its standard error, unless that's sent elsewhere."""
 
-    def __init__(self, options="--linger 1s --warning 1s --break-even 1s", sleep="true", stderr=None):
+    def __init__(self, options=QUICK_TO_SLEEP, sleep="true", stderr=None):
         self._command = ["bedtime", "serve", "--sleep", sleep, "--state", "state", *options.split()]
         self._stderr = stderr
         if stderr is None:
@@ -215,7 +218,7 @@ class Daemon:
 
 
 class SleepingDaemon(Daemon):
-    """Its machine is "asleep" until `wake` is called, and its sleep command has a helper process."""
+    """Its machine is "asleep" until `wake` is called. Its sleep command starts a helper."""
 
     def __init__(self):
         write_script(

@@ -1,5 +1,5 @@
 #!/usr/bin/env python3
-"""Checks the daemon's socket, claims, warning and sleep command, with real processes and signals."""
+"""Checks the daemon's socket, claims, warning and sleep command, with real processes."""
 import os
 import time
 

@@ -1,5 +1,5 @@
 #!/usr/bin/env python3
-"""Checks that a job which keeps calling `exec` from a second thread counts as running throughout."""
+"""Checks that a job which keeps calling `exec` from a second thread always counts as running."""
 import os
 import shutil
 import time
