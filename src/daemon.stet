@@ -222,7 +222,6 @@ fn Daemon.update_ledger(edit self, idlers: [Idler]) {
   prove keeps_accepted(@keeper.ledger)
   @announce_openings(@keeper.serve_due())
   prove keeps(old @keeper.ledger, @keeper.ledger)
-  prove keeps_accepted(@keeper.ledger)
   @announce_openings(@keeper.advance_schedules())
   prove keeps(old @keeper.ledger, @keeper.ledger)
   prove keeps_accepted(@keeper.ledger)

@@ -39,9 +39,8 @@ fn Daemon.carry_out_orders(edit self) {
 
   calls = copy @callers.calls
   for at, call in calls {
-    // The prover can find these two for itself, but takes much longer.
+    // The prover can find this for itself, but takes longer.
     invariant every earlier in (old @callers.calls)[..at] { was_tried(earlier) }
-    invariant @phase is :awake(_) or Daemon.stay_up never called
 
     // A later request in the same turn only undoes an earlier one by naming it.
     invariant keeps(old @keeper.ledger, @keeper.ledger) and keeps_accepted(@keeper.ledger)
